@@ -1,0 +1,2 @@
+# rankdiff
+A Stet package that says how two rankings differ.
