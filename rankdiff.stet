@@ -9,6 +9,7 @@ pub type SharedItem<K: Key + Copy + Owned> = items.SharedItem<K>
 pub type UnsharedItem<K: Key + Copy + Owned> = items.UnsharedItem<K>
 pub type Side = ranking.Side
 pub type DuplicateKey = ranking.DuplicateKey
+pub type UnsortedScores = ranking.UnsortedScores
 
 pub data Comparison<K: Key + Copy + Owned> {
   // The items that both lists have, in the new list's order.
@@ -28,6 +29,20 @@ pub fn compare<T, K: Key + Copy + Owned>(
   compare_rankings(
     ranking.untied(:old_list, old_items.map(key)),
     ranking.untied(:new_list, new_items.map(key)),
+  )
+}
+
+// Compares as `compare` does, but items of one list tie if their scores are equal. Each list has to
+// be sorted by its scores already, whether the best is the highest or the lowest.
+pub fn compare_with_ties<T, K: Key + Copy + Owned, S: Ordered>(
+  old_items: [T],
+  new_items: [T],
+  key: fn(T) -> K,
+  score: fn(T) -> S,
+) -> Comparison<K> fails DuplicateKey | UnsortedScores {
+  compare_rankings(
+    ranking.tied_by_score(:old_list, old_items.map(key), old_items.map(score)),
+    ranking.tied_by_score(:new_list, new_items.map(key), new_items.map(score)),
   )
 }
 

@@ -1,10 +1,31 @@
 // Cases that were worked out by hand.
 
-import rankdiff { Comparison, DuplicateKey, UnsharedItem }
+import rankdiff { Comparison, DuplicateKey, UnsharedItem, UnsortedScores }
 
 // Compares two lists of words, such as "a b c".
 fn compare_words(old_words: Str, new_words: Str) -> Comparison<Text> {
   rankdiff.compare(old_words.words().list(), new_words.words().list(), word => Text(word))
+}
+
+// Compares two lists in which each letter is an item, and those of one word tie, as in "a bc d".
+fn compare_tiers(old_tiers: Str, new_tiers: Str) -> Comparison<Char> {
+  rankdiff.compare_with_ties(letters(old_tiers), letters(new_tiers), item => item.0, item => item.1)
+}
+
+fn letters(tiers: Str) -> List<(Char, Int)> {
+  var items = List<(Char, Int)>()
+  for tier, word in tiers.words().list() {
+    for letter in word.chars { items.push((letter, tier)) }
+  }
+
+  items
+}
+
+// Returns the ranks that a new list with these scores gets.
+fn ranks_of(scores: [F64]) -> List<Size> {
+  indexes = List.filled_by(scores.size, index => index)
+  change = rankdiff.compare_with_ties(indexes[..0], indexes, index => index, index => scores[index])
+  change.entrants.map(item => item.rank)
 }
 
 test "each item is shared, an entrant or a dropout" {
@@ -37,4 +58,28 @@ test "a key that's in one list twice is refused" {
 
   expect "{DuplicateKey { side: :new_list, first_index: 1, second_index: 2 }}"
     == "the new list has the same key at indexes 1 and 2"
+}
+
+test "items with equal scores share a rank, whichever way the scores run" {
+  expect ranks_of([9.0, 5.0, 5.0, 1.0]) == [1, 2, 2, 4]
+  expect ranks_of([1.0, 1.0, 5.0, 9.0]) == [1, 1, 3, 4]
+  expect ranks_of([F64.infinity(), F64.infinity(), 0.0, -0.0]) == [1, 1, 3, 3]
+}
+
+test "scores that aren't sorted are refused" {
+  expect ranks_of([5.0, 3.0, 5.0]) fails UnsortedScores { side: :new_list, index: 2 }
+  expect ranks_of([1.0, 2.0, 2.0, 0.0]) fails UnsortedScores { side: :new_list, index: 3 }
+  expect ranks_of([2.0, 0.0 / 0.0, 1.0]) fails UnsortedScores { side: :new_list, index: 1 }
+  expect rankdiff.compare_with_ties([1, 3, 2], [1], n => n, n => n) fails UnsortedScores {
+    side: :old_list,
+    index: 2,
+  }
+
+  expect "{UnsortedScores { side: :old_list, index: 2 }}"
+    == "the old list stops being sorted by its scores at index 2"
+}
+
+test "a key can't tie with itself" {
+  expect compare_tiers("aa", "a") fails DuplicateKey { side: :old_list, .. }
+  expect compare_tiers("a", "a ba") fails DuplicateKey { side: :new_list, .. }
 }

@@ -1,0 +1,91 @@
+// Checks the package against a slow model, which works from the scores alone and calls none of the
+// package's code.
+
+import rankdiff { Comparison, SharedItem, UnsharedItem }
+
+// A higher score is better.
+data Row { id: Int, score: Int }
+
+// What one item scored in each list that it's in. There are few scores, so that ties are common.
+type Score = Int where 0 <= it <= 6
+data Scores { old_score: Score?, new_score: Score? }
+
+// Makes the old and the new list. Their tied items are in opposite orders, which mustn't matter.
+fn lists_of(all_scores: [Scores]) -> (List<Row>, List<Row>) {
+  var old_rows = List<Row>(), new_rows = List<Row>()
+  for id, scores in all_scores {
+    if scores.old_score is some(score) { old_rows.push(Row { id, score }) }
+    if scores.new_score is some(score) { new_rows.push(Row { id, score }) }
+  }
+
+  (
+    old_rows.sorted_by(row => (-row.score, row.id)),
+    new_rows.sorted_by(row => (-row.score, -row.id)),
+  )
+}
+
+fn compare_rows(old_rows: [Row], new_rows: [Row]) -> Comparison<Int> {
+  rankdiff.compare_with_ties(old_rows, new_rows, row => row.id, row => row.score)
+}
+
+fn index_in(rows: [Row], id: Int) -> Size {
+  rows.find_where(row => row.id == id) else panic("the list has this item")
+}
+
+fn score_in(rows: [Row], id: Int) -> Int { rows[index_in(rows, id)].score }
+
+fn rank_in(rows: [Row], id: Int) -> Size {
+  score = score_in(rows, id)
+  1 + rows.count(row => row.score > score)
+}
+
+fn has_id(rows: [Row], id: Int) -> Bool { rows.any(row => row.id == id) }
+
+fn model_unshared(rows: [Row], others: [Row]) -> List<UnsharedItem<Int>> {
+  rows.filter(row => not has_id(others, row.id)).map(row => {
+    UnsharedItem { key: row.id, index: index_in(rows, row.id), rank: rank_in(rows, row.id) }
+  })
+}
+
+fn model(old_rows: [Row], new_rows: [Row]) -> Comparison<Int> {
+  new_shared = new_rows.filter(row => has_id(old_rows, row.id))
+  Comparison {
+    shared: new_shared.map(row => SharedItem {
+      key: row.id,
+      old_index: index_in(old_rows, row.id),
+      new_index: index_in(new_rows, row.id),
+      old_rank: rank_in(old_rows, row.id),
+      new_rank: rank_in(new_rows, row.id),
+    }),
+    entrants: model_unshared(new_rows, old_rows),
+    dropouts: model_unshared(old_rows, new_rows),
+  }
+}
+
+test "generated lists agree with the model" (all_scores: List<Scores>) {
+  (old_rows, new_rows) = lists_of(all_scores)
+  expect compare_rows(old_rows, new_rows) == model(old_rows, new_rows)
+}
+
+test "every two rankings of up to three items agree with the model" {
+  choices: List<Score?> = [none, 0, 1, 2]
+  options = choices.flat_map(old_score => choices.map(new_score => Scores { old_score, new_score }))
+  for a in options {
+    for b in options {
+      for c in options {
+        (old_rows, new_rows) = lists_of([a, b, c])
+        expect compare_rows(old_rows, new_rows) == model(old_rows, new_rows)
+      }
+    }
+  }
+}
+
+test "lists without ties agree with the model" (all_scores: List<Scores>) {
+  (old_rows, new_rows) = lists_of(all_scores)
+  expect rankdiff.compare(old_rows, new_rows, row => row.id)
+    == model(without_ties(old_rows), without_ties(new_rows))
+}
+
+fn without_ties(rows: [Row]) -> List<Row> {
+  List.filled_by(rows.size, index => Row { id: rows[index].id, score: -index })
+}
