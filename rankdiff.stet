@@ -20,6 +20,16 @@ pub data Comparison<K: Key + Copy + Owned> {
   dropouts: List<UnsharedItem<K>>,
 }
 
+// The shared items whose rank among the shared items changed, in the new list's order.
+pub fn Comparison.moved(self) -> List<SharedItem<K>> {
+  @shared.filter(item => item.movement() != 0)
+}
+
+// The shared items whose rank changed only because of entrants and dropouts.
+pub fn Comparison.displaced(self) -> List<SharedItem<K>> {
+  @shared.filter(item => item.movement() == 0 and item.displacement() != 0)
+}
+
 // Compares two lists that each have their best item first. Items with equal keys are the same item.
 pub fn compare<T, K: Key + Copy + Owned>(
   old_items: [T],

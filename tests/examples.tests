@@ -83,3 +83,22 @@ test "a key can't tie with itself" {
   expect compare_tiers("aa", "a") fails DuplicateKey { side: :old_list, .. }
   expect compare_tiers("a", "a ba") fails DuplicateKey { side: :new_list, .. }
 }
+
+test "an arrival displaces the items below it, and moves none" {
+  change = compare_words("a b c", "a x b c")
+  expect change.moved().is_empty()
+  expect change.displaced().map(item => (item.key, item.displacement())) == [("b", -1), ("c", -1)]
+}
+
+test "an item can move and keep its rank, if an arrival hides its climb" {
+  change = compare_words("a b", "x b a")
+  expect change.moved().map(item => (item.key, item.movement(), item.displacement()))
+    == [("b", 1, -1), ("a", -1, -1)]
+  expect change.displaced().is_empty()
+}
+
+test "the order within a tie isn't movement, but catching up is" {
+  expect compare_tiers("a bcd e", "a dxbc e").moved().is_empty()
+  expect compare_tiers("a b c", "a bc").moved().map(item => (item.key, item.movement()))
+    == [('c', 1)]
+}

@@ -48,6 +48,7 @@ fn model_unshared(rows: [Row], others: [Row]) -> List<UnsharedItem<Int>> {
 }
 
 fn model(old_rows: [Row], new_rows: [Row]) -> Comparison<Int> {
+  old_shared = old_rows.filter(row => has_id(new_rows, row.id))
   new_shared = new_rows.filter(row => has_id(old_rows, row.id))
   Comparison {
     shared: new_shared.map(row => SharedItem {
@@ -56,6 +57,8 @@ fn model(old_rows: [Row], new_rows: [Row]) -> Comparison<Int> {
       new_index: index_in(new_rows, row.id),
       old_rank: rank_in(old_rows, row.id),
       new_rank: rank_in(new_rows, row.id),
+      old_shared_rank: rank_in(old_shared, row.id),
+      new_shared_rank: rank_in(new_shared, row.id),
     }),
     entrants: model_unshared(new_rows, old_rows),
     dropouts: model_unshared(old_rows, new_rows),
@@ -88,4 +91,29 @@ test "lists without ties agree with the model" (all_scores: List<Scores>) {
 
 fn without_ties(rows: [Row]) -> List<Row> {
   List.filled_by(rows.size, index => Row { id: rows[index].id, score: -index })
+}
+
+test "swapping the lists swaps entrants with dropouts, and negates movements" (
+  all_scores: List<Scores>,
+) {
+  (old_rows, new_rows) = lists_of(all_scores)
+  forward = compare_rows(old_rows, new_rows)
+  backward = compare_rows(new_rows, old_rows)
+  expect forward.entrants == backward.dropouts and forward.dropouts == backward.entrants
+  expect Map.of(forward.shared, item => (item.key, item.movement()))
+    == Map.of(backward.shared, item => (item.key, -item.movement()))
+}
+
+test "an arrival or a departure changes nobody's movement" (
+  all_scores: List<Scores>,
+  score: Score,
+) {
+  movements = movements_of(all_scores)
+  expect movements_of(all_scores + [Scores { old_score: none, new_score: score }]) == movements
+  expect movements_of(all_scores + [Scores { old_score: score, new_score: none }]) == movements
+}
+
+fn movements_of(all_scores: [Scores]) -> List<(Int, Int)> {
+  (old_rows, new_rows) = lists_of(all_scores)
+  compare_rows(old_rows, new_rows).shared.map(item => (item.key, item.movement()))
 }

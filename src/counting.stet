@@ -1,0 +1,19 @@
+// Counts ranks in linear time.
+
+// Returns, for each depth from 0 to `deepest`, how many of the ranks are at that depth or above it.
+pub fn counts_by_depth(ranks: [Size], deepest: Size) -> List<Size> {
+  var counts = List.filled(deepest + 1, Size(0))
+  for rank in ranks { counts[rank] += 1 }
+  for depth in 1..deepest + 1 { counts[depth] += counts[depth - 1] }
+  counts
+}
+
+// Ranks some of a list's items among themselves, given their ranks in the whole list. So 7, 2, 5, 5
+// becomes 4, 1, 2, 2.
+pub fn close_gaps(ranks: [Size], deepest: Size) -> List<Size> {
+  counts = counts_by_depth(ranks, deepest)
+  ranks.map(rank => counts[rank - 1] + 1)
+}
+
+expect counts_by_depth([3, 1, 1], 4) == [0, 2, 2, 3, 3]
+expect close_gaps([7, 2, 5, 5], 7) == [4, 1, 2, 2]
