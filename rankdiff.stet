@@ -3,10 +3,12 @@
 pub module
 
 import ./src/items
+import ./src/pairs
 import ./src/ranking { Ranking }
 
 pub type SharedItem<K: Key + Copy + Owned> = items.SharedItem<K>
 pub type UnsharedItem<K: Key + Copy + Owned> = items.UnsharedItem<K>
+pub type PairCounts = pairs.PairCounts
 pub type Side = ranking.Side
 pub type DuplicateKey = ranking.DuplicateKey
 pub type UnsortedScores = ranking.UnsortedScores
@@ -18,6 +20,8 @@ pub data Comparison<K: Key + Copy + Owned> {
   entrants: List<UnsharedItem<K>>,
   // The items that only the old list has, in its order.
   dropouts: List<UnsharedItem<K>>,
+  // How many pairs of shared items kept, reversed or tied their order.
+  pairs: PairCounts,
 }
 
 // The shared items whose rank among the shared items changed, in the new list's order.
@@ -60,8 +64,10 @@ fn compare_rankings<K: Key + Copy + Owned>(
   old_ranking: Ranking<K>,
   new_ranking: Ranking<K>,
 ) -> Comparison<K> {
+  shared = items.in_both(old_ranking, new_ranking)
   Comparison {
-    shared: items.in_both(old_ranking, new_ranking),
+    pairs: pairs.count_pairs(shared, old_ranking.ranks.size),
+    shared,
     entrants: items.only_in(new_ranking, old_ranking),
     dropouts: items.only_in(old_ranking, new_ranking),
   }

@@ -1,6 +1,6 @@
 // Cases that were worked out by hand.
 
-import rankdiff { Comparison, DuplicateKey, UnsharedItem, UnsortedScores }
+import rankdiff { Comparison, DuplicateKey, PairCounts, UnsharedItem, UnsortedScores }
 
 // Compares two lists of words, such as "a b c".
 fn compare_words(old_words: Str, new_words: Str) -> Comparison<Text> {
@@ -101,4 +101,24 @@ test "the order within a tie isn't movement, but catching up is" {
   expect compare_tiers("a bcd e", "a dxbc e").moved().is_empty()
   expect compare_tiers("a b c", "a bc").moved().map(item => (item.key, item.movement()))
     == [('c', 1)]
+}
+
+test "each pair of shared items is counted by its kind" {
+  pairs = compare_tiers("ab c d y e", "abc x e d").pairs
+  expect pairs == PairCounts { agreeing: 6, reversed: 1, tied_in_new_only: 2, tied_in_both: 1 }
+  expect pairs.tied() == 3 and pairs.total() == 10
+  expect compare_tiers("ab", "b a").pairs == PairCounts { tied_in_old_only: 1 }
+}
+
+test "tau is 1 for the same order, -1 for the opposite, and none without an order" {
+  expect compare_tiers("a bc d", "a x bc d").pairs.kendall_tau() == 1.0
+  expect compare_tiers("a bc d", "d bc a").pairs.kendall_tau() == -1.0
+  expect compare_tiers("abc", "a b c").pairs.kendall_tau() is none
+  expect compare_tiers("a b c", "abc").pairs.kendall_tau() is none
+  expect compare_tiers("a b", "b c").pairs.kendall_tau() is none
+}
+
+test "tau allows for ties as tau-b does" {
+  // 2 pairs agree and 5 are reversed. The old list orders 8 pairs, and the new one 9.
+  expect compare_tiers("c be ad", "e a d bc").pairs.kendall_tau() == -3.0 / 72.0.sqrt()
 }

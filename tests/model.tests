@@ -1,7 +1,7 @@
 // Checks the package against a slow model, which works from the scores alone and calls none of the
 // package's code.
 
-import rankdiff { Comparison, SharedItem, UnsharedItem }
+import rankdiff { Comparison, PairCounts, SharedItem, UnsharedItem }
 
 // A higher score is better.
 data Row { id: Int, score: Int }
@@ -47,6 +47,24 @@ fn model_unshared(rows: [Row], others: [Row]) -> List<UnsharedItem<Int>> {
   })
 }
 
+fn model_pairs(old_shared: [Row], new_shared: [Row]) -> PairCounts {
+  var pairs = PairCounts {}
+  for at, a in old_shared {
+    for b in old_shared[..at] {
+      old_order = (a.score - b.score).sign()
+      new_order = (score_in(new_shared, a.id) - score_in(new_shared, b.id)).sign()
+      match (old_order, new_order) {
+        (0, 0) => pairs.tied_in_both += 1
+        (0, _) => pairs.tied_in_old_only += 1
+        (_, 0) => pairs.tied_in_new_only += 1
+        else => if old_order == new_order { pairs.agreeing += 1 } else { pairs.reversed += 1 }
+      }
+    }
+  }
+
+  pairs
+}
+
 fn model(old_rows: [Row], new_rows: [Row]) -> Comparison<Int> {
   old_shared = old_rows.filter(row => has_id(new_rows, row.id))
   new_shared = new_rows.filter(row => has_id(old_rows, row.id))
@@ -62,6 +80,7 @@ fn model(old_rows: [Row], new_rows: [Row]) -> Comparison<Int> {
     }),
     entrants: model_unshared(new_rows, old_rows),
     dropouts: model_unshared(old_rows, new_rows),
+    pairs: model_pairs(old_shared, new_shared),
   }
 }
 
@@ -116,4 +135,11 @@ test "an arrival or a departure changes nobody's movement" (
 fn movements_of(all_scores: [Scores]) -> List<(Int, Int)> {
   (old_rows, new_rows) = lists_of(all_scores)
   compare_rows(old_rows, new_rows).shared.map(item => (item.key, item.movement()))
+}
+
+test "tau is from -1 to 1, and the same both ways" (all_scores: List<Scores>) {
+  (old_rows, new_rows) = lists_of(all_scores)
+  tau = compare_rows(old_rows, new_rows).pairs.kendall_tau()
+  expect tau == compare_rows(new_rows, old_rows).pairs.kendall_tau()
+  if tau is some(value) { expect -1.0 <= value <= 1.0 }
 }
