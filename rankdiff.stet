@@ -3,12 +3,15 @@
 pub module
 
 import ./src/items
+import ./src/overlap
 import ./src/pairs
 import ./src/ranking { Ranking }
 
 pub type SharedItem<K: Key + Copy + Owned> = items.SharedItem<K>
 pub type UnsharedItem<K: Key + Copy + Owned> = items.UnsharedItem<K>
 pub type PairCounts = pairs.PairCounts
+pub type Overlap = overlap.Overlap
+pub type Decay = overlap.Decay
 pub type Side = ranking.Side
 pub type DuplicateKey = ranking.DuplicateKey
 pub type UnsortedScores = ranking.UnsortedScores
@@ -22,6 +25,8 @@ pub data Comparison<K: Key + Copy + Owned> {
   dropouts: List<UnsharedItem<K>>,
   // How many pairs of shared items kept, reversed or tied their order.
   pairs: PairCounts,
+  // The overlap at each depth, from 1 to the size of the longer list.
+  overlaps: List<Overlap>,
 }
 
 // The shared items whose rank among the shared items changed, in the new list's order.
@@ -32,6 +37,12 @@ pub fn Comparison.moved(self) -> List<SharedItem<K>> {
 // The shared items whose rank changed only because of entrants and dropouts.
 pub fn Comparison.displaced(self) -> List<SharedItem<K>> {
   @shared.filter(item => item.movement() == 0 and item.displacement() != 0)
+}
+
+// The mean of the overlaps' fractions, from 0 for lists with nothing in common to 1 for equal ones.
+// Each depth weighs `decay` times as much as the one above, so a decay below 1 favors the top.
+pub fn Comparison.mean_overlap(self, decay: Decay = 1.0) -> F64 {
+  overlap.weighted_mean(@overlaps, decay)
 }
 
 // Compares two lists that each have their best item first. Items with equal keys are the same item.
@@ -67,6 +78,7 @@ fn compare_rankings<K: Key + Copy + Owned>(
   shared = items.in_both(old_ranking, new_ranking)
   Comparison {
     pairs: pairs.count_pairs(shared, old_ranking.ranks.size),
+    overlaps: overlap.at_every_depth(old_ranking.ranks, new_ranking.ranks, shared),
     shared,
     entrants: items.only_in(new_ranking, old_ranking),
     dropouts: items.only_in(old_ranking, new_ranking),

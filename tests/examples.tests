@@ -122,3 +122,26 @@ test "tau allows for ties as tau-b does" {
   // 2 pairs agree and 5 are reversed. The old list orders 8 pairs, and the new one 9.
   expect compare_tiers("c be ad", "e a d bc").pairs.kendall_tau() == -3.0 / 72.0.sqrt()
 }
+
+test "the overlap goes to the end of the longer list, and keeps a tie together" {
+  overlaps = compare_tiers("a bc d", "c a").overlaps
+  expect overlaps.map(top => (top.depth, top.in_old, top.in_new, top.in_both))
+    == [(1, 1, 1, 0), (2, 3, 2, 2), (3, 3, 2, 2), (4, 4, 2, 2)]
+  expect overlaps.map(top => top.fraction()) == [0.0, 0.8, 0.8, 4.0 / 6.0]
+}
+
+test "a decay gives the top more weight" {
+  top_swapped = compare_words("a b c d", "b a c d")
+  bottom_swapped = compare_words("a b c d", "a b d c")
+  expect top_swapped.mean_overlap() == 0.75
+  expect top_swapped.mean_overlap(decay: 0.5) == (0.5 + 0.25 + 0.125) / 1.875
+  expect top_swapped.mean_overlap(decay: 0.0) == 0.0
+  expect bottom_swapped.mean_overlap(decay: 0.5) > bottom_swapped.mean_overlap()
+  expect bottom_swapped.mean_overlap(decay: 0.0) == 1.0
+}
+
+test "lists with nothing in common have no overlap, unless both are empty" {
+  expect compare_words("a b", "x y").mean_overlap() == 0.0
+  expect compare_words("", "x").mean_overlap() == 0.0
+  expect compare_words("", "").mean_overlap() == 1.0
+}

@@ -1,7 +1,7 @@
 // Checks the package against a slow model, which works from the scores alone and calls none of the
 // package's code.
 
-import rankdiff { Comparison, PairCounts, SharedItem, UnsharedItem }
+import rankdiff { Comparison, Overlap, PairCounts, SharedItem, UnsharedItem }
 
 // A higher score is better.
 data Row { id: Int, score: Int }
@@ -65,6 +65,18 @@ fn model_pairs(old_shared: [Row], new_shared: [Row]) -> PairCounts {
   pairs
 }
 
+fn model_overlaps(old_rows: [Row], new_rows: [Row]) -> List<Overlap> {
+  var overlaps = List<Overlap>()
+  for depth in 1..=max(old_rows.size, new_rows.size) {
+    old_top = old_rows.filter(row => rank_in(old_rows, row.id) <= depth)
+    new_top = new_rows.filter(row => rank_in(new_rows, row.id) <= depth)
+    in_both = old_top.count(row => has_id(new_top, row.id))
+    overlaps.push(Overlap { depth, in_old: old_top.size, in_new: new_top.size, in_both })
+  }
+
+  overlaps
+}
+
 fn model(old_rows: [Row], new_rows: [Row]) -> Comparison<Int> {
   old_shared = old_rows.filter(row => has_id(new_rows, row.id))
   new_shared = new_rows.filter(row => has_id(old_rows, row.id))
@@ -81,6 +93,7 @@ fn model(old_rows: [Row], new_rows: [Row]) -> Comparison<Int> {
     entrants: model_unshared(new_rows, old_rows),
     dropouts: model_unshared(old_rows, new_rows),
     pairs: model_pairs(old_shared, new_shared),
+    overlaps: model_overlaps(old_rows, new_rows),
   }
 }
 
@@ -142,4 +155,15 @@ test "tau is from -1 to 1, and the same both ways" (all_scores: List<Scores>) {
   tau = compare_rows(old_rows, new_rows).pairs.kendall_tau()
   expect tau == compare_rows(new_rows, old_rows).pairs.kendall_tau()
   if tau is some(value) { expect -1.0 <= value <= 1.0 }
+}
+
+test "the mean overlap is from 0 to 1, the same both ways, and 1 for equal lists" (
+  all_scores: List<Scores>,
+  decay: rankdiff.Decay,
+) {
+  (old_rows, new_rows) = lists_of(all_scores)
+  mean = compare_rows(old_rows, new_rows).mean_overlap(decay)
+  expect 0.0 <= mean <= 1.0
+  expect mean == compare_rows(new_rows, old_rows).mean_overlap(decay)
+  expect compare_rows(old_rows, old_rows).mean_overlap(decay) == 1.0
 }

@@ -1,0 +1,48 @@
+// Measures how much the tops of two lists have in common, at every depth.
+
+import ./counting
+import ./items { SharedItem }
+
+// A list's top is its items whose rank is `depth` or better. So a tie can make it larger than the
+// depth, and a short list can make it smaller.
+pub data Overlap { depth: Size, in_old: Size, in_new: Size, in_both: Size }
+
+// How much weight each depth has, compared with the one above it.
+pub type Decay = F64 where 0.0 <= it <= 1.0
+
+// The part of the two tops that they have in common, from 0 to 1. Where each has `depth` items,
+// that's `in_both / depth`.
+pub fn Overlap.fraction(self) -> F64 { F64(2 * @in_both) / F64(@in_old + @in_new) }
+
+// Returns the overlap at each depth, from 1 to the size of the longer list.
+pub fn at_every_depth<K: Key + Copy + Owned>(
+  old_ranks: [Size],
+  new_ranks: [Size],
+  shared: [SharedItem<K>],
+) -> List<Overlap> {
+  deepest = max(old_ranks.size, new_ranks.size)
+  in_old = counting.counts_by_depth(old_ranks, deepest)
+  in_new = counting.counts_by_depth(new_ranks, deepest)
+
+  // An item is in both tops once the depth reaches the worse of its two ranks.
+  in_both = counting.counts_by_depth(shared.map(item => max(item.old_rank, item.new_rank)), deepest)
+  List.filled_by(deepest, at => {
+    depth = at + 1
+    Overlap { depth, in_old: in_old[depth], in_new: in_new[depth], in_both: in_both[depth] }
+  })
+}
+
+pub fn weighted_mean(overlaps: [Overlap], decay: Decay) -> F64 {
+  // Only two empty lists have no depths, and they're the same.
+  if overlaps.is_empty() { return 1.0 }
+
+  // Both sums take the same steps, so that rounding can't take the mean past 1, or keep equal lists
+  // from reaching it.
+  var total = 0.0, total_weight = 0.0
+  for overlap in reverse overlaps {
+    total = total * decay + overlap.fraction()
+    total_weight = total_weight * decay + 1.0
+  }
+
+  total / total_weight
+}
