@@ -2,6 +2,7 @@
 
 pub module
 
+import ./src/cuts
 import ./src/items
 import ./src/overlap
 import ./src/pairs
@@ -27,6 +28,9 @@ pub data Comparison<K: Key + Copy + Owned> {
   pairs: PairCounts,
   // The overlap at each depth, from 1 to the size of the longer list.
   overlaps: List<Overlap>,
+  // Each n, from low to high, for which all of `shared[..n]` are ahead of all of `shared[n..]` in
+  // both lists. The two ends are left out.
+  cuts: List<Size>,
 }
 
 // The shared items whose rank among the shared items changed, in the new list's order.
@@ -79,6 +83,7 @@ fn compare_rankings<K: Key + Copy + Owned>(
   Comparison {
     pairs: pairs.count_pairs(shared, old_ranking.ranks.size),
     overlaps: overlap.at_every_depth(old_ranking.ranks, new_ranking.ranks, shared),
+    cuts: cuts.find_cuts(shared),
     shared,
     entrants: items.only_in(new_ranking, old_ranking),
     dropouts: items.only_in(old_ranking, new_ranking),

@@ -1,6 +1,7 @@
 // Checks the package against a slow model, which works from the scores alone and calls none of the
 // package's code.
 
+import random
 import rankdiff { Comparison, Overlap, PairCounts, SharedItem, UnsharedItem }
 
 // A higher score is better.
@@ -77,6 +78,19 @@ fn model_overlaps(old_rows: [Row], new_rows: [Row]) -> List<Overlap> {
   overlaps
 }
 
+fn model_cuts(old_shared: [Row], new_shared: [Row]) -> List<Size> {
+  var cuts = List<Size>()
+  for cut in 1..new_shared.size {
+    is_uncrossed = new_shared[..cut].all(above => new_shared[cut..].all(below => {
+      above.score > below.score and score_in(old_shared, above.id) > score_in(old_shared, below.id)
+    }))
+
+    if is_uncrossed { cuts.push(cut) }
+  }
+
+  cuts
+}
+
 fn model(old_rows: [Row], new_rows: [Row]) -> Comparison<Int> {
   old_shared = old_rows.filter(row => has_id(new_rows, row.id))
   new_shared = new_rows.filter(row => has_id(old_rows, row.id))
@@ -94,6 +108,7 @@ fn model(old_rows: [Row], new_rows: [Row]) -> Comparison<Int> {
     dropouts: model_unshared(old_rows, new_rows),
     pairs: model_pairs(old_shared, new_shared),
     overlaps: model_overlaps(old_rows, new_rows),
+    cuts: model_cuts(old_shared, new_shared),
   }
 }
 
@@ -113,6 +128,22 @@ test "every two rankings of up to three items agree with the model" {
       }
     }
   }
+}
+
+// Generated lists seldom have long runs of distinct ranks, or many cuts.
+test "long lists that were lightly shuffled agree with the model" {
+  var rng = random.new(each(1, 2, 3)), old_rows = List<Row>(), new_rows = List<Row>()
+  for id in 0..150 {
+    score = id + rng.below(3)
+    if rng.below(10) > 0 { old_rows.push(Row { id, score }) }
+    if rng.below(10) > 0 { new_rows.push(Row { id, score: score + rng.below(4) }) }
+  }
+
+  old_rows.sort_by(row => -row.score)
+  new_rows.sort_by(row => -row.score)
+  change = compare_rows(old_rows, new_rows)
+  expect change == model(old_rows, new_rows)
+  expect change.cuts.size > 10 and change.pairs.reversed > 10
 }
 
 test "lists without ties agree with the model" (all_scores: List<Scores>) {
