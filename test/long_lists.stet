@@ -1,0 +1,40 @@
+// Compares lists of a million items, in orders whose answers are known. Visiting each of their 500
+// billion pairs would take far longer than a script is given.
+
+import rankdiff { PairCounts }
+
+const size = 1_000_000
+const all_pairs = size * (size - 1) / 2
+
+fn check(holds: Bool, what: Str) {
+  if not holds { panic("wrong answer for {what}") }
+}
+
+fn check_reversed(ids: [Int]) {
+  change = rankdiff.compare(ids, ids.reversed(), id => "page {id}")
+  check(change.pairs == PairCounts { reversed: all_pairs }, "the pairs of reversed lists")
+  check(change.pairs.kendall_tau() == -1.0, "the tau of reversed lists")
+  check(change.shared[0].movement() == size - 1, "the movement in reversed lists")
+  check(change.overlaps[size / 2].in_both == 2, "the overlap of reversed lists")
+  check(change.cuts.is_empty(), "the cuts of reversed lists")
+}
+
+fn check_arrival(ids: [Int]) {
+  change = rankdiff.compare(ids[1..], ids, id => id)
+  check(change.moved().is_empty(), "the movement after an arrival")
+  check(change.displaced().size == size - 1, "the displacement after an arrival")
+  check(change.cuts.size == size - 2, "the cuts after an arrival")
+}
+
+fn check_one_tie(ids: [Int]) {
+  change = rankdiff.compare_with_ties(ids, ids.reversed(), id => id, _ => 0)
+  check(change.pairs == PairCounts { tied_in_both: all_pairs }, "the pairs of one long tie")
+  check(change.mean_overlap(decay: 0.9) == 1.0, "the overlap of one long tie")
+}
+
+fn main() {
+  ids = List.filled_by(size, id => id)
+  check_reversed(ids)
+  check_arrival(ids)
+  check_one_tie(ids)
+}
