@@ -1,27 +1,50 @@
 // Counts the ranks that have been added below any limit, in logarithmic time. It's a Fenwick tree.
 
-// Node n counts the ranks from `first_covered(n)` to n.
-pub type Tally { nodes: List<Size> }
+pub type Tally { nodes: List<Size>, pub readonly added: ProofOnly<List<Size>> }
+  claim every node in 0..@nodes.size { @nodes[node] == @added.count(rank => covers(node, rank)) }
+
+spec fn covers(node: Size, rank: Int) -> Bool { first_covered(node) <= rank <= node }
 
 // Makes an empty tally for ranks from 0 to `deepest`.
-pub fn Tally.new(deepest: Size) -> Tally { Tally { nodes: List.filled(deepest + 1, Size(0)) } }
+pub fn Tally.new(deepest: Size) -> Tally {
+  claim result.added.is_empty()
+
+  Tally { nodes: List.filled(deepest + 1, Size(0)), added: proof_only([]) }
+}
 
 pub fn Tally.add(edit self, rank: Size) {
   require rank < @nodes.size
+  claim @added == old @added + [rank]
 
   var node = rank
   while node < @nodes.size {
+    invariant covers(node, rank) and @nodes.size == old @nodes.size
+    invariant every other in 0..@nodes.size {
+      @nodes[other] == (old @nodes)[other] + Int(other < node and covers(other, rank))
+    }
+
+    prove every other in node + 1..next_covering(node) { not covers(other, rank) } by {
+      none_is_skipped(node, other)
+    }
+
     @nodes[node] += 1
     node = next_covering(node)
   }
+
+  @added = proof_only(@added + [rank])
 }
 
 // Returns how many of the ranks that were added are less than `limit`.
 pub fn Tally.count_below(self, limit: Size) -> Size {
   require limit <= @nodes.size
+  claim result == @added.count(rank => rank < limit)
 
   var count: Size = 0, end = limit
   while end > 0 {
+    invariant count + @added.count(rank => rank < end) == @added.count(rank => rank < limit)
+    decreases end
+
+    proof node_counts_its_range(@added, end - 1)
     count += @nodes[end - 1]
     end = first_covered(end - 1)
   }
@@ -30,10 +53,28 @@ pub fn Tally.count_below(self, limit: Size) -> Size {
 }
 
 // Clears the run of 1 bits at the low end.
-fn first_covered(node: Int) -> Int { node & (node + 1) }
+fn first_covered(node: Size) -> Size {
+  claim result <= node
+
+  node & (node + 1)
+}
 
 // The next node that covers all that this one does. It sets the lowest 0 bit.
-fn next_covering(node: Int) -> Int { node | (node + 1) }
+fn next_covering(node: Size) -> Size {
+  claim result > node and first_covered(result) <= first_covered(node)
+
+  node | (node + 1)
+}
+
+proof fn none_is_skipped(node: Size, other: Size) {
+  require node < other < node | (node + 1)
+  claim first_covered(other) > node
+}
+
+proof fn node_counts_its_range(ranks: [Size], node: Size) {
+  claim ranks.count(rank => rank < first_covered(node)) + ranks.count(rank => covers(node, rank))
+    == ranks.count(rank => rank < node + 1)
+}
 
 test "a tally counts as a plain list does" (ranks: List<u8>) {
   var tally = Tally.new(255)
