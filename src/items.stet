@@ -25,6 +25,14 @@ pub fn SharedItem.movement(self) -> Int { @old_shared_rank - @new_shared_rank }
 // displacement add up to `old_rank - new_rank`.
 pub fn SharedItem.displacement(self) -> Int { @old_rank - @new_rank - @movement() }
 
+pub spec fn is_in_new_order<K: Key + Copy + Owned>(shared: [SharedItem<K>]) -> Bool {
+  every j in 0..shared.size {
+    every i in 0..j {
+      shared[i].new_index < shared[j].new_index and shared[i].new_rank <= shared[j].new_rank
+    }
+  }
+}
+
 // Returns the items of `own` that `other` lacks, in their order.
 pub fn only_in<K: Key + Copy + Owned>(own: Ranking<K>, other: Ranking<K>) -> List<UnsharedItem<K>> {
   var items = List<UnsharedItem<K>>()
@@ -41,6 +49,8 @@ pub fn in_both<K: Key + Copy + Owned>(
   old_ranking: Ranking<K>,
   new_ranking: Ranking<K>,
 ) -> List<SharedItem<K>> {
+  claim is_in_new_order(result)
+
   matches = match_keys(old_ranking.keys, new_ranking.keys)
   old_ranks = matches.map(found => old_ranking.ranks[found.old_index])
   new_ranks = matches.map(found => new_ranking.ranks[found.new_index])
@@ -60,8 +70,14 @@ pub fn in_both<K: Key + Copy + Owned>(
 data Match { old_index: Size, new_index: Size }
 
 fn match_keys<K: Key + Copy + Owned>(old_keys: Set<K>, new_keys: Set<K>) -> List<Match> {
+  claim every j in 0..result.size {
+    every i in 0..j { result[i].new_index < result[j].new_index }
+  }
+
   var matches = List<Match>()
   for new_index in 0..new_keys.size {
+    invariant every found in matches { found.new_index < new_index }
+
     old_index = old_keys.position(new_keys.key_at(new_index)) else continue
     matches.push(Match { old_index, new_index })
   }

@@ -1,5 +1,7 @@
 // Counts the pairs of shared items that kept, reversed or tied their order, in O(n log n) time.
 
+part pairs_lemmas
+
 import ./items { SharedItem }
 import ./tally { Tally }
 
@@ -28,14 +30,80 @@ pub fn PairCounts.kendall_tau(self) -> F64? {
   F64(@agreeing - @reversed) / (F64(ordered_in_old) * F64(ordered_in_new)).sqrt()
 }
 
-// The items have to be in the new list's order, and `old_size` is the size of the old list.
+type PairKind = agreeing | reversed | tied_in_old_only | tied_in_new_only | tied_in_both
+
+spec fn kind_of<K: Key + Copy + Owned>(a: SharedItem<K>, b: SharedItem<K>) -> PairKind {
+  if a.old_rank == b.old_rank {
+    if a.new_rank == b.new_rank { :tied_in_both } else { :tied_in_old_only }
+  } else if a.new_rank == b.new_rank {
+    :tied_in_new_only
+  } else if (a.old_rank < b.old_rank) == (a.new_rank < b.new_rank) {
+    :agreeing
+  } else {
+    :reversed
+  }
+}
+
+// Counts the slow way, by visiting each pair.
+spec fn pairs_of_kind<K: Key + Copy + Owned>(shared: [SharedItem<K>], kind: PairKind) -> Int {
+  last = shared.last() else return 0
+  earlier = shared[..shared.size - 1]
+  pairs_of_kind(earlier, kind) + pairs_with(last, earlier, kind)
+}
+
+spec fn pairs_with<K: Key + Copy + Owned>(
+  item: SharedItem<K>,
+  others: [SharedItem<K>],
+  kind: PairKind,
+) -> Int {
+  others.count(other => kind_of(other, item) == kind)
+}
+
+pub spec fn are_counts_of<K: Key + Copy + Owned>(
+  pairs: PairCounts,
+  shared: [SharedItem<K>],
+) -> Bool {
+  pairs.agreeing == pairs_of_kind(shared, :agreeing)
+    and pairs.reversed == pairs_of_kind(shared, :reversed)
+    and pairs.tied_in_old_only == pairs_of_kind(shared, :tied_in_old_only)
+    and pairs.tied_in_new_only == pairs_of_kind(shared, :tied_in_new_only)
+    and pairs.tied_in_both == pairs_of_kind(shared, :tied_in_both)
+}
+
+pub spec fn sum_of(pairs: PairCounts) -> Int {
+  pairs.agreeing
+    + pairs.reversed
+    + pairs.tied_in_old_only
+    + pairs.tied_in_new_only
+    + pairs.tied_in_both
+}
+
+// `old_size` is the size of the old list.
 pub fn count_pairs<K: Key + Copy + Owned>(shared: [SharedItem<K>], old_size: Size) -> PairCounts {
+  proved require items.is_in_new_order(shared)
+  claim are_counts_of(result, shared)
+  claim 2 * sum_of(result) == shared.size * (shared.size - 1)
+
   // Each item is paired with all the earlier ones at once. Of those, the first `ahead` are ahead of
   // it in the new list, and the tally has their old ranks. The rest tie with it in the new list.
   var pairs = PairCounts {}, tally = Tally.new(old_size), ahead: Size = 0
   var earlier_by_old_rank = List.filled(old_size + 1, Size(0))
   for at, item in shared {
+    invariant are_counts_of(pairs, shared[..at])
+    invariant 2 * sum_of(pairs) == at * (at - 1)
+    invariant ahead <= at and tally.added == shared[..ahead].map(other => other.old_rank)
+    invariant every i in 0..ahead {
+      every j in at..shared.size { shared[i].new_rank < shared[j].new_rank }
+    }
+
+    invariant every rank, count in earlier_by_old_rank {
+      count == with_old_rank(shared[..at], rank)
+    }
+
     while shared[ahead].new_rank < item.new_rank {
+      invariant ahead <= at and tally.added == shared[..ahead].map(other => other.old_rank)
+      invariant every i in 0..ahead { shared[i].new_rank < item.new_rank }
+
       tally.add(shared[ahead].old_rank)
       ahead += 1
     }
@@ -43,6 +111,9 @@ pub fn count_pairs<K: Key + Copy + Owned>(shared: [SharedItem<K>], old_size: Siz
     agreeing = tally.count_below(item.old_rank)
     tied_in_old_only = tally.count_below(item.old_rank + 1) - agreeing
     tied_in_both = earlier_by_old_rank[item.old_rank] - tied_in_old_only
+    proof pairs_with_ahead(item, shared[..ahead])
+    proof pairs_with_level(item, shared[ahead..at])
+    proof pairs_with_next(shared, ahead, at)
     pairs.agreeing += agreeing
     pairs.reversed += ahead - agreeing - tied_in_old_only
     pairs.tied_in_old_only += tied_in_old_only

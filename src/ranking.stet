@@ -33,6 +33,14 @@ pub type Ranking<K: Key + Copy + Owned> {
   pub readonly keys: Set<K>,
   pub readonly ranks: List<Size>,
 }
+  claim @ranks.size == @keys.size and are_ranks(@ranks)
+
+// Ranks count from 1, and never get better down a list.
+spec fn are_ranks(ranks: [Size]) -> Bool {
+  every j in 0..ranks.size {
+    1 <= ranks[j] <= j + 1 and every i in 0..j { ranks[i] <= ranks[j] }
+  }
+}
 
 // Ranks the keys in the order given, from 1.
 pub fn untied<K: Key + Copy + Owned>(side: Side, keys: [K]) -> Ranking<K> fails DuplicateKey {
@@ -54,8 +62,12 @@ pub fn tied_by_score<K: Key + Copy + Owned, S: Ordered>(
 // The scores may rise or fall, but not both. Otherwise an arrival could land between two equal
 // scores, and break a tie between items that hadn't changed.
 fn ranks_of_scores<S: Ordered>(side: Side, scores: [S]) -> List<Size> fails UnsortedScores {
+  claim if succeeds { result.size == scores.size and are_ranks(result) }
+
   var ranks = List<Size>(), has_risen = false, has_fallen = false
   for index, score in scores {
+    invariant ranks.size == index and are_ranks(ranks)
+
     if index > 0 {
       previous = scores[index - 1]
       if score == previous {

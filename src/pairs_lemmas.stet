@@ -1,0 +1,51 @@
+// The lemmas that show `count_pairs` to be right.
+
+part of pairs
+
+spec fn with_old_rank<K: Key + Copy + Owned>(shared: [SharedItem<K>], rank: Int) -> Int {
+  shared.count(item => item.old_rank == rank)
+}
+
+// The item at `at` adds its pairs with the earlier ones, which can be split anywhere.
+proof fn pairs_with_next<K: Key + Copy + Owned>(shared: [SharedItem<K>], split: Int, at: Int) {
+  require 0 <= split <= at < shared.size
+
+  spec item = shared[at]
+  claim every kind: PairKind {
+    pairs_of_kind(shared[..at + 1], kind)
+      == pairs_of_kind(shared[..at], kind)
+        + pairs_with(item, shared[..split], kind)
+        + pairs_with(item, shared[split..at], kind)
+  }
+
+  claim with_old_rank(shared[..at], item.old_rank)
+    == with_old_rank(shared[..split], item.old_rank)
+      + with_old_rank(shared[split..at], item.old_rank)
+}
+
+// The pairs that an item makes with those that are ahead of it in the new list.
+proof fn pairs_with_ahead<K: Key + Copy + Owned>(item: SharedItem<K>, others: [SharedItem<K>]) {
+  require every other in others { other.new_rank < item.new_rank }
+
+  spec old_ranks = others.map(other => other.old_rank)
+  spec better = old_ranks.count(rank => rank < item.old_rank)
+  spec equal = with_old_rank(others, item.old_rank)
+  claim old_ranks.count(rank => rank < item.old_rank + 1) == better + equal
+  claim pairs_with(item, others, :agreeing) == better
+  claim pairs_with(item, others, :reversed) == others.size - better - equal
+  claim pairs_with(item, others, :tied_in_old_only) == equal
+  claim pairs_with(item, others, :tied_in_new_only) == 0
+  claim pairs_with(item, others, :tied_in_both) == 0
+}
+
+// The pairs that an item makes with those that it ties with in the new list.
+proof fn pairs_with_level<K: Key + Copy + Owned>(item: SharedItem<K>, others: [SharedItem<K>]) {
+  require every other in others { other.new_rank == item.new_rank }
+
+  spec equal = with_old_rank(others, item.old_rank)
+  claim pairs_with(item, others, :agreeing) == 0
+  claim pairs_with(item, others, :reversed) == 0
+  claim pairs_with(item, others, :tied_in_old_only) == 0
+  claim pairs_with(item, others, :tied_in_new_only) == others.size - equal
+  claim pairs_with(item, others, :tied_in_both) == equal
+}
