@@ -1,16 +1,41 @@
 // Counts ranks in linear time.
 
+pub spec fn count_within(ranks: [Size], depth: Int) -> Int { ranks.count(rank => rank <= depth) }
+
+spec fn count_at(ranks: [Size], depth: Int) -> Int { ranks.count(rank => rank == depth) }
+
 // Returns, for each depth from 0 to `deepest`, how many of the ranks are at that depth or above it.
 pub fn counts_by_depth(ranks: [Size], deepest: Size) -> List<Size> {
+  claim result.size == deepest + 1
+  claim every depth, count in result { count == count_within(ranks, depth) }
+
   var counts = List.filled(deepest + 1, Size(0))
-  for rank in ranks { counts[rank] += 1 }
-  for depth in 1..deepest + 1 { counts[depth] += counts[depth - 1] }
+  for at, rank in ranks {
+    invariant counts.size == deepest + 1
+    invariant every depth, count in counts { count == count_at(ranks[..at], depth) }
+
+    counts[rank] += 1
+  }
+
+  for depth in 1..deepest + 1 {
+    invariant counts.size == deepest + 1
+    invariant every other, count in counts {
+      count == if other < depth { count_within(ranks, other) } else { count_at(ranks, other) }
+    }
+
+    prove count_within(ranks, depth) == count_within(ranks, depth - 1) + count_at(ranks, depth)
+    counts[depth] += counts[depth - 1]
+  }
+
   counts
 }
 
 // Ranks some of a list's items among themselves, given their ranks in the whole list. So 7, 2, 5, 5
 // becomes 4, 1, 2, 2.
 pub fn close_gaps(ranks: [Size], deepest: Size) -> List<Size> {
+  claim result.size == ranks.size
+  claim every at, rank in ranks { result[at] == 1 + count_within(ranks, rank - 1) }
+
   counts = counts_by_depth(ranks, deepest)
   ranks.map(rank => counts[rank - 1] + 1)
 }

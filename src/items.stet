@@ -33,10 +33,75 @@ pub spec fn is_in_new_order<K: Key + Copy + Owned>(shared: [SharedItem<K>]) -> B
   }
 }
 
+// These are just the items of `own` that `other` lacks, once each and in their order.
+pub spec fn are_only_in<K: Key + Copy + Owned>(
+  items: [UnsharedItem<K>],
+  own: Ranking<K>,
+  other: Ranking<K>,
+) -> Bool {
+  (every item in items {
+    own.has_item(item.key, item.index, item.rank) and not other.keys.has(item.key)
+  })
+    and (every key in own.keys {
+      other.keys.has(key) or any item in items { item.key == key }
+    })
+    and every j in 0..items.size {
+      every i in 0..j { items[i].index < items[j].index }
+    }
+}
+
+// These are just the items that both rankings have, once each and in the new one's order.
+pub spec fn are_in_both<K: Key + Copy + Owned>(
+  shared: [SharedItem<K>],
+  old_ranking: Ranking<K>,
+  new_ranking: Ranking<K>,
+) -> Bool {
+  (every item in shared {
+    old_ranking.has_item(item.key, item.old_index, item.old_rank)
+      and new_ranking.has_item(item.key, item.new_index, item.new_rank)
+  })
+    and (every key in new_ranking.keys {
+      not old_ranking.keys.has(key) or any item in shared { item.key == key }
+    })
+    and is_in_new_order(shared)
+}
+
+pub spec fn count_ahead_in_old<K: Key + Copy + Owned>(shared: [SharedItem<K>], rank: Int) -> Int {
+  shared.count(other => other.old_rank < rank)
+}
+
+pub spec fn count_ahead_in_new<K: Key + Copy + Owned>(shared: [SharedItem<K>], rank: Int) -> Int {
+  shared.count(other => other.new_rank < rank)
+}
+
+// Each shared rank is one more than the number of shared items that are ahead in that list.
+pub spec fn has_shared_ranks<K: Key + Copy + Owned>(shared: [SharedItem<K>]) -> Bool {
+  every item in shared {
+    item.old_shared_rank == 1 + count_ahead_in_old(shared, item.old_rank)
+      and item.new_shared_rank == 1 + count_ahead_in_new(shared, item.new_rank)
+  }
+}
+
 // Returns the items of `own` that `other` lacks, in their order.
 pub fn only_in<K: Key + Copy + Owned>(own: Ranking<K>, other: Ranking<K>) -> List<UnsharedItem<K>> {
+  claim are_only_in(result, own, other)
+
   var items = List<UnsharedItem<K>>()
   for index, rank in own.ranks {
+    invariant every item in items {
+      item.index < index
+        and own.has_item(item.key, item.index, item.rank)
+        and not other.keys.has(item.key)
+    }
+
+    invariant every i in 0..index {
+      other.keys.has(own.keys.key_at(i)) or any item in items { item.index == i }
+    }
+
+    invariant every j in 0..items.size {
+      every i in 0..j { items[i].index < items[j].index }
+    }
+
     key = own.keys.key_at(index)
     if not other.keys.has(key) { items.push(UnsharedItem { key, index, rank }) }
   }
@@ -49,14 +114,15 @@ pub fn in_both<K: Key + Copy + Owned>(
   old_ranking: Ranking<K>,
   new_ranking: Ranking<K>,
 ) -> List<SharedItem<K>> {
-  claim is_in_new_order(result)
+  claim are_in_both(result, old_ranking, new_ranking)
+  claim has_shared_ranks(result)
 
   matches = match_keys(old_ranking.keys, new_ranking.keys)
   old_ranks = matches.map(found => old_ranking.ranks[found.old_index])
   new_ranks = matches.map(found => new_ranking.ranks[found.new_index])
   old_shared_ranks = counting.close_gaps(old_ranks, old_ranking.ranks.size)
   new_shared_ranks = counting.close_gaps(new_ranks, new_ranking.ranks.size)
-  List.filled_by(matches.size, at => SharedItem {
+  shared = List.filled_by(matches.size, at => SharedItem<K> {
     key: new_ranking.keys.key_at(matches[at].new_index),
     old_index: matches[at].old_index,
     new_index: matches[at].new_index,
@@ -65,18 +131,46 @@ pub fn in_both<K: Key + Copy + Owned>(
     old_shared_rank: old_shared_ranks[at],
     new_shared_rank: new_shared_ranks[at],
   })
+
+  prove old_ranks == shared.map(item => item.old_rank)
+  prove new_ranks == shared.map(item => item.new_rank)
+  prove every item in shared {
+    counting.count_within(old_ranks, item.old_rank - 1) == count_ahead_in_old(shared, item.old_rank)
+  }
+
+  prove every item in shared {
+    counting.count_within(new_ranks, item.new_rank - 1) == count_ahead_in_new(shared, item.new_rank)
+  }
+
+  shared
 }
 
 data Match { old_index: Size, new_index: Size }
 
+spec fn is_match<K: Key + Copy + Owned>(found: Match, old_keys: Set<K>, new_keys: Set<K>) -> Bool {
+  found.new_index < new_keys.size
+    and old_keys.position(new_keys.key_at(found.new_index)) == found.old_index
+}
+
 fn match_keys<K: Key + Copy + Owned>(old_keys: Set<K>, new_keys: Set<K>) -> List<Match> {
+  claim every found in result { is_match(found, old_keys, new_keys) }
+  claim every i in 0..new_keys.size {
+    not old_keys.has(new_keys.key_at(i)) or any found in result { found.new_index == i }
+  }
+
   claim every j in 0..result.size {
     every i in 0..j { result[i].new_index < result[j].new_index }
   }
 
   var matches = List<Match>()
   for new_index in 0..new_keys.size {
-    invariant every found in matches { found.new_index < new_index }
+    invariant every found in matches {
+      found.new_index < new_index and is_match(found, old_keys, new_keys)
+    }
+
+    invariant every i in 0..new_index {
+      not old_keys.has(new_keys.key_at(i)) or any found in matches { found.new_index == i }
+    }
 
     old_index = old_keys.position(new_keys.key_at(new_index)) else continue
     matches.push(Match { old_index, new_index })

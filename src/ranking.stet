@@ -35,6 +35,10 @@ pub type Ranking<K: Key + Copy + Owned> {
 }
   claim @ranks.size == @keys.size and are_ranks(@ranks)
 
+pub spec fn Ranking.has_item(self, key: K, index: Int, rank: Int) -> Bool {
+  0 <= index < @ranks.size and @keys.position(key) == index and @ranks[index] == rank
+}
+
 // Ranks count from 1, and never get better down a list.
 spec fn are_ranks(ranks: [Size]) -> Bool {
   every j in 0..ranks.size {
