@@ -2,24 +2,73 @@
 
 import ./items { SharedItem }
 
-// Returns each n for which the first n items are ahead of all the others in both lists, apart from
-// the two ends. The items have to be in the new list's order.
+// The first `cut` items are ahead of all the others, in both lists.
+spec fn is_uncrossed<K: Key + Copy + Owned>(shared: [SharedItem<K>], cut: Int) -> Bool {
+  0 < cut < shared.size and every above in 0..cut {
+    every below in cut..shared.size {
+      shared[above].old_rank < shared[below].old_rank
+        and shared[above].new_rank < shared[below].new_rank
+    }
+  }
+}
+
+pub spec fn are_cuts_of<K: Key + Copy + Owned>(cuts: [Size], shared: [SharedItem<K>]) -> Bool {
+  (every cut in cuts { is_uncrossed(shared, cut) })
+    and (every cut in 1..shared.size {
+      if is_uncrossed(shared, cut) { cuts.has(cut) }
+    })
+    and every at in 1..cuts.size { cuts[at - 1] < cuts[at] }
+}
+
 pub fn find_cuts<K: Key + Copy + Owned>(shared: [SharedItem<K>]) -> List<Size> {
+  proved require items.is_in_new_order(shared)
+  claim are_cuts_of(result, shared)
+
   best_below = best_old_rank_from(shared)
   var cuts = List<Size>(), worst_above: Size = 0
   for cut in 1..shared.size {
-    worst_above = max(worst_above, shared[cut - 1].old_rank)
-    if worst_above < best_below[cut] and shared[cut - 1].new_rank < shared[cut].new_rank {
-      cuts.push(cut)
+    invariant every at in 0..cut - 1 { shared[at].old_rank <= worst_above }
+    invariant worst_above == 0 or any at in 0..cut - 1 { shared[at].old_rank == worst_above }
+    invariant every found in cuts { found < cut and is_uncrossed(shared, found) }
+    invariant every earlier in 1..cut {
+      if is_uncrossed(shared, earlier) { cuts.has(earlier) }
     }
+
+    invariant every at in 1..cuts.size { cuts[at - 1] < cuts[at] }
+
+    worst_above = max(worst_above, shared[cut - 1].old_rank)
+    is_cut = worst_above < best_below[cut] and shared[cut - 1].new_rank < shared[cut].new_rank
+    prove is_best_from(shared, cut, best_below[cut])
+    prove is_cut == is_uncrossed(shared, cut)
+    if is_cut { cuts.push(cut) }
   }
 
   cuts
 }
 
+spec fn is_best_from<K: Key + Copy + Owned>(
+  shared: [SharedItem<K>],
+  from: Size,
+  rank: Int,
+) -> Bool {
+  (every at in from..shared.size { rank <= shared[at].old_rank })
+    and any at in from..shared.size { rank == shared[at].old_rank }
+}
+
 // Returns, for each position, the best old rank from there to the end.
 fn best_old_rank_from<K: Key + Copy + Owned>(shared: [SharedItem<K>]) -> List<Size> {
+  claim result.size == shared.size
+  claim every from, rank in result { is_best_from(shared, from, rank) }
+
   var best = shared.map(item => item.old_rank)
-  for at in reverse 1..best.size { best[at - 1] = min(best[at - 1], best[at]) }
+  for at in reverse 1..best.size {
+    invariant best.size == shared.size
+    invariant every from, rank in best {
+      if from < at - 1 { rank == shared[from].old_rank } else { is_best_from(shared, from, rank) }
+    }
+
+    best[at - 1] = min(best[at - 1], best[at])
+  }
+
   best
 }

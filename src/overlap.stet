@@ -14,18 +14,44 @@ pub type Decay = F64 where 0.0 <= it <= 1.0
 // that's `in_both / depth`.
 pub fn Overlap.fraction(self) -> F64 { F64(2 * @in_both) / F64(@in_old + @in_new) }
 
+// There's an overlap for each depth, which counts the items whose ranks are within that depth.
+pub spec fn are_overlaps_of<K: Key + Copy + Owned>(
+  overlaps: [Overlap],
+  old_ranks: [Size],
+  new_ranks: [Size],
+  shared: [SharedItem<K>],
+) -> Bool {
+  overlaps.size == max(old_ranks.size, new_ranks.size) and every at, top in overlaps {
+    top.depth == at + 1
+      and top.in_old == counting.count_within(old_ranks, top.depth)
+      and top.in_new == counting.count_within(new_ranks, top.depth)
+      and top.in_both == count_in_both_tops(shared, top.depth)
+  }
+}
+
+spec fn count_in_both_tops<K: Key + Copy + Owned>(shared: [SharedItem<K>], depth: Int) -> Int {
+  shared.count(item => item.old_rank <= depth and item.new_rank <= depth)
+}
+
 // Returns the overlap at each depth, from 1 to the size of the longer list.
 pub fn at_every_depth<K: Key + Copy + Owned>(
   old_ranks: [Size],
   new_ranks: [Size],
   shared: [SharedItem<K>],
 ) -> List<Overlap> {
+  claim are_overlaps_of(result, old_ranks, new_ranks, shared)
+
   deepest = max(old_ranks.size, new_ranks.size)
   in_old = counting.counts_by_depth(old_ranks, deepest)
   in_new = counting.counts_by_depth(new_ranks, deepest)
 
   // An item is in both tops once the depth reaches the worse of its two ranks.
-  in_both = counting.counts_by_depth(shared.map(item => max(item.old_rank, item.new_rank)), deepest)
+  worse_ranks: List<Size> = shared.map(item => max(item.old_rank, item.new_rank))
+  in_both = counting.counts_by_depth(worse_ranks, deepest)
+  prove every depth in 0..deepest + 1 {
+    counting.count_within(worse_ranks, depth) == count_in_both_tops(shared, depth)
+  }
+
   List.filled_by(deepest, at => {
     depth = at + 1
     Overlap { depth, in_old: in_old[depth], in_new: in_new[depth], in_both: in_both[depth] }
