@@ -55,6 +55,9 @@ pub fn compare<T, K: Key + Copy + Owned>(
   new_items: [T],
   key: fn(T) -> K,
 ) -> Comparison<K> fails DuplicateKey {
+  claim succeeds
+    == (ranking.are_distinct(old_items.map(key)) and ranking.are_distinct(new_items.map(key)))
+
   compare_rankings(
     ranking.untied(:old_list, old_items.map(key)),
     ranking.untied(:new_list, new_items.map(key)),
@@ -69,6 +72,12 @@ pub fn compare_with_ties<T, K: Key + Copy + Owned, S: Ordered>(
   key: fn(T) -> K,
   score: fn(T) -> S,
 ) -> Comparison<K> fails DuplicateKey | UnsortedScores {
+  claim succeeds
+    == (ranking.are_distinct(old_items.map(key))
+      and ranking.are_distinct(new_items.map(key))
+      and ranking.are_sorted(old_items.map(score))
+      and ranking.are_sorted(new_items.map(score)))
+
   compare_rankings(
     ranking.tied_by_score(:old_list, old_items.map(key), old_items.map(score)),
     ranking.tied_by_score(:new_list, new_items.map(key), new_items.map(score)),
@@ -79,6 +88,17 @@ fn compare_rankings<K: Key + Copy + Owned>(
   old_ranking: Ranking<K>,
   new_ranking: Ranking<K>,
 ) -> Comparison<K> {
+  claim items.are_in_both(result.shared, old_ranking, new_ranking)
+  claim items.are_only_in(result.entrants, new_ranking, old_ranking)
+  claim items.are_only_in(result.dropouts, old_ranking, new_ranking)
+  claim items.has_shared_ranks(result.shared)
+  claim pairs.are_counts_of(result.pairs, result.shared)
+  claim overlap.are_overlaps_of(
+    result.overlaps, old_ranking.ranks, new_ranking.ranks, result.shared,
+  )
+  claim cuts.are_cuts_of(result.cuts, result.shared)
+  claim 2 * pairs.sum_of(result.pairs) == result.shared.size * (result.shared.size - 1)
+
   shared = items.in_both(old_ranking, new_ranking)
   Comparison {
     pairs: pairs.count_pairs(shared, old_ranking.ranks.size),

@@ -39,6 +39,38 @@ pub spec fn Ranking.has_item(self, key: K, index: Int, rank: Int) -> Bool {
   0 <= index < @ranks.size and @keys.position(key) == index and @ranks[index] == rank
 }
 
+pub spec fn Ranking.has_keys(self, keys: [K]) -> Bool { is_set_of(@keys, keys) }
+
+spec fn is_set_of<K: Key + Copy + Owned>(set: Set<K>, keys: [K]) -> Bool {
+  set.size == keys.size and every index, key in keys { set.key_at(index) == key }
+}
+
+pub spec fn are_distinct<K: Key + Copy + Owned>(keys: [K]) -> Bool {
+  every j in 0..keys.size {
+    every i in 0..j { keys[i] != keys[j] }
+  }
+}
+
+pub spec fn are_sorted<S: Ordered>(scores: [S]) -> Bool {
+  are_rising(scores) or are_falling(scores)
+}
+
+spec fn are_rising<S: Ordered>(scores: [S]) -> Bool {
+  every i in 1..scores.size { scores[i - 1] <= scores[i] }
+}
+
+spec fn are_falling<S: Ordered>(scores: [S]) -> Bool {
+  every i in 1..scores.size { scores[i - 1] >= scores[i] }
+}
+
+// Two items share a rank just if their scores are equal, and it's the place of the first such item.
+pub spec fn are_ranks_of<S: Ordered>(ranks: [Size], scores: [S]) -> Bool {
+  ranks.size == scores.size and are_ranks(ranks) and every j in 0..ranks.size {
+    (ranks[j] == j + 1 or (j > 0 and ranks[j] == ranks[j - 1]))
+      and every i in 0..j { (ranks[i] == ranks[j]) == (scores[i] == scores[j]) }
+  }
+}
+
 // Ranks count from 1, and never get better down a list.
 spec fn are_ranks(ranks: [Size]) -> Bool {
   every j in 0..ranks.size {
@@ -48,6 +80,11 @@ spec fn are_ranks(ranks: [Size]) -> Bool {
 
 // Ranks the keys in the order given, from 1.
 pub fn untied<K: Key + Copy + Owned>(side: Side, keys: [K]) -> Ranking<K> fails DuplicateKey {
+  claim succeeds == are_distinct(keys)
+  claim if succeeds {
+    result.has_keys(keys) and every index, rank in result.ranks { rank == index + 1 }
+  }
+
   Ranking { keys: distinct_keys(side, keys), ranks: List.filled_by(keys.size, index => index + 1) }
 }
 
@@ -59,6 +96,8 @@ pub fn tied_by_score<K: Key + Copy + Owned, S: Ordered>(
   scores: [S],
 ) -> Ranking<K> fails DuplicateKey | UnsortedScores {
   require keys.size == scores.size
+  claim succeeds == (are_distinct(keys) and are_sorted(scores))
+  claim if succeeds { result.has_keys(keys) and are_ranks_of(result.ranks, scores) }
 
   Ranking { keys: distinct_keys(side, keys), ranks: ranks_of_scores(side, scores) }
 }
@@ -66,11 +105,17 @@ pub fn tied_by_score<K: Key + Copy + Owned, S: Ordered>(
 // The scores may rise or fall, but not both. Otherwise an arrival could land between two equal
 // scores, and break a tie between items that hadn't changed.
 fn ranks_of_scores<S: Ordered>(side: Side, scores: [S]) -> List<Size> fails UnsortedScores {
-  claim if succeeds { result.size == scores.size and are_ranks(result) }
+  claim succeeds == are_sorted(scores)
+  claim if succeeds { are_ranks_of(result, scores) }
 
   var ranks = List<Size>(), has_risen = false, has_fallen = false
   for index, score in scores {
-    invariant ranks.size == index and are_ranks(ranks)
+    invariant are_ranks_of(ranks, scores[..index])
+    invariant has_risen == not are_falling(scores[..index])
+    invariant has_fallen == not are_rising(scores[..index])
+    invariant not (has_risen and has_fallen)
+    invariant every i in 0..index - 1 { has_fallen or scores[i] <= scores[index - 1] }
+    invariant every i in 0..index - 1 { has_risen or scores[i] >= scores[index - 1] }
 
     if index > 0 {
       previous = scores[index - 1]
@@ -93,9 +138,14 @@ fn ranks_of_scores<S: Ordered>(side: Side, scores: [S]) -> List<Size> fails Unso
 }
 
 fn distinct_keys<K: Key + Copy + Owned>(side: Side, keys: [K]) -> Set<K> fails DuplicateKey {
+  claim succeeds == are_distinct(keys)
+  claim if succeeds { is_set_of(result, keys) }
+
   var seen = Set<K>()
   seen.reserve(keys.size)
   for index, key in keys {
+    invariant is_set_of(seen, keys[..index]) and are_distinct(keys[..index])
+
     if seen.position(key) is some(first_index) {
       fail DuplicateKey { side, first_index, second_index: index }
     }
