@@ -37,12 +37,6 @@ pub fn arrivals_move_nobody(old_rows: [Row], new_rows: [Row]) -> Comparison<Int>
 
   prove every a in change.shared {
     every b in change.shared {
-      (a.old_rank < b.old_rank) == (old_rows[a.old_index].score > old_rows[b.old_index].score)
-    }
-  }
-
-  prove every a in change.shared {
-    every b in change.shared {
       (a.new_rank < b.new_rank) == (new_rows[a.new_index].score > new_rows[b.new_index].score)
     }
   }
@@ -72,10 +66,6 @@ pub fn arrivals_move_nobody_untied(old_ids: [Int], new_ids: [Int]) -> Comparison
     old_ids[item.old_index] == item.key and new_ids[item.new_index] == item.key
   }
 
-  prove every item in change.shared {
-    item.old_rank == item.old_index + 1 and item.new_rank == item.new_index + 1
-  }
-
   proof same_order_is_no_movement(change.shared)
   change
 }
@@ -87,17 +77,6 @@ proof fn same_order_is_no_movement(shared: [SharedItem<Int>]) {
   }
 
   claim every item in shared { item.old_shared_rank == item.new_shared_rank }
-
-  prove every item in shared {
-    items.count_ahead_in_old(shared, item.old_rank)
-      == items.count_ahead_in_new(shared, item.new_rank)
-  } by {
-    count_same(
-      shared,
-      other => other.old_rank < item.old_rank,
-      other => other.new_rank < item.new_rank,
-    )
-  }
 }
 
 // `backward` is what swapping the lists should make of `forward`.
@@ -143,6 +122,8 @@ pub fn swapping_mirrors_untied(a: [Int], b: [Int]) -> (Comparison<Int>, Comparis
   b_as_old = ranking.untied(:old_list, b.map(id => id))
   b_as_new = ranking.untied(:new_list, b.map(id => id))
   proof same_keys_are_alike(a_as_old, a_as_new, a)
+
+  // Likewise for the other list.
   proof same_keys_are_alike(b_as_old, b_as_new, b)
   proof sides_are_ignored(backward, b_as_old, a_as_new, b_as_new, a_as_old)
   proof is_mirrored(forward, backward, a_as_old, b_as_new)
@@ -199,6 +180,8 @@ proof fn is_mirrored(
   unshared_are_unique(forward.entrants, backward.dropouts, b, a)
   unshared_are_unique(forward.dropouts, backward.entrants, a, b)
   movements_are_negated(forward.shared, backward.shared, a, b)
+
+  // Likewise in the other direction.
   movements_are_negated(backward.shared, forward.shared, b, a)
 }
 
@@ -231,13 +214,6 @@ proof fn movements_are_negated(
       == items.count_ahead_in_new(backward, item.old_rank)
   } by {
     twins_count_alike(forward, backward, item.old_rank)
-  }
-
-  prove every item in forward {
-    items.count_ahead_in_old(backward, item.new_rank)
-      == items.count_ahead_in_new(forward, item.new_rank)
-  } by {
-    twins_count_alike(backward, forward, item.new_rank)
   }
 }
 

@@ -10,20 +10,13 @@ pub fn counts_by_depth(ranks: [Size], deepest: Size) -> List<Size> {
   claim every depth, count in result { count == count_within(ranks, depth) }
 
   var counts = List.filled(deepest + 1, Size(0))
-  for at, rank in ranks {
-    invariant counts.size == deepest + 1
-    invariant every depth, count in counts { count == count_at(ranks[..at], depth) }
-
-    counts[rank] += 1
-  }
+  for rank in ranks { counts[rank] += 1 }
 
   for depth in 1..deepest + 1 {
-    invariant counts.size == deepest + 1
     invariant every other, count in counts {
       count == if other < depth { count_within(ranks, other) } else { count_at(ranks, other) }
     }
 
-    prove count_within(ranks, depth) == count_within(ranks, depth - 1) + count_at(ranks, depth)
     counts[depth] += counts[depth - 1]
   }
 

@@ -30,16 +30,9 @@ pub fn find_cuts<K: Key + Copy + Owned>(shared: [SharedItem<K>]) -> List<Size> {
     invariant every at in 0..cut - 1 { shared[at].old_rank <= worst_above }
     invariant worst_above == 0 or any at in 0..cut - 1 { shared[at].old_rank == worst_above }
     invariant every found in cuts { found < cut and is_uncrossed(shared, found) }
-    invariant every earlier in 1..cut {
-      if is_uncrossed(shared, earlier) { cuts.has(earlier) }
-    }
-
-    invariant every at in 1..cuts.size { cuts[at - 1] < cuts[at] }
 
     worst_above = max(worst_above, shared[cut - 1].old_rank)
     is_cut = worst_above < best_below[cut] and shared[cut - 1].new_rank < shared[cut].new_rank
-    prove is_best_from(shared, cut, best_below[cut])
-    prove is_cut == is_uncrossed(shared, cut)
     if is_cut { cuts.push(cut) }
   }
 
@@ -62,7 +55,6 @@ fn best_old_rank_from<K: Key + Copy + Owned>(shared: [SharedItem<K>]) -> List<Si
 
   var best = shared.map(item => item.old_rank)
   for at in reverse 1..best.size {
-    invariant best.size == shared.size
     invariant every from, rank in best {
       if from < at - 1 { rank == shared[from].old_rank } else { is_best_from(shared, from, rank) }
     }

@@ -94,14 +94,6 @@ pub fn only_in<K: Key + Copy + Owned>(own: Ranking<K>, other: Ranking<K>) -> Lis
         and not other.keys.has(item.key)
     }
 
-    invariant every i in 0..index {
-      other.keys.has(own.keys.key_at(i)) or any item in items { item.index == i }
-    }
-
-    invariant every j in 0..items.size {
-      every i in 0..j { items[i].index < items[j].index }
-    }
-
     key = own.keys.key_at(index)
     if not other.keys.has(key) { items.push(UnsharedItem { key, index, rank }) }
   }
@@ -164,14 +156,6 @@ fn match_keys<K: Key + Copy + Owned>(old_keys: Set<K>, new_keys: Set<K>) -> List
 
   var matches = List<Match>()
   for new_index in 0..new_keys.size {
-    invariant every found in matches {
-      found.new_index < new_index and is_match(found, old_keys, new_keys)
-    }
-
-    invariant every i in 0..new_index {
-      not old_keys.has(new_keys.key_at(i)) or any found in matches { found.new_index == i }
-    }
-
     old_index = old_keys.position(new_keys.key_at(new_index)) else continue
     matches.push(Match { old_index, new_index })
   }

@@ -48,9 +48,6 @@ pub fn at_every_depth<K: Key + Copy + Owned>(
   // An item is in both tops once the depth reaches the worse of its two ranks.
   worse_ranks: List<Size> = shared.map(item => max(item.old_rank, item.new_rank))
   in_both = counting.counts_by_depth(worse_ranks, deepest)
-  prove every depth in 0..deepest + 1 {
-    counting.count_within(worse_ranks, depth) == count_in_both_tops(shared, depth)
-  }
 
   List.filled_by(deepest, at => {
     depth = at + 1

@@ -89,8 +89,8 @@ pub fn count_pairs<K: Key + Copy + Owned>(shared: [SharedItem<K>], old_size: Siz
   var pairs = PairCounts {}, tally = Tally.new(old_size), ahead: Size = 0
   var earlier_by_old_rank = List.filled(old_size + 1, Size(0))
   for at, item in shared {
+    // The pairs among the earlier items have all been counted.
     invariant are_counts_of(pairs, shared[..at])
-    invariant 2 * sum_of(pairs) == at * (at - 1)
     invariant ahead <= at and tally.added == shared[..ahead].map(other => other.old_rank)
     invariant every i in 0..ahead {
       every j in at..shared.size { shared[i].new_rank < shared[j].new_rank }
@@ -102,7 +102,6 @@ pub fn count_pairs<K: Key + Copy + Owned>(shared: [SharedItem<K>], old_size: Siz
 
     while shared[ahead].new_rank < item.new_rank {
       invariant ahead <= at and tally.added == shared[..ahead].map(other => other.old_rank)
-      invariant every i in 0..ahead { shared[i].new_rank < item.new_rank }
 
       tally.add(shared[ahead].old_rank)
       ahead += 1

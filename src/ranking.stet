@@ -113,9 +113,6 @@ fn ranks_of_scores<S: Ordered>(side: Side, scores: [S]) -> List<Size> fails Unso
     invariant are_ranks_of(ranks, scores[..index])
     invariant has_risen == not are_falling(scores[..index])
     invariant has_fallen == not are_rising(scores[..index])
-    invariant not (has_risen and has_fallen)
-    invariant every i in 0..index - 1 { has_fallen or scores[i] <= scores[index - 1] }
-    invariant every i in 0..index - 1 { has_risen or scores[i] >= scores[index - 1] }
 
     if index > 0 {
       previous = scores[index - 1]

@@ -23,9 +23,8 @@ pub fn Tally.add(edit self, rank: Size) {
       @nodes[other] == (old @nodes)[other] + Int(other < node and covers(other, rank))
     }
 
-    prove every other in node + 1..next_covering(node) { not covers(other, rank) } by {
-      none_is_skipped(node, other)
-    }
+    // The step skips no node that covers the rank.
+    prove every other in node + 1..next_covering(node) { not covers(other, rank) }
 
     @nodes[node] += 1
     node = next_covering(node)
@@ -44,7 +43,6 @@ pub fn Tally.count_below(self, limit: Size) -> Size {
     invariant count + @added.count(rank => rank < end) == @added.count(rank => rank < limit)
     decreases end
 
-    proof node_counts_its_range(@added, end - 1)
     count += @nodes[end - 1]
     end = first_covered(end - 1)
   }
@@ -64,16 +62,6 @@ fn next_covering(node: Size) -> Size {
   claim result > node and first_covered(result) <= first_covered(node)
 
   node | (node + 1)
-}
-
-proof fn none_is_skipped(node: Size, other: Size) {
-  require node < other < node | (node + 1)
-  claim first_covered(other) > node
-}
-
-proof fn node_counts_its_range(ranks: [Size], node: Size) {
-  claim ranks.count(rank => rank < first_covered(node)) + ranks.count(rank => covers(node, rank))
-    == ranks.count(rank => rank < node + 1)
 }
 
 test "a tally counts as a plain list does" (ranks: List<u8>) {
