@@ -11,6 +11,31 @@ fn compare_rows(old_rows: [Row], new_rows: [Row]) -> Comparison<Int> {
   rankdiff.compare_with_ties(old_rows, new_rows, row => row.id, row => row.score)
 }
 
+// Each row is reported under the right heading, with the index that it has in the caller's list.
+pub fn no_row_is_lost(old_rows: [Row], new_rows: [Row]) -> Comparison<Int> {
+  claim if succeeds {
+    every index, row in old_rows {
+      if new_rows.any(other => other.id == row.id) {
+        any item in result.shared { item.key == row.id and item.old_index == index }
+      } else {
+        any item in result.dropouts { item.key == row.id and item.index == index }
+      }
+    }
+  }
+
+  claim if succeeds {
+    every index, row in new_rows {
+      if old_rows.any(other => other.id == row.id) {
+        any item in result.shared { item.key == row.id and item.new_index == index }
+      } else {
+        any item in result.entrants { item.key == row.id and item.index == index }
+      }
+    }
+  }
+
+  compare_rows(old_rows, new_rows)
+}
+
 spec fn is_highest_first(rows: [Row]) -> Bool {
   every j in 0..rows.size {
     every i in 0..j { rows[i].score >= rows[j].score }
