@@ -12,3 +12,10 @@
 5. An arrival or a departure alone never counts as others moving.
 6. The overlap at each depth is what I'd get by comparing the two tops by hand.
 7. A cut point is reported exactly where nothing crossed.
+
+## Other rules
+- Scores tie only if they're exactly equal. To tie near ones, round them in the score function.
+- A NaN score is refused as unsorted, unless it's the list's only item.
+- One list's scores may rise while the other's fall. Scores are never compared across lists.
+- Two empty lists have no depths, and a mean overlap of 1.
+- The weighted mean divides by the weights of the depths that exist. It doesn't extrapolate past the lists' end, as rank-biased overlap does, since on a short list that gives the last depth the most weight.

@@ -1,2 +1,67 @@
 # rankdiff
-A Stet package that says how two rankings differ.
+A Stet package that says how two rankings differ. It copes with ties and missing items, and tells the items that really moved from those that were only displaced by arrivals and departures.
+
+Add it to a project with `stet add PATH_TO_THIS_FOLDER local/rankdiff`, and then:
+
+```stet
+import local/rankdiff
+
+data Hit { page: Text }
+
+fn main() {
+  old_hits = ["rye", "pita", "bagel", "naan"].map(page => Hit { page })
+  new_hits = ["roti", "rye", "bagel", "pita"].map(page => Hit { page })
+  change = rankdiff.compare(old_hits, new_hits, hit => hit.page)
+
+  for item in change.entrants { Console.print("{item.key} entered") }  // roti
+  for item in change.dropouts { Console.print("{item.key} dropped out") }  // naan
+  for item in change.displaced() { Console.print("{item.key} was only displaced") }  // rye
+  for item in change.moved() { Console.print("{item.key}: {item.movement()}") }  // bagel: 1, pita: -1
+  Console.print("{change.pairs.reversed} of {change.pairs.total()} pairs reversed")  // 1 of 3
+  Console.print("overlap {change.mean_overlap(decay: 0.9).to_fixed(2)}")  // 0.45
+}
+```
+
+demo/main.stet is a longer program, with ties.
+
+## Comparing
+| Call | Ties |
+|-|-|
+| `compare(old_items, new_items, key)` | There are none. |
+| `compare_with_ties(old_items, new_items, key, score)` | Items of one list tie if their scores are equal. |
+
+Each list has its best item first. Both calls fail with `DuplicateKey` if a list has a key twice. The second fails with `UnsortedScores` unless each list's scores only fall or only rise. Indexes count from 0 and ranks from 1, and tied items share a rank, as in 1, 2, 2, 4.
+
+A comparison takes O(n log n) time and O(n) memory.
+
+## The result
+| Part | What it is |
+|-|-|
+| `entrants`, `dropouts` | The items that only the new list has, or only the old. Each has a `key`, an `index` and a `rank`. |
+| `shared` | The items that both have, in the new order. Each has a `key`, and an old and a new index, rank and shared rank, such as `old_index` and `new_shared_rank`. |
+| `item.movement()` | The places that a shared item climbed among the shared items. It's negative for a fall, which includes being overtaken. |
+| `item.displacement()` | The rest of its climb, which is due to entrants and dropouts. |
+| `moved()`, `displaced()` | The shared items that have a movement, and those that have only a displacement. |
+| `pairs` | The pairs of shared items: `agreeing`, `reversed`, `tied()` and `total()`. Ties are split into `tied_in_old_only`, `tied_in_new_only` and `tied_in_both`. |
+| `pairs.kendall_tau()` | Kendall's tau-b, from -1 to 1. It's none if either list tells no two shared items apart. |
+| `overlaps` | For each `depth`, from 1 to the size of the longer list, how many items have that rank or better: `in_old`, `in_new` and `in_both`. `fraction()` is `2 * in_both / (in_old + in_new)`. |
+| `mean_overlap(decay)` | The mean of those fractions, from 0 to 1. Each depth weighs `decay` times the one above. The default of 1 weighs all alike, and 0.9 puts about two thirds of a long list's weight on the top ten. A decay outside 0 to 1 panics. |
+| `cuts` | Each n for which all of `shared[..n]` are ahead of all of `shared[n..]` in both lists. The two ends are left out. |
+
+## What's proved
+- A list is refused exactly when it has a key twice, or its scores aren't sorted. Items share a rank exactly when their scores are equal.
+- Every item is reported once, as shared, an entrant or a dropout, with its index and rank. Its shared rank is one more than the number of shared items ahead of it.
+- Each of the five pair counts is what visiting every pair would give, and they add up to all the pairs of shared items.
+- Swapping the lists swaps entrants with dropouts, and negates every movement.
+- Whatever arrives or leaves, every movement is 0 if the shared items kept their order, or with ties, kept their scores in lists that have the highest first.
+- The three counts of the overlap are right at every depth.
+- The cuts are exactly the points that nothing crossed.
+
+The proofs are checked for Int and Text keys, and Int and F64 scores. Those on swapping and arrivals, in proved.stet, are for Int keys and scores. They cover the calls that return: indexes and sums that aren't proved safe are checked at run time.
+
+## What's only tested
+- That a climb is the positive direction, `displacement`, `moved`, `displaced`, `tied`, `total`, and all that returns a float.
+- The side and the indexes that a failure names.
+- Speed, on lists of a million items.
+
+The tests also compare whole results with a slow model.
