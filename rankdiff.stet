@@ -8,8 +8,8 @@ import ./src/overlap
 import ./src/pairs
 import ./src/ranking { Ranking }
 
-pub type SharedItem<K: Key + Copy + Owned> = items.SharedItem<K>
-pub type UnsharedItem<K: Key + Copy + Owned> = items.UnsharedItem<K>
+pub type SharedItem<K: Key + Copy> = items.SharedItem<K>
+pub type UnsharedItem<K: Key + Copy> = items.UnsharedItem<K>
 pub type PairCounts = pairs.PairCounts
 pub type Overlap = overlap.Overlap
 pub type Decay = overlap.Decay
@@ -17,7 +17,7 @@ pub type Side = ranking.Side
 pub type DuplicateKey = ranking.DuplicateKey
 pub type UnsortedScores = ranking.UnsortedScores
 
-pub data Comparison<K: Key + Copy + Owned> {
+pub data Comparison<K: Key + Copy> {
   // The items that both lists have, in the new list's order.
   shared: List<SharedItem<K>>,
   // The items that only the new list has, in its order.
@@ -50,11 +50,8 @@ pub fn Comparison.mean_overlap(self, decay: Decay = 1.0) -> F64 {
 }
 
 // Compares two lists that each have their best item first. Items with equal keys are the same item.
-pub fn compare<T, K: Key + Copy + Owned>(
-  old_items: [T],
-  new_items: [T],
-  key: fn(T) -> K,
-) -> Comparison<K> fails DuplicateKey {
+pub fn compare<T, K: Key + Copy>(old_items: [T], new_items: [T], key: fn(T) -> K) -> Comparison<K>
+    fails DuplicateKey {
   claim succeeds
     == (ranking.are_distinct(old_items.map(key)) and ranking.are_distinct(new_items.map(key)))
 
@@ -66,7 +63,7 @@ pub fn compare<T, K: Key + Copy + Owned>(
 
 // Compares as `compare` does, but items of one list tie if their scores are equal. Each list has to
 // be sorted by its scores already, whether the best is the highest or the lowest.
-pub fn compare_with_ties<T, K: Key + Copy + Owned, S: Ordered>(
+pub fn compare_with_ties<T, K: Key + Copy, S: Ordered>(
   old_items: [T],
   new_items: [T],
   key: fn(T) -> K,
@@ -84,7 +81,7 @@ pub fn compare_with_ties<T, K: Key + Copy + Owned, S: Ordered>(
   )
 }
 
-fn compare_rankings<K: Key + Copy + Owned>(
+fn compare_rankings<K: Key + Copy>(
   old_ranking: Ranking<K>,
   new_ranking: Ranking<K>,
 ) -> Comparison<K> {

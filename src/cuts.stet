@@ -3,7 +3,7 @@
 import ./items { SharedItem }
 
 // The first `cut` items are ahead of all the others, in both lists.
-spec fn is_uncrossed<K: Key + Copy + Owned>(shared: [SharedItem<K>], cut: Int) -> Bool {
+spec fn is_uncrossed<K: Key + Copy>(shared: [SharedItem<K>], cut: Int) -> Bool {
   0 < cut < shared.size and every above in 0..cut {
     every below in cut..shared.size {
       shared[above].old_rank < shared[below].old_rank
@@ -12,7 +12,7 @@ spec fn is_uncrossed<K: Key + Copy + Owned>(shared: [SharedItem<K>], cut: Int) -
   }
 }
 
-pub spec fn are_cuts_of<K: Key + Copy + Owned>(cuts: [Size], shared: [SharedItem<K>]) -> Bool {
+pub spec fn are_cuts_of<K: Key + Copy>(cuts: [Size], shared: [SharedItem<K>]) -> Bool {
   (every cut in cuts { is_uncrossed(shared, cut) })
     and (every cut in 1..shared.size {
       if is_uncrossed(shared, cut) { cuts.has(cut) }
@@ -20,7 +20,7 @@ pub spec fn are_cuts_of<K: Key + Copy + Owned>(cuts: [Size], shared: [SharedItem
     and every at in 1..cuts.size { cuts[at - 1] < cuts[at] }
 }
 
-pub fn find_cuts<K: Key + Copy + Owned>(shared: [SharedItem<K>]) -> List<Size> {
+pub fn find_cuts<K: Key + Copy>(shared: [SharedItem<K>]) -> List<Size> {
   proved require items.is_in_new_order(shared)
   claim are_cuts_of(result, shared)
 
@@ -39,17 +39,13 @@ pub fn find_cuts<K: Key + Copy + Owned>(shared: [SharedItem<K>]) -> List<Size> {
   cuts
 }
 
-spec fn is_best_from<K: Key + Copy + Owned>(
-  shared: [SharedItem<K>],
-  from: Size,
-  rank: Int,
-) -> Bool {
+spec fn is_best_from<K: Key + Copy>(shared: [SharedItem<K>], from: Size, rank: Int) -> Bool {
   (every at in from..shared.size { rank <= shared[at].old_rank })
     and any at in from..shared.size { rank == shared[at].old_rank }
 }
 
 // Returns, for each position, the best old rank from there to the end.
-fn best_old_rank_from<K: Key + Copy + Owned>(shared: [SharedItem<K>]) -> List<Size> {
+fn best_old_rank_from<K: Key + Copy>(shared: [SharedItem<K>]) -> List<Size> {
   claim result.size == shared.size
   claim every from, rank in result { is_best_from(shared, from, rank) }
 

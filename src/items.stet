@@ -4,10 +4,10 @@ import ./counting
 import ./ranking { Ranking }
 
 // An item that's in only one list. Its index counts from 0, and its rank from 1.
-pub data UnsharedItem<K: Key + Copy + Owned> { key: K, index: Size, rank: Size }
+pub data UnsharedItem<K: Key + Copy> { key: K, index: Size, rank: Size }
 
 // An item that's in both lists. Indexes count from 0, and ranks from 1.
-pub data SharedItem<K: Key + Copy + Owned> {
+pub data SharedItem<K: Key + Copy> {
   key: K,
   old_index: Size,
   new_index: Size,
@@ -25,7 +25,7 @@ pub fn SharedItem.movement(self) -> Int { @old_shared_rank - @new_shared_rank }
 // displacement add up to `old_rank - new_rank`.
 pub fn SharedItem.displacement(self) -> Int { @old_rank - @new_rank - @movement() }
 
-pub spec fn is_in_new_order<K: Key + Copy + Owned>(shared: [SharedItem<K>]) -> Bool {
+pub spec fn is_in_new_order<K: Key + Copy>(shared: [SharedItem<K>]) -> Bool {
   every j in 0..shared.size {
     every i in 0..j {
       shared[i].new_index < shared[j].new_index and shared[i].new_rank <= shared[j].new_rank
@@ -34,7 +34,7 @@ pub spec fn is_in_new_order<K: Key + Copy + Owned>(shared: [SharedItem<K>]) -> B
 }
 
 // These are just the items of `own` that `other` lacks, once each and in their order.
-pub spec fn are_only_in<K: Key + Copy + Owned>(
+pub spec fn are_only_in<K: Key + Copy>(
   items: [UnsharedItem<K>],
   own: Ranking<K>,
   other: Ranking<K>,
@@ -51,7 +51,7 @@ pub spec fn are_only_in<K: Key + Copy + Owned>(
 }
 
 // These are just the items that both rankings have, once each and in the new one's order.
-pub spec fn are_in_both<K: Key + Copy + Owned>(
+pub spec fn are_in_both<K: Key + Copy>(
   shared: [SharedItem<K>],
   old_ranking: Ranking<K>,
   new_ranking: Ranking<K>,
@@ -66,16 +66,16 @@ pub spec fn are_in_both<K: Key + Copy + Owned>(
     and is_in_new_order(shared)
 }
 
-pub spec fn count_ahead_in_old<K: Key + Copy + Owned>(shared: [SharedItem<K>], rank: Int) -> Int {
+pub spec fn count_ahead_in_old<K: Key + Copy>(shared: [SharedItem<K>], rank: Int) -> Int {
   shared.count(other => other.old_rank < rank)
 }
 
-pub spec fn count_ahead_in_new<K: Key + Copy + Owned>(shared: [SharedItem<K>], rank: Int) -> Int {
+pub spec fn count_ahead_in_new<K: Key + Copy>(shared: [SharedItem<K>], rank: Int) -> Int {
   shared.count(other => other.new_rank < rank)
 }
 
 // Each shared rank is one more than the number of shared items that are ahead in that list.
-pub spec fn has_shared_ranks<K: Key + Copy + Owned>(shared: [SharedItem<K>]) -> Bool {
+pub spec fn has_shared_ranks<K: Key + Copy>(shared: [SharedItem<K>]) -> Bool {
   every item in shared {
     item.old_shared_rank == 1 + count_ahead_in_old(shared, item.old_rank)
       and item.new_shared_rank == 1 + count_ahead_in_new(shared, item.new_rank)
@@ -83,7 +83,7 @@ pub spec fn has_shared_ranks<K: Key + Copy + Owned>(shared: [SharedItem<K>]) -> 
 }
 
 // Returns the items of `own` that `other` lacks, in their order.
-pub fn only_in<K: Key + Copy + Owned>(own: Ranking<K>, other: Ranking<K>) -> List<UnsharedItem<K>> {
+pub fn only_in<K: Key + Copy>(own: Ranking<K>, other: Ranking<K>) -> List<UnsharedItem<K>> {
   claim are_only_in(result, own, other)
 
   var items = List<UnsharedItem<K>>()
@@ -102,7 +102,7 @@ pub fn only_in<K: Key + Copy + Owned>(own: Ranking<K>, other: Ranking<K>) -> Lis
 }
 
 // Returns the items that both rankings have, in the new one's order.
-pub fn in_both<K: Key + Copy + Owned>(
+pub fn in_both<K: Key + Copy>(
   old_ranking: Ranking<K>,
   new_ranking: Ranking<K>,
 ) -> List<SharedItem<K>> {
@@ -139,12 +139,12 @@ pub fn in_both<K: Key + Copy + Owned>(
 
 data Match { old_index: Size, new_index: Size }
 
-spec fn is_match<K: Key + Copy + Owned>(found: Match, old_keys: Set<K>, new_keys: Set<K>) -> Bool {
+spec fn is_match<K: Key + Copy>(found: Match, old_keys: Set<K>, new_keys: Set<K>) -> Bool {
   found.new_index < new_keys.size
     and old_keys.position(new_keys.key_at(found.new_index)) == found.old_index
 }
 
-fn match_keys<K: Key + Copy + Owned>(old_keys: Set<K>, new_keys: Set<K>) -> List<Match> {
+fn match_keys<K: Key + Copy>(old_keys: Set<K>, new_keys: Set<K>) -> List<Match> {
   claim every found in result { is_match(found, old_keys, new_keys) }
   claim every i in 0..new_keys.size {
     not old_keys.has(new_keys.key_at(i)) or any found in result { found.new_index == i }

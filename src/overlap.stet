@@ -15,7 +15,7 @@ pub type Decay = F64 where 0.0 <= it <= 1.0
 pub fn Overlap.fraction(self) -> F64 { F64(2 * @in_both) / F64(@in_old + @in_new) }
 
 // There's an overlap for each depth, which counts the items whose ranks are within that depth.
-pub spec fn are_overlaps_of<K: Key + Copy + Owned>(
+pub spec fn are_overlaps_of<K: Key + Copy>(
   overlaps: [Overlap],
   old_ranks: [Size],
   new_ranks: [Size],
@@ -29,12 +29,12 @@ pub spec fn are_overlaps_of<K: Key + Copy + Owned>(
   }
 }
 
-spec fn count_in_both_tops<K: Key + Copy + Owned>(shared: [SharedItem<K>], depth: Int) -> Int {
+spec fn count_in_both_tops<K: Key + Copy>(shared: [SharedItem<K>], depth: Int) -> Int {
   shared.count(item => item.old_rank <= depth and item.new_rank <= depth)
 }
 
 // Returns the overlap at each depth, from 1 to the size of the longer list.
-pub fn at_every_depth<K: Key + Copy + Owned>(
+pub fn at_every_depth<K: Key + Copy>(
   old_ranks: [Size],
   new_ranks: [Size],
   shared: [SharedItem<K>],

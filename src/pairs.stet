@@ -32,7 +32,7 @@ pub fn PairCounts.kendall_tau(self) -> F64? {
 
 type PairKind = agreeing | reversed | tied_in_old_only | tied_in_new_only | tied_in_both
 
-spec fn kind_of<K: Key + Copy + Owned>(a: SharedItem<K>, b: SharedItem<K>) -> PairKind {
+spec fn kind_of<K: Key + Copy>(a: SharedItem<K>, b: SharedItem<K>) -> PairKind {
   if a.old_rank == b.old_rank {
     if a.new_rank == b.new_rank { :tied_in_both } else { :tied_in_old_only }
   } else if a.new_rank == b.new_rank {
@@ -45,13 +45,13 @@ spec fn kind_of<K: Key + Copy + Owned>(a: SharedItem<K>, b: SharedItem<K>) -> Pa
 }
 
 // Counts the slow way, by visiting each pair.
-spec fn pairs_of_kind<K: Key + Copy + Owned>(shared: [SharedItem<K>], kind: PairKind) -> Int {
+spec fn pairs_of_kind<K: Key + Copy>(shared: [SharedItem<K>], kind: PairKind) -> Int {
   last = shared.last() else return 0
   earlier = shared[..shared.size - 1]
   pairs_of_kind(earlier, kind) + pairs_with(last, earlier, kind)
 }
 
-spec fn pairs_with<K: Key + Copy + Owned>(
+spec fn pairs_with<K: Key + Copy>(
   item: SharedItem<K>,
   others: [SharedItem<K>],
   kind: PairKind,
@@ -59,10 +59,7 @@ spec fn pairs_with<K: Key + Copy + Owned>(
   others.count(other => kind_of(other, item) == kind)
 }
 
-pub spec fn are_counts_of<K: Key + Copy + Owned>(
-  pairs: PairCounts,
-  shared: [SharedItem<K>],
-) -> Bool {
+pub spec fn are_counts_of<K: Key + Copy>(pairs: PairCounts, shared: [SharedItem<K>]) -> Bool {
   pairs.agreeing == pairs_of_kind(shared, :agreeing)
     and pairs.reversed == pairs_of_kind(shared, :reversed)
     and pairs.tied_in_old_only == pairs_of_kind(shared, :tied_in_old_only)
@@ -79,7 +76,7 @@ pub spec fn sum_of(pairs: PairCounts) -> Int {
 }
 
 // `old_size` is the size of the old list.
-pub fn count_pairs<K: Key + Copy + Owned>(shared: [SharedItem<K>], old_size: Size) -> PairCounts {
+pub fn count_pairs<K: Key + Copy>(shared: [SharedItem<K>], old_size: Size) -> PairCounts {
   proved require items.is_in_new_order(shared)
   claim are_counts_of(result, shared)
   claim 2 * sum_of(result) == shared.size * (shared.size - 1)

@@ -29,10 +29,7 @@ pub UnsortedScores is Shown {
 }
 
 // An item's index in its list is also its position in `keys` and in `ranks`.
-pub type Ranking<K: Key + Copy + Owned> {
-  pub readonly keys: Set<K>,
-  pub readonly ranks: List<Size>,
-}
+pub type Ranking<K: Key + Copy> { pub readonly keys: Set<K>, pub readonly ranks: List<Size> }
   claim @ranks.size == @keys.size and are_ranks(@ranks)
 
 pub spec fn Ranking.has_item(self, key: K, index: Int, rank: Int) -> Bool {
@@ -41,11 +38,11 @@ pub spec fn Ranking.has_item(self, key: K, index: Int, rank: Int) -> Bool {
 
 pub spec fn Ranking.has_keys(self, keys: [K]) -> Bool { is_set_of(@keys, keys) }
 
-spec fn is_set_of<K: Key + Copy + Owned>(set: Set<K>, keys: [K]) -> Bool {
+spec fn is_set_of<K: Key + Copy>(set: Set<K>, keys: [K]) -> Bool {
   set.size == keys.size and every index, key in keys { set.key_at(index) == key }
 }
 
-pub spec fn are_distinct<K: Key + Copy + Owned>(keys: [K]) -> Bool {
+pub spec fn are_distinct<K: Key + Copy>(keys: [K]) -> Bool {
   every j in 0..keys.size {
     every i in 0..j { keys[i] != keys[j] }
   }
@@ -79,7 +76,7 @@ spec fn are_ranks(ranks: [Size]) -> Bool {
 }
 
 // Ranks the keys in the order given, from 1.
-pub fn untied<K: Key + Copy + Owned>(side: Side, keys: [K]) -> Ranking<K> fails DuplicateKey {
+pub fn untied<K: Key + Copy>(side: Side, keys: [K]) -> Ranking<K> fails DuplicateKey {
   claim succeeds == are_distinct(keys)
   claim if succeeds {
     result.has_keys(keys) and every index, rank in result.ranks { rank == index + 1 }
@@ -90,11 +87,8 @@ pub fn untied<K: Key + Copy + Owned>(side: Side, keys: [K]) -> Ranking<K> fails 
 
 // Ranks the keys in the order given. Those with equal scores share the first one's rank, as in
 // 1, 2, 2, 4.
-pub fn tied_by_score<K: Key + Copy + Owned, S: Ordered>(
-  side: Side,
-  keys: [K],
-  scores: [S],
-) -> Ranking<K> fails DuplicateKey | UnsortedScores {
+pub fn tied_by_score<K: Key + Copy, S: Ordered>(side: Side, keys: [K], scores: [S]) -> Ranking<K>
+    fails DuplicateKey | UnsortedScores {
   require keys.size == scores.size
   claim succeeds == (are_distinct(keys) and are_sorted(scores))
   claim if succeeds { result.has_keys(keys) and are_ranks_of(result.ranks, scores) }
@@ -134,7 +128,7 @@ fn ranks_of_scores<S: Ordered>(side: Side, scores: [S]) -> List<Size> fails Unso
   ranks
 }
 
-fn distinct_keys<K: Key + Copy + Owned>(side: Side, keys: [K]) -> Set<K> fails DuplicateKey {
+fn distinct_keys<K: Key + Copy>(side: Side, keys: [K]) -> Set<K> fails DuplicateKey {
   claim succeeds == are_distinct(keys)
   claim if succeeds { is_set_of(result, keys) }
 

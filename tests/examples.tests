@@ -158,3 +158,8 @@ test "a cut never splits a tie, and entrants and dropouts don't cross one" {
   expect compare_tiers("a b c d", "a bc d").cuts == [1, 3]
   expect compare_tiers("y a b", "a x b").cuts == [1]
 }
+
+test "a key may be borrowed text" {
+  change = rankdiff.compare("a\nb".lines(), "b\nc\na".lines(), line => line)
+  expect change.pairs.reversed == 1 and change.entrants[0].key == "c"
+}
