@@ -35,11 +35,17 @@ pub data Comparison<K: Key + Copy> {
 
 // The shared items whose rank among the shared items changed, in the new list's order.
 pub fn Comparison.moved(self) -> List<SharedItem<K>> {
+  claim identical(result, @shared.filter(item => item.old_shared_rank != item.new_shared_rank))
+
   @shared.filter(item => item.movement() != 0)
 }
 
 // The shared items whose rank changed only because of entrants and dropouts.
 pub fn Comparison.displaced(self) -> List<SharedItem<K>> {
+  claim identical(result, @shared.filter(item => {
+    item.old_shared_rank == item.new_shared_rank and item.old_rank != item.new_rank
+  }))
+
   @shared.filter(item => item.movement() == 0 and item.displacement() != 0)
 }
 

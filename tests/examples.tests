@@ -90,6 +90,19 @@ test "an arrival displaces the items below it, and moves none" {
   expect change.displaced().map(item => (item.key, item.displacement())) == [("b", -1), ("c", -1)]
 }
 
+test "a departure lifts the items below it, and moves none" {
+  change = compare_words("a y b c", "a b c")
+  expect change.moved().is_empty()
+  expect change.displaced().map(item => (item.key, item.displacement())) == [("b", 1), ("c", 1)]
+}
+
+test "an arrival and a departure cancel out for the items below both" {
+  change = compare_words("y a b c", "a x z b c")
+  expect change.displaced().map(item => (item.key, item.displacement()))
+    == [("a", 1), ("b", -1), ("c", -1)]
+  expect compare_words("y a b", "a x b").displaced().map(item => item.key) == ["a"]
+}
+
 test "an item can move and keep its rank, if an arrival hides its climb" {
   change = compare_words("a b", "x b a")
   expect change.moved().map(item => (item.key, item.movement(), item.displacement()))

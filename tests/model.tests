@@ -112,9 +112,45 @@ fn model(old_rows: [Row], new_rows: [Row]) -> Comparison<Int> {
   }
 }
 
+// How many of the rows that are ahead of `id` are in the other list, and how many aren't.
+fn ahead_of(id: Int, rows: [Row], others: [Row]) -> (Int, Int) {
+  ahead = rows.filter(row => row.score > score_in(rows, id))
+  (ahead.count(row => has_id(others, row.id)), ahead.count(row => not has_id(others, row.id)))
+}
+
+data Climb { id: Int, movement: Int, displacement: Int }
+
+fn model_climbs(old_rows: [Row], new_rows: [Row]) -> List<Climb> {
+  new_rows.filter(row => has_id(old_rows, row.id)).map(row => {
+    (shared_in_old, dropouts) = ahead_of(row.id, old_rows, new_rows)
+    (shared_in_new, entrants) = ahead_of(row.id, new_rows, old_rows)
+    Climb { id: row.id, movement: shared_in_old - shared_in_new, displacement: dropouts - entrants }
+  })
+}
+
+fn climbs_of(shared: [SharedItem<Int>]) -> List<Climb> {
+  shared.map(item => {
+    Climb { id: item.key, movement: item.movement(), displacement: item.displacement() }
+  })
+}
+
+// Checks the result's fields, and what its methods make of them.
+fn expect_as_model(change: Comparison<Int>, old_rows: [Row], new_rows: [Row]) {
+  expect change == model(old_rows, new_rows)
+
+  climbs = model_climbs(old_rows, new_rows)
+  expect climbs_of(change.shared) == climbs
+  expect climbs_of(change.moved()) == climbs.filter(climb => climb.movement != 0)
+  expect climbs_of(change.displaced())
+    == climbs.filter(climb => climb.movement == 0 and climb.displacement != 0)
+
+  expect change.pairs.total() == climbs.size * (climbs.size - 1) / 2
+  expect change.pairs.tied() == change.pairs.total() - change.pairs.agreeing - change.pairs.reversed
+}
+
 test "generated lists agree with the model" (all_scores: List<Scores>) {
   (old_rows, new_rows) = lists_of(all_scores)
-  expect compare_rows(old_rows, new_rows) == model(old_rows, new_rows)
+  expect_as_model(compare_rows(old_rows, new_rows), old_rows, new_rows)
 }
 
 test "every two rankings of up to three items agree with the model" {
@@ -124,7 +160,7 @@ test "every two rankings of up to three items agree with the model" {
     for b in options {
       for c in options {
         (old_rows, new_rows) = lists_of([a, b, c])
-        expect compare_rows(old_rows, new_rows) == model(old_rows, new_rows)
+        expect_as_model(compare_rows(old_rows, new_rows), old_rows, new_rows)
       }
     }
   }
@@ -142,14 +178,14 @@ test "long lists that were lightly shuffled agree with the model" {
   old_rows.sort_by(row => -row.score)
   new_rows.sort_by(row => -row.score)
   change = compare_rows(old_rows, new_rows)
-  expect change == model(old_rows, new_rows)
+  expect_as_model(change, old_rows, new_rows)
   expect change.cuts.size > 10 and change.pairs.reversed > 10
 }
 
 test "lists without ties agree with the model" (all_scores: List<Scores>) {
   (old_rows, new_rows) = lists_of(all_scores)
-  expect rankdiff.compare(old_rows, new_rows, row => row.id)
-    == model(without_ties(old_rows), without_ties(new_rows))
+  change = rankdiff.compare(old_rows, new_rows, row => row.id)
+  expect_as_model(change, without_ties(old_rows), without_ties(new_rows))
 }
 
 fn without_ties(rows: [Row]) -> List<Row> {
