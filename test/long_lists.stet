@@ -17,6 +17,9 @@ fn check_reversed(ids: [Int]) {
   check(change.shared[0].movement() == size - 1, "the movement in reversed lists")
   check(change.overlaps[size / 2].in_both == 2, "the overlap of reversed lists")
   check(change.cuts.is_empty(), "the cuts of reversed lists")
+
+  // The fraction is 2 - size / depth in the lower half, and 0 above it.
+  check((change.mean_overlap() - (1.0 - 2.0.ln())).abs() < 1e-6, "the mean of reversed lists")
 }
 
 fn check_arrival(ids: [Int]) {

@@ -153,6 +153,13 @@ test "a decay gives the top more weight" {
   expect bottom_swapped.mean_overlap(decay: 0.0) == 1.0
 }
 
+test "a swap at the very bottom of a long list lowers the mean" {
+  // Only one of the 2000 depths differs, and by one item in 1999.
+  ids = List.filled_by(2000, id => id)
+  change = rankdiff.compare(ids, ids[..1998] + [1999, 1998], id => id)
+  expect (change.mean_overlap() - (1.0 - 1.0 / 1999.0 / 2000.0)).abs() < 1e-12
+}
+
 test "lists with nothing in common have no overlap, unless both are empty" {
   expect compare_words("a b", "x y").mean_overlap() == 0.0
   expect compare_words("", "x").mean_overlap() == 0.0

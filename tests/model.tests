@@ -134,9 +134,34 @@ fn climbs_of(shared: [SharedItem<Int>]) -> List<Climb> {
   })
 }
 
+// Tau-b is the correlation of the signs that the two lists give to each ordered pair.
+fn model_tau(old_rows: [Row], new_rows: [Row]) -> F64? {
+  scores = new_rows
+    .filter(row => has_id(old_rows, row.id))
+    .map(row => (score_in(old_rows, row.id), row.score))
+  signs = scores.flat_map(a => scores.map(b => ((a.0 - b.0).sign(), (a.1 - b.1).sign())))
+  old_length = F64(signs.sum(pair => pair.0 * pair.0)).sqrt()
+  new_length = F64(signs.sum(pair => pair.1 * pair.1)).sqrt()
+  if old_length == 0.0 or new_length == 0.0 { return none }
+  F64(signs.sum(pair => pair.0 * pair.1)) / old_length / new_length
+}
+
+// The items that are in both tops, over the tops' mean size.
+fn model_fraction(top: Overlap) -> F64 { F64(top.in_both) / (F64(top.in_old + top.in_new) / 2.0) }
+
+fn model_mean(overlaps: [Overlap], decay: F64) -> F64 {
+  if overlaps.is_empty() { return 1.0 }
+  total = overlaps.sum(top => decay.powi(top.depth - 1) * model_fraction(top))
+  total / overlaps.sum(top => decay.powi(top.depth - 1))
+}
+
+// The model rounds at other steps than the package, so their last few digits may differ.
+fn is_close(a: F64, b: F64) -> Bool { (a - b).abs() <= 1e-12 }
+
 // Checks the result's fields, and what its methods make of them.
 fn expect_as_model(change: Comparison<Int>, old_rows: [Row], new_rows: [Row]) {
-  expect change == model(old_rows, new_rows)
+  expected = model(old_rows, new_rows)
+  expect change == expected
 
   climbs = model_climbs(old_rows, new_rows)
   expect climbs_of(change.shared) == climbs
@@ -146,6 +171,16 @@ fn expect_as_model(change: Comparison<Int>, old_rows: [Row], new_rows: [Row]) {
 
   expect change.pairs.total() == climbs.size * (climbs.size - 1) / 2
   expect change.pairs.tied() == change.pairs.total() - change.pairs.agreeing - change.pairs.reversed
+  match (change.pairs.kendall_tau(), model_tau(old_rows, new_rows)) {
+    (some(tau), some(expected_tau)) => expect is_close(tau, expected_tau)
+    (tau, expected_tau) => expect tau == expected_tau
+  }
+
+  expect change.overlaps.map(top => top.fraction()) == expected.overlaps.map(model_fraction)
+  expect is_close(change.mean_overlap(), model_mean(expected.overlaps, 1.0))
+  for decay in [0.0, 0.5, 0.9, 0.99] {
+    expect is_close(change.mean_overlap(decay), model_mean(expected.overlaps, decay))
+  }
 }
 
 test "generated lists agree with the model" (all_scores: List<Scores>) {
@@ -233,4 +268,13 @@ test "the mean overlap is from 0 to 1, the same both ways, and 1 for equal lists
   expect 0.0 <= mean <= 1.0
   expect mean == compare_rows(new_rows, old_rows).mean_overlap(decay)
   expect compare_rows(old_rows, old_rows).mean_overlap(decay) == 1.0
+}
+
+test "the mean overlap agrees with the model at any decay" (
+  all_scores: List<Scores>,
+  decay: rankdiff.Decay,
+) {
+  (old_rows, new_rows) = lists_of(all_scores)
+  mean = compare_rows(old_rows, new_rows).mean_overlap(decay)
+  expect is_close(mean, model_mean(model_overlaps(old_rows, new_rows), decay))
 }
