@@ -66,6 +66,30 @@ test "items with equal scores share a rank, whichever way the scores run" {
   expect ranks_of([F64.infinity(), F64.infinity(), 0.0, -0.0]) == [1, 1, 3, 3]
 }
 
+test "one list's scores may rise while the other's fall" {
+  points = [('a', 90), ('b', 70), ('c', 70), ('d', 10)]
+  places = [('a', 1), ('b', 2), ('c', 2), ('d', 4)]
+  same = compare_tiers("a bc d", "a bc d")
+  expect rankdiff.compare_with_ties(points, places, item => item.0, item => item.1) == same
+  expect rankdiff.compare_with_ties(places, points, item => item.0, item => item.1) == same
+}
+
+test "scores tie only if they're exactly equal" {
+  expect ranks_of([0.1 + 0.2, 0.3]) == [1, 2]
+  expect ranks_of([0.0, 1e-300]) == [1, 2]
+}
+
+test "a NaN score is refused, unless it's the list's only item" {
+  nan = 0.0 / 0.0
+  expect ranks_of([nan]) == [1]
+  expect ranks_of([nan, 1.0]) fails UnsortedScores { side: :new_list, index: 1 }
+  expect ranks_of([nan, nan]) fails UnsortedScores { side: :new_list, index: 1 }
+  expect ranks_of([1.0, 1.0, nan]) fails UnsortedScores { side: :new_list, index: 2 }
+
+  change = rankdiff.compare_with_ties([nan], [nan], _ => "a", score => score)
+  expect change == rankdiff.compare([nan], [nan], _ => "a")
+}
+
 test "scores that aren't sorted are refused" {
   expect ranks_of([5.0, 3.0, 5.0]) fails UnsortedScores { side: :new_list, index: 2 }
   expect ranks_of([1.0, 2.0, 2.0, 0.0]) fails UnsortedScores { side: :new_list, index: 3 }

@@ -217,6 +217,20 @@ test "long lists that were lightly shuffled agree with the model" {
   expect change.cuts.size > 10 and change.pairs.reversed > 10
 }
 
+test "each list's scores may rise or fall, and are never compared across lists" (
+  all_scores: List<Scores>,
+) {
+  (old_rows, new_rows) = lists_of(all_scores)
+  change =
+    compare_rows(rescored(old_rows, each(1, -1), 0), rescored(new_rows, each(3, -3), each(0, 100)))
+
+  expect change == model(old_rows, new_rows)
+}
+
+fn rescored(rows: [Row], factor: Int, offset: Int) -> List<Row> {
+  rows.map(row => Row { ..row, score: row.score * factor + offset })
+}
+
 test "lists without ties agree with the model" (all_scores: List<Scores>) {
   (old_rows, new_rows) = lists_of(all_scores)
   change = rankdiff.compare(old_rows, new_rows, row => row.id)
