@@ -60,6 +60,9 @@ pub fn compare<T, K: Key + Copy>(old_items: [T], new_items: [T], key: fn(T) -> K
     fails DuplicateKey {
   claim succeeds
     == (ranking.are_distinct(old_items.map(key)) and ranking.are_distinct(new_items.map(key)))
+  claim if fails DuplicateKey(e) {
+    ranking.is_repeat_in(e, old_items.map(key), new_items.map(key))
+  }
 
   compare_rankings(
     ranking.untied(:old_list, old_items.map(key)),
@@ -80,6 +83,13 @@ pub fn compare_with_ties<T, K: Key + Copy, S: Ordered>(
       and ranking.are_distinct(new_items.map(key))
       and ranking.are_sorted(old_items.map(score))
       and ranking.are_sorted(new_items.map(score)))
+  claim if fails DuplicateKey(e) {
+    ranking.is_repeat_in(e, old_items.map(key), new_items.map(key))
+  }
+
+  claim if fails UnsortedScores(e) {
+    ranking.is_unsorted_in(e, old_items.map(score), new_items.map(score))
+  }
 
   compare_rankings(
     ranking.tied_by_score(:old_list, old_items.map(key), old_items.map(score)),

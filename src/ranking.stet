@@ -48,6 +48,30 @@ pub spec fn are_distinct<K: Key + Copy>(keys: [K]) -> Bool {
   }
 }
 
+// The failure points at the first key to be repeated, in the list that it names.
+pub spec fn is_repeat_in<K: Key + Copy>(e: DuplicateKey, old_keys: [K], new_keys: [K]) -> Bool {
+  is_first_repeat(if e.side == :old_list { old_keys } else { new_keys }, e)
+}
+
+spec fn is_first_repeat<K: Key + Copy>(keys: [K], e: DuplicateKey) -> Bool {
+  e.first_index < e.second_index < keys.size
+    and keys[e.first_index] == keys[e.second_index]
+    and are_distinct(keys[..e.second_index])
+}
+
+// The failure points at the first score that's out of order, in the list that it names.
+pub spec fn is_unsorted_in<S: Ordered>(
+  e: UnsortedScores,
+  old_scores: [S],
+  new_scores: [S],
+) -> Bool {
+  is_first_unsorted(if e.side == :old_list { old_scores } else { new_scores }, e.index)
+}
+
+spec fn is_first_unsorted<S: Ordered>(scores: [S], index: Size) -> Bool {
+  index < scores.size and are_sorted(scores[..index]) and not are_sorted(scores[..index + 1])
+}
+
 pub spec fn are_sorted<S: Ordered>(scores: [S]) -> Bool {
   are_rising(scores) or are_falling(scores)
 }
@@ -82,6 +106,8 @@ pub fn untied<K: Key + Copy>(side: Side, keys: [K]) -> Ranking<K> fails Duplicat
     result.has_keys(keys) and every index, rank in result.ranks { rank == index + 1 }
   }
 
+  claim if fails DuplicateKey(e) { e.side == side and is_first_repeat(keys, e) }
+
   Ranking { keys: distinct_keys(side, keys), ranks: List.filled_by(keys.size, index => index + 1) }
 }
 
@@ -92,6 +118,8 @@ pub fn tied_by_score<K: Key + Copy, S: Ordered>(side: Side, keys: [K], scores: [
   require keys.size == scores.size
   claim succeeds == (are_distinct(keys) and are_sorted(scores))
   claim if succeeds { result.has_keys(keys) and are_ranks_of(result.ranks, scores) }
+  claim if fails DuplicateKey(e) { e.side == side and is_first_repeat(keys, e) }
+  claim if fails UnsortedScores(e) { e.side == side and is_first_unsorted(scores, e.index) }
 
   Ranking { keys: distinct_keys(side, keys), ranks: ranks_of_scores(side, scores) }
 }
@@ -101,6 +129,7 @@ pub fn tied_by_score<K: Key + Copy, S: Ordered>(side: Side, keys: [K], scores: [
 fn ranks_of_scores<S: Ordered>(side: Side, scores: [S]) -> List<Size> fails UnsortedScores {
   claim succeeds == are_sorted(scores)
   claim if succeeds { are_ranks_of(result, scores) }
+  claim if fails UnsortedScores(e) { e.side == side and is_first_unsorted(scores, e.index) }
 
   var ranks = List<Size>(), has_risen = false, has_fallen = false
   for index, score in scores {
@@ -131,6 +160,7 @@ fn ranks_of_scores<S: Ordered>(side: Side, scores: [S]) -> List<Size> fails Unso
 fn distinct_keys<K: Key + Copy>(side: Side, keys: [K]) -> Set<K> fails DuplicateKey {
   claim succeeds == are_distinct(keys)
   claim if succeeds { is_set_of(result, keys) }
+  claim if fails DuplicateKey(e) { e.side == side and is_first_repeat(keys, e) }
 
   var seen = Set<K>()
   seen.reserve(keys.size)
