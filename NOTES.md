@@ -17,5 +17,6 @@
 - Scores tie only if they're exactly equal. To tie near ones, round them in the score function.
 - A NaN score is refused as unsorted, unless it's the list's only item.
 - One list's scores may rise while the other's fall. Scores are never compared across lists.
+- A `PairCounts` that a caller builds, as when pooling several comparisons, panics if a count is negative or their total overflows.
 - Two empty lists have no depths, and a mean overlap of 1.
 - The weighted mean divides by the weights of the depths that exist. It doesn't extrapolate past the lists' end, as rank-biased overlap does, since on a short list that gives the last depth the most weight.

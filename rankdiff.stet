@@ -2,6 +2,8 @@
 
 pub module
 
+must not panic
+
 import ./src/cuts
 import ./src/items
 import ./src/overlap
@@ -105,7 +107,7 @@ fn compare_rankings<K: Key + Copy>(
   claim items.are_only_in(result.entrants, new_ranking, old_ranking)
   claim items.are_only_in(result.dropouts, old_ranking, new_ranking)
   claim items.has_shared_ranks(result.shared)
-  claim pairs.are_counts_of(result.pairs, result.shared)
+  claim pairs.are_counts_of(result.pairs, pairs.ranks_of(result.shared))
   claim overlap.are_overlaps_of(
     result.overlaps, old_ranking.ranks, new_ranking.ranks, result.shared,
   )
@@ -114,7 +116,7 @@ fn compare_rankings<K: Key + Copy>(
 
   shared = items.in_both(old_ranking, new_ranking)
   Comparison {
-    pairs: pairs.count_pairs(shared, old_ranking.ranks.size),
+    pairs: pairs.count_pairs(pairs.ranks_of(shared), old_ranking.ranks.size),
     overlaps: overlap.at_every_depth(old_ranking.ranks, new_ranking.ranks, shared),
     cuts: cuts.find_cuts(shared),
     shared,

@@ -6,6 +6,7 @@ spec fn count_at(ranks: [Size], depth: Int) -> Int { ranks.count(rank => rank ==
 
 // Returns, for each depth from 0 to `deepest`, how many of the ranks are at that depth or above it.
 pub fn counts_by_depth(ranks: [Size], deepest: Size) -> List<Size> {
+  proved require deepest <= Size.max_items() and every rank in ranks { rank <= deepest }
   claim result.size == deepest + 1
   claim every depth, count in result { count == count_within(ranks, depth) }
 
@@ -26,6 +27,7 @@ pub fn counts_by_depth(ranks: [Size], deepest: Size) -> List<Size> {
 // Ranks some of a list's items among themselves, given their ranks in the whole list. So 7, 2, 5, 5
 // becomes 4, 1, 2, 2.
 pub fn close_gaps(ranks: [Size], deepest: Size) -> List<Size> {
+  proved require deepest <= Size.max_items() and every rank in ranks { 1 <= rank <= deepest }
   claim result.size == ranks.size
   claim every at, rank in ranks { result[at] == 1 + count_within(ranks, rank - 1) }
 

@@ -108,6 +108,7 @@ pub fn in_both<K: Key + Copy>(
 ) -> List<SharedItem<K>> {
   claim are_in_both(result, old_ranking, new_ranking)
   claim has_shared_ranks(result)
+  claim result.size <= new_ranking.keys.size
 
   matches = match_keys(old_ranking.keys, new_ranking.keys)
   old_ranks = matches.map(found => old_ranking.ranks[found.old_index])
@@ -145,6 +146,8 @@ spec fn is_match<K: Key + Copy>(found: Match, old_keys: Set<K>, new_keys: Set<K>
 }
 
 fn match_keys<K: Key + Copy>(old_keys: Set<K>, new_keys: Set<K>) -> List<Match> {
+  claim result.size <= new_keys.size
+  claim result.all(found => found.old_index < old_keys.size and found.new_index < new_keys.size)
   claim every found in result { is_match(found, old_keys, new_keys) }
   claim every i in 0..new_keys.size {
     not old_keys.has(new_keys.key_at(i)) or any found in result { found.new_index == i }
@@ -156,6 +159,8 @@ fn match_keys<K: Key + Copy>(old_keys: Set<K>, new_keys: Set<K>) -> List<Match> 
 
   var matches = List<Match>()
   for new_index in 0..new_keys.size {
+    invariant matches.all(found => found.old_index < old_keys.size and found.new_index < new_index)
+
     old_index = old_keys.position(new_keys.key_at(new_index)) else continue
     matches.push(Match { old_index, new_index })
   }

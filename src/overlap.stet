@@ -2,6 +2,7 @@
 
 import ./counting
 import ./items { SharedItem }
+import ./ranking
 
 // A list's top is its items whose rank is `depth` or better. So a tie can make it larger than the
 // depth, and a short list can make it smaller.
@@ -39,6 +40,11 @@ pub fn at_every_depth<K: Key + Copy>(
   new_ranks: [Size],
   shared: [SharedItem<K>],
 ) -> List<Overlap> {
+  proved require ranking.are_ranks(old_ranks) and ranking.are_ranks(new_ranks)
+  proved require every item in shared {
+    item.old_rank <= old_ranks.size and item.new_rank <= new_ranks.size
+  }
+
   claim are_overlaps_of(result, old_ranks, new_ranks, shared)
 
   deepest = max(old_ranks.size, new_ranks.size)

@@ -15,6 +15,9 @@ pub data PairCounts {
   tied_in_new_only: Int = 0,
   tied_in_both: Int = 0,
 }
+  where agreeing >= 0 and reversed >= 0,
+    tied_in_old_only >= 0 and tied_in_new_only >= 0 and tied_in_both >= 0,
+    agreeing + reversed + tied_in_old_only + tied_in_new_only + tied_in_both <= Int.max_value()
 
 // The pairs that tie in either list.
 pub fn PairCounts.tied(self) -> Int { @tied_in_old_only + @tied_in_new_only + @tied_in_both }
@@ -30,9 +33,22 @@ pub fn PairCounts.kendall_tau(self) -> F64? {
   F64(@agreeing - @reversed) / (F64(ordered_in_old) * F64(ordered_in_new)).sqrt()
 }
 
+// A shared item without its key, so that the counting isn't generic. A user's release checks the
+// guards of generic code again for its own key type, and is refused if one needs a long proof.
+pub data Ranks { old_rank: Size, new_rank: Size }
+
+pub fn ranks_of<K: Key + Copy>(shared: [SharedItem<K>]) -> List<Ranks> {
+  claim result.size == shared.size
+  claim every at, item in shared {
+    result[at].old_rank == item.old_rank and result[at].new_rank == item.new_rank
+  }
+
+  shared.map(item => Ranks { old_rank: item.old_rank, new_rank: item.new_rank })
+}
+
 type PairKind = agreeing | reversed | tied_in_old_only | tied_in_new_only | tied_in_both
 
-spec fn kind_of<K: Key + Copy>(a: SharedItem<K>, b: SharedItem<K>) -> PairKind {
+spec fn kind_of(a: Ranks, b: Ranks) -> PairKind {
   if a.old_rank == b.old_rank {
     if a.new_rank == b.new_rank { :tied_in_both } else { :tied_in_old_only }
   } else if a.new_rank == b.new_rank {
@@ -45,21 +61,17 @@ spec fn kind_of<K: Key + Copy>(a: SharedItem<K>, b: SharedItem<K>) -> PairKind {
 }
 
 // Counts the slow way, by visiting each pair.
-spec fn pairs_of_kind<K: Key + Copy>(shared: [SharedItem<K>], kind: PairKind) -> Int {
+spec fn pairs_of_kind(shared: [Ranks], kind: PairKind) -> Int {
   last = shared.last() else return 0
   earlier = shared[..shared.size - 1]
   pairs_of_kind(earlier, kind) + pairs_with(last, earlier, kind)
 }
 
-spec fn pairs_with<K: Key + Copy>(
-  item: SharedItem<K>,
-  others: [SharedItem<K>],
-  kind: PairKind,
-) -> Int {
+spec fn pairs_with(item: Ranks, others: [Ranks], kind: PairKind) -> Int {
   others.count(other => kind_of(other, item) == kind)
 }
 
-pub spec fn are_counts_of<K: Key + Copy>(pairs: PairCounts, shared: [SharedItem<K>]) -> Bool {
+pub spec fn are_counts_of(pairs: PairCounts, shared: [Ranks]) -> Bool {
   pairs.agreeing == pairs_of_kind(shared, :agreeing)
     and pairs.reversed == pairs_of_kind(shared, :reversed)
     and pairs.tied_in_old_only == pairs_of_kind(shared, :tied_in_old_only)
@@ -76,8 +88,15 @@ pub spec fn sum_of(pairs: PairCounts) -> Int {
 }
 
 // `old_size` is the size of the old list.
-pub fn count_pairs<K: Key + Copy>(shared: [SharedItem<K>], old_size: Size) -> PairCounts {
-  proved require items.is_in_new_order(shared)
+pub fn count_pairs(shared: [Ranks], old_size: Size) -> PairCounts {
+  proved require every j in 0..shared.size {
+    every i in 0..j { shared[i].new_rank <= shared[j].new_rank }
+  }
+
+  proved require every item in shared { item.old_rank <= old_size }
+
+  // Keys are kept in Sets, which have no room for more. So the pairs always fit in an Int.
+  proved require shared.size < 1 << 32 and old_size < 1 << 32
   claim are_counts_of(result, shared)
   claim 2 * sum_of(result) == shared.size * (shared.size - 1)
 
@@ -88,6 +107,8 @@ pub fn count_pairs<K: Key + Copy>(shared: [SharedItem<K>], old_size: Size) -> Pa
   for at, item in shared {
     // The pairs among the earlier items have all been counted.
     invariant are_counts_of(pairs, shared[..at])
+    invariant 2 * sum_of(pairs) == at * (at - 1)
+    invariant tally.deepest() == old_size
     invariant ahead <= at and tally.added == shared[..ahead].map(other => other.old_rank)
     invariant every i in 0..ahead {
       every j in at..shared.size { shared[i].new_rank < shared[j].new_rank }
@@ -110,11 +131,14 @@ pub fn count_pairs<K: Key + Copy>(shared: [SharedItem<K>], old_size: Size) -> Pa
     proof pairs_with_ahead(item, shared[..ahead])
     proof pairs_with_level(item, shared[ahead..at])
     proof pairs_with_next(shared, ahead, at)
-    pairs.agreeing += agreeing
-    pairs.reversed += ahead - agreeing - tied_in_old_only
-    pairs.tied_in_old_only += tied_in_old_only
-    pairs.tied_in_new_only += at - ahead - tied_in_both
-    pairs.tied_in_both += tied_in_both
+    pairs = PairCounts {
+      agreeing: pairs.agreeing + agreeing,
+      reversed: pairs.reversed + (ahead - agreeing - tied_in_old_only),
+      tied_in_old_only: pairs.tied_in_old_only + tied_in_old_only,
+      tied_in_new_only: pairs.tied_in_new_only + (at - ahead - tied_in_both),
+      tied_in_both: pairs.tied_in_both + tied_in_both,
+    }
+
     earlier_by_old_rank[item.old_rank] += 1
   }
 

@@ -2,12 +2,12 @@
 
 part of pairs
 
-spec fn with_old_rank<K: Key + Copy>(shared: [SharedItem<K>], rank: Int) -> Int {
+spec fn with_old_rank(shared: [Ranks], rank: Int) -> Int {
   shared.count(item => item.old_rank == rank)
 }
 
 // The item at `at` adds its pairs with the earlier ones, which can be split anywhere.
-proof fn pairs_with_next<K: Key + Copy>(shared: [SharedItem<K>], split: Int, at: Int) {
+proof fn pairs_with_next(shared: [Ranks], split: Int, at: Int) {
   require 0 <= split <= at < shared.size
 
   spec item = shared[at]
@@ -24,7 +24,7 @@ proof fn pairs_with_next<K: Key + Copy>(shared: [SharedItem<K>], split: Int, at:
 }
 
 // The pairs that an item makes with those that are ahead of it in the new list.
-proof fn pairs_with_ahead<K: Key + Copy>(item: SharedItem<K>, others: [SharedItem<K>]) {
+proof fn pairs_with_ahead(item: Ranks, others: [Ranks]) {
   require every other in others { other.new_rank < item.new_rank }
 
   spec old_ranks = others.map(other => other.old_rank)
@@ -39,7 +39,7 @@ proof fn pairs_with_ahead<K: Key + Copy>(item: SharedItem<K>, others: [SharedIte
 }
 
 // The pairs that an item makes with those that it ties with in the new list.
-proof fn pairs_with_level<K: Key + Copy>(item: SharedItem<K>, others: [SharedItem<K>]) {
+proof fn pairs_with_level(item: Ranks, others: [Ranks]) {
   require every other in others { other.new_rank == item.new_rank }
 
   spec equal = with_old_rank(others, item.old_rank)

@@ -30,7 +30,8 @@ pub UnsortedScores is Shown {
 
 // An item's index in its list is also its position in `keys` and in `ranks`.
 pub type Ranking<K: Key + Copy> { pub readonly keys: Set<K>, pub readonly ranks: List<Size> }
-  claim @ranks.size == @keys.size and are_ranks(@ranks)
+  where ranks.size == keys.size
+  claim are_ranks(@ranks)
 
 pub spec fn Ranking.has_item(self, key: K, index: Int, rank: Int) -> Bool {
   0 <= index < @ranks.size and @keys.position(key) == index and @ranks[index] == rank
@@ -93,7 +94,7 @@ pub spec fn are_ranks_of<S: Ordered>(ranks: [Size], scores: [S]) -> Bool {
 }
 
 // Ranks count from 1, and never get better down a list.
-spec fn are_ranks(ranks: [Size]) -> Bool {
+pub spec fn are_ranks(ranks: [Size]) -> Bool {
   every j in 0..ranks.size {
     1 <= ranks[j] <= j + 1 and every i in 0..j { ranks[i] <= ranks[j] }
   }

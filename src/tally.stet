@@ -2,19 +2,24 @@
 
 pub type Tally { nodes: List<Size>, pub readonly added: ProofOnly<List<Size>> }
   claim every node in 0..@nodes.size { @nodes[node] == @added.count(rank => covers(node, rank)) }
+  claim @added.size <= Size.max_items()
 
 spec fn covers(node: Size, rank: Int) -> Bool { first_covered(node) <= rank <= node }
 
+// The worst rank that it has room for.
+pub spec fn Tally.deepest(self) -> Int { @nodes.size - 1 }
+
 // Makes an empty tally for ranks from 0 to `deepest`.
 pub fn Tally.new(deepest: Size) -> Tally {
-  claim result.added.is_empty()
+  claim result.added.is_empty() and result.deepest() == deepest
 
   Tally { nodes: List.filled(deepest + 1, Size(0)), added: proof_only([]) }
 }
 
 pub fn Tally.add(edit self, rank: Size) {
   require rank < @nodes.size
-  claim @added == old @added + [rank]
+  proved require @added.size < Size.max_items()
+  claim @added == old @added + [rank] and @deepest() == (old self).deepest()
 
   var node = rank
   while node < @nodes.size {
@@ -59,6 +64,7 @@ fn first_covered(node: Size) -> Size {
 
 // The next node that covers all that this one does. It sets the lowest 0 bit.
 fn next_covering(node: Size) -> Size {
+  require node < Size.max_items()
   claim result > node and first_covered(result) <= first_covered(node)
 
   node | (node + 1)

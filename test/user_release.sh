@@ -1,0 +1,36 @@
+#!/bin/sh
+# Adds the package to a new program and releases that. A user's release checks `must not panic` again
+# for its own key and score types, so it can be refused even though the package's proofs pass.
+set -eu
+
+package=$(pwd)
+folder=$(mktemp -d)
+trap 'rm -rf "$folder"' EXIT
+cd "$folder"
+cp "$package/package.stet" .
+mkdir src
+cat > src/main.stet <<'END'
+import local/rankdiff
+
+data Sku { shop: Text, number: u8 }
+
+fn noisy_key(n: Int) -> (Int, Char) {
+  Log.line("key of {n}")
+  (n, 'a')
+}
+
+fn main() {
+  lines = rankdiff.compare("a\nb".lines(), "b\nc\na".lines(), line => line)
+  skus = rankdiff.compare_with_ties(
+    [1, 2], [2, 3], n => Sku { shop: "{n}", number: 1 }, n => (F32(n), "{n}")
+  )
+
+  tuples = rankdiff.compare_with_ties([1, 2], [2, 3], noisy_key, n => F64(n))
+  Console.print("{lines.moved().size} {skus.displaced().size} {tuples.mean_overlap()}")
+}
+END
+
+stet add "$package" local/rankdiff > added.txt 2>&1 || { cat added.txt; exit 1; }
+if grep -i 'unproved\|not proved' added.txt; then exit 1; fi
+stet release
+test "$(out/main)" = "2 1 0.25"
