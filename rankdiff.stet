@@ -54,6 +54,8 @@ pub fn Comparison.displaced(self) -> List<SharedItem<K>> {
 // The mean of the overlaps' fractions, from 0 for lists with nothing in common to 1 for equal ones.
 // Each depth weighs `decay` times as much as the one above, so a decay below 1 favors the top.
 pub fn Comparison.mean_overlap(self, decay: Decay = 1.0) -> F64 {
+  claim if every top in @overlaps { top.is_possible() } { 0.0 <= result <= 1.0 }
+
   overlap.weighted_mean(@overlaps, decay)
 }
 
@@ -111,13 +113,16 @@ fn compare_rankings<K: Key + Copy>(
   claim overlap.are_overlaps_of(
     result.overlaps, old_ranking.ranks, new_ranking.ranks, result.shared,
   )
+  claim every top in result.overlaps { top.is_possible() }
   claim cuts.are_cuts_of(result.cuts, result.shared)
   claim 2 * pairs.sum_of(result.pairs) == result.shared.size * (result.shared.size - 1)
 
   shared = items.in_both(old_ranking, new_ranking)
+  overlaps = overlap.at_every_depth(old_ranking.ranks, new_ranking.ranks, shared)
+  proof overlap.overlaps_are_possible(overlaps, old_ranking, new_ranking, shared)
   Comparison {
     pairs: pairs.count_pairs(pairs.ranks_of(shared), old_ranking.ranks.size),
-    overlaps: overlap.at_every_depth(old_ranking.ranks, new_ranking.ranks, shared),
+    overlaps,
     cuts: cuts.find_cuts(shared),
     shared,
     entrants: items.only_in(new_ranking, old_ranking),

@@ -2,7 +2,7 @@
 
 import ./counting
 import ./items { SharedItem }
-import ./ranking
+import ./ranking { Ranking }
 
 // A list's top is its items whose rank is `depth` or better. So a tie can make it larger than the
 // depth, and a short list can make it smaller.
@@ -13,7 +13,16 @@ pub type Decay = F64 where 0.0 <= it <= 1.0
 
 // The part of the two tops that they have in common, from 0 to 1. Where each has `depth` items,
 // that's `in_both / depth`.
-pub fn Overlap.fraction(self) -> F64 { F64(2 * @in_both) / F64(@in_old + @in_new) }
+pub fn Overlap.fraction(self) -> F64 {
+  claim if @is_possible() { 0.0 <= result <= 1.0 }
+
+  F64(2 * @in_both) / F64(@in_old + @in_new)
+}
+
+// The two tops aren't both empty, and they have no more in common than either holds.
+pub spec fn Overlap.is_possible(self) -> Bool {
+  @in_old + @in_new > 0 and @in_both <= @in_old and @in_both <= @in_new
+}
 
 // There's an overlap for each depth, which counts the items whose ranks are within that depth.
 pub spec fn are_overlaps_of<K: Key + Copy>(
@@ -61,14 +70,46 @@ pub fn at_every_depth<K: Key + Copy>(
   })
 }
 
+pub proof fn overlaps_are_possible<K: Key + Copy>(
+  overlaps: [Overlap],
+  old_ranking: Ranking<K>,
+  new_ranking: Ranking<K>,
+  shared: [SharedItem<K>],
+) {
+  require items.are_in_both(shared, old_ranking, new_ranking)
+  require are_overlaps_of(overlaps, old_ranking.ranks, new_ranking.ranks, shared)
+  claim every top in overlaps { top.is_possible() } by {
+    spec in_both = shared.filter(item => item.old_rank <= top.depth and item.new_rank <= top.depth)
+    top_is_a_prefix(old_ranking.ranks, top.depth)
+    top_is_a_prefix(new_ranking.ranks, top.depth)
+    pigeonhole_in_range(in_both, item => item.old_index, 0, top.in_old)
+    pigeonhole_in_range(in_both, item => item.new_index, 0, top.in_new)
+  }
+}
+
+proof fn top_is_a_prefix(ranks: [Size], depth: Int) {
+  require ranking.are_ranks(ranks)
+  claim every index, rank in ranks {
+    (rank <= depth) == (index < counting.count_within(ranks, depth))
+  }
+}
+
 pub fn weighted_mean(overlaps: [Overlap], decay: Decay) -> F64 {
+  claim if every top in overlaps { top.is_possible() } { 0.0 <= result <= 1.0 }
+
   // Only two empty lists have no depths, and they're the same.
   if overlaps.is_empty() { return 1.0 }
 
   // Both sums take the same steps, so that rounding can't take the mean past 1, or keep equal lists
   // from reaching it.
   var total = 0.0, total_weight = 0.0
-  for overlap in reverse overlaps {
+  for at, overlap in reverse overlaps {
+    invariant 0.0 <= total_weight <= 2.0 * F64(overlaps.size - at)
+    invariant at == overlaps.size or total_weight >= 1.0
+    invariant if every top in overlaps { top.is_possible() } { 0.0 <= total <= total_weight }
+
+    prove if 0.0 <= total <= total_weight { 0.0 <= total * decay <= total_weight * decay }
+
     total = total * decay + overlap.fraction()
     total_weight = total_weight * decay + 1.0
   }

@@ -20,13 +20,26 @@ pub data PairCounts {
     agreeing + reversed + tied_in_old_only + tied_in_new_only + tied_in_both <= Int.max_value()
 
 // The pairs that tie in either list.
-pub fn PairCounts.tied(self) -> Int { @tied_in_old_only + @tied_in_new_only + @tied_in_both }
+pub fn PairCounts.tied(self) -> Int {
+  claim @agreeing + @reversed + result == sum_of(self)
 
-pub fn PairCounts.total(self) -> Int { @agreeing + @reversed + @tied() }
+  @tied_in_old_only + @tied_in_new_only + @tied_in_both
+}
+
+pub fn PairCounts.total(self) -> Int {
+  claim result == sum_of(self)
+
+  @agreeing + @reversed + @tied()
+}
 
 // Kendall's tau-b, from -1 for opposite orders to 1 for the same one. It's none if either list has
 // no two shared items that it tells apart.
 pub fn PairCounts.kendall_tau(self) -> F64? {
+  claim (result is none)
+    == (@tied_in_old_only + @tied_in_both == sum_of(self)
+      or @tied_in_new_only + @tied_in_both == sum_of(self))
+  claim if result is some(tau) { tau.abs() <= 1.0 + 1e-14 }
+
   ordered_in_old = @agreeing + @reversed + @tied_in_new_only
   ordered_in_new = @agreeing + @reversed + @tied_in_old_only
   if ordered_in_old == 0 or ordered_in_new == 0 { return none }

@@ -155,6 +155,12 @@ test "tau is 1 for the same order, -1 for the opposite, and none without an orde
   expect compare_tiers("a b", "b c").pairs.kendall_tau() is none
 }
 
+test "tau is exactly 1 or -1 at the ends, even for counts too large for a float to hold" {
+  count = each((1 << 53) + 1, 3.pow(39), Int.max_value())
+  expect PairCounts { agreeing: count }.kendall_tau() == 1.0
+  expect PairCounts { reversed: count }.kendall_tau() == -1.0
+}
+
 test "tau allows for ties as tau-b does" {
   // 2 pairs agree and 5 are reversed. The old list orders 8 pairs, and the new one 9.
   expect compare_tiers("c be ad", "e a d bc").pairs.kendall_tau() == -3.0 / 72.0.sqrt()
