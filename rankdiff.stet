@@ -6,6 +6,7 @@ must not panic
 
 import ./src/cuts
 import ./src/items
+import ./src/meaning
 import ./src/overlap
 import ./src/pairs
 import ./src/ranking { Ranking }
@@ -68,10 +69,15 @@ pub fn compare<T, K: Key + Copy>(old_items: [T], new_items: [T], key: fn(T) -> K
     ranking.is_repeat_in(e, old_items.map(key), new_items.map(key))
   }
 
-  compare_rankings(
-    ranking.untied(:old_list, old_items.map(key)),
-    ranking.untied(:new_list, new_items.map(key)),
-  )
+  spec old_list = meaning.untied(old_items.map(key))
+  spec new_list = meaning.untied(new_items.map(key))
+  claim if succeeds { meaning.describes(result, old_list, new_list) }
+
+  old_ranking = ranking.untied(:old_list, old_items.map(key))
+  new_ranking = ranking.untied(:new_list, new_items.map(key))
+  change = compare_rankings(old_ranking, new_ranking)
+  proof meaning.items_are_listed(change, old_ranking, new_ranking, old_list, new_list)
+  change
 }
 
 // Compares as `compare` does, but items of one list tie if their scores are equal. Each list has to
@@ -95,10 +101,17 @@ pub fn compare_with_ties<T, K: Key + Copy, S: Ordered>(
     ranking.is_unsorted_in(e, old_items.map(score), new_items.map(score))
   }
 
-  compare_rankings(
-    ranking.tied_by_score(:old_list, old_items.map(key), old_items.map(score)),
-    ranking.tied_by_score(:new_list, new_items.map(key), new_items.map(score)),
-  )
+  spec old_list = meaning.tied(old_items.map(key), old_items.map(score))
+  spec new_list = meaning.tied(new_items.map(key), new_items.map(score))
+  claim if succeeds { meaning.describes(result, old_list, new_list) }
+
+  old_ranking = ranking.tied_by_score(:old_list, old_items.map(key), old_items.map(score))
+  new_ranking = ranking.tied_by_score(:new_list, new_items.map(key), new_items.map(score))
+  change = compare_rankings(old_ranking, new_ranking)
+  proof meaning.tied_ranks_are_counts(old_ranking.ranks, old_items.map(score))
+  proof meaning.tied_ranks_are_counts(new_ranking.ranks, new_items.map(score))
+  proof meaning.items_are_listed(change, old_ranking, new_ranking, old_list, new_list)
+  change
 }
 
 fn compare_rankings<K: Key + Copy>(

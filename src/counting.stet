@@ -1,6 +1,6 @@
 // Counts ranks in linear time.
 
-pub spec fn count_within(ranks: [Size], depth: Int) -> Int { ranks.count(rank => rank <= depth) }
+pub spec fn count_within(ranks: [Int], depth: Int) -> Int { ranks.count(rank => rank <= depth) }
 
 spec fn count_at(ranks: [Size], depth: Int) -> Int { ranks.count(rank => rank == depth) }
 

@@ -27,8 +27,8 @@ pub spec fn Overlap.is_possible(self) -> Bool {
 // There's an overlap for each depth, which counts the items whose ranks are within that depth.
 pub spec fn are_overlaps_of<K: Key + Copy>(
   overlaps: [Overlap],
-  old_ranks: [Size],
-  new_ranks: [Size],
+  old_ranks: [Int],
+  new_ranks: [Int],
   shared: [SharedItem<K>],
 ) -> Bool {
   overlaps.size == max(old_ranks.size, new_ranks.size) and every at, top in overlaps {
