@@ -1,0 +1,85 @@
+// The lemmas for the law on swapping the lists.
+
+part of proved
+
+proof fn is_mirrored(
+  forward: Comparison<Int>,
+  backward: Comparison<Int>,
+  a: Listing<Int>,
+  b: Listing<Int>,
+) {
+  require ranking.are_distinct(a.keys) and ranking.are_distinct(b.keys)
+  require meaning.describes(forward, a, b) and meaning.describes(backward, b, a)
+  claim is_mirror_image(forward, backward)
+
+  unshared_are_unique(forward.entrants, backward.dropouts, b, a)
+  unshared_are_unique(forward.dropouts, backward.entrants, a, b)
+  movements_are_negated(forward.shared, backward.shared, a, b)
+
+  // Likewise in the other direction.
+  movements_are_negated(backward.shared, forward.shared, b, a)
+}
+
+proof fn unshared_are_unique(
+  xs: [UnsharedItem<Int>],
+  ys: [UnsharedItem<Int>],
+  own: Listing<Int>,
+  other: Listing<Int>,
+) {
+  require ranking.are_distinct(own.keys)
+  require meaning.are_only_in(xs, own, other) and meaning.are_only_in(ys, own, other)
+  claim xs == ys
+
+  same_members_sorted(xs, ys, (x, y) => x.index < y.index)
+}
+
+proof fn movements_are_negated(
+  forward: [SharedItem<Int>],
+  backward: [SharedItem<Int>],
+  a: Listing<Int>,
+  b: Listing<Int>,
+) {
+  require ranking.are_distinct(a.keys) and ranking.are_distinct(b.keys)
+  require meaning.are_in_both(forward, a, b) and items.has_shared_ranks(forward)
+  require meaning.are_in_both(backward, b, a) and items.has_shared_ranks(backward)
+  claim negates_movements(forward, backward)
+
+  each_has_a_twin(forward, backward, a, b)
+  each_has_a_twin(backward, forward, b, a)
+  prove every item in forward {
+    items.count_ahead_in_old(forward, item.old_rank)
+      == items.count_ahead_in_new(backward, item.old_rank)
+  } by {
+    twins_count_alike(forward, backward, item.old_rank)
+  }
+}
+
+// No key is in `forward` twice, and each is in `backward` with its ranks swapped.
+spec fn has_twins(forward: [SharedItem<Int>], backward: [SharedItem<Int>]) -> Bool {
+  forward.all_distinct(item => item.key) and every item in forward {
+    any twin in backward {
+      twin.key == item.key and twin.old_rank == item.new_rank and twin.new_rank == item.old_rank
+    }
+  }
+}
+
+proof fn each_has_a_twin(
+  forward: [SharedItem<Int>],
+  backward: [SharedItem<Int>],
+  a: Listing<Int>,
+  b: Listing<Int>,
+) {
+  require ranking.are_distinct(a.keys) and ranking.are_distinct(b.keys)
+  require meaning.are_in_both(forward, a, b) and meaning.are_in_both(backward, b, a)
+  claim has_twins(forward, backward)
+}
+
+proof fn twins_count_alike(forward: [SharedItem<Int>], backward: [SharedItem<Int>], rank: Int) {
+  require has_twins(forward, backward) and has_twins(backward, forward)
+  claim items.count_ahead_in_old(forward, rank) == items.count_ahead_in_new(backward, rank)
+
+  spec ahead = forward.filter(item => item.old_rank < rank)
+  spec twins = backward.filter(item => item.new_rank < rank)
+  pigeonhole(ahead, item => item.key, twins.map(item => item.key))
+  pigeonhole(twins, item => item.key, ahead.map(item => item.key))
+}
