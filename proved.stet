@@ -4,8 +4,10 @@
 part proofs/arrivals, proofs/swapping
 
 import ./rankdiff { Comparison, SharedItem, UnsharedItem }
+import ./src/cuts
 import ./src/items
 import ./src/meaning { Listing }
+import ./src/pairs { Ranks }
 import ./src/ranking
 
 pub data Row { id: Int, score: Int }
@@ -123,6 +125,73 @@ pub fn arrivals_move_nobody(call: Call, old_rows: [Row], new_rows: [Row]) -> Com
 
   proof same_order_is_no_movement(change.shared)
   change
+}
+
+spec fn shared_rows(rows: [Row], others: [Row]) -> [Row] {
+  rows.filter(row => has_id(others, row.id))
+}
+
+// The two lists have the same ids, in the same order and with the same ties, whatever their scores.
+spec fn rank_alike(call: Call, a: [Row], b: [Row]) -> Bool {
+  a.size == b.size and (every i in 0..a.size { a[i].id == b[i].id }) and every i in 0..a.size {
+    every j in 0..a.size { is_ahead(call, a, i, j) == is_ahead(call, b, i, j) }
+  }
+}
+
+// If two comparisons differ only in their entrants and dropouts, then however much the shared items
+// moved, they have the same movements, pair counts and cuts in both.
+pub fn arrivals_change_no_measure(
+  call: Call,
+  old_a: [Row],
+  new_a: [Row],
+  old_b: [Row],
+  new_b: [Row],
+) -> (Comparison<Int>, Comparison<Int>) {
+  proved require rank_alike(call, shared_rows(old_a, new_a), shared_rows(old_b, new_b))
+  proved require rank_alike(call, shared_rows(new_a, old_a), shared_rows(new_b, old_b))
+  claim succeeds
+    == (is_accepted(call, old_a)
+      and is_accepted(call, new_a)
+      and is_accepted(call, old_b)
+      and is_accepted(call, new_b))
+  claim if succeeds {
+    result.0.shared.map(item => item.key) == shared_rows(new_a, old_a).map(row => row.id)
+  }
+
+  claim if succeeds {
+    result.0.shared.map(item => (item.key, item.movement()))
+      == result.1.shared.map(item => (item.key, item.movement()))
+  }
+
+  claim if succeeds {
+    result.0.pairs == result.1.pairs and result.0.cuts == result.1.cuts
+  }
+
+  a = compare_by(call, old_a, new_a)
+  b = compare_by(call, old_b, new_b)
+  proof keys_are_the_shared_rows(call, a.shared, old_a, new_a)
+  proof keys_are_the_shared_rows(call, b.shared, old_b, new_b)
+  proof orders_match(call, a.shared, b.shared, old_a, new_a, old_b, new_b)
+  proof same_order_same_movements(a.shared, b.shared)
+  proof same_order_same_pairs(a, b)
+  proof same_order_same_cuts(a, b)
+  (a, b)
+}
+
+// A row that's put anywhere in one list, with an id that the other lacks, leaves the shared rows as
+// they were. So the law above applies to every entrant and every dropout.
+pub proof fn an_unshared_row_is_ignored(rows: [Row], others: [Row], at: Int, extra: Row) {
+  require 0 <= at <= rows.size and not has_id(others, extra.id)
+
+  spec longer = rows[..at] + [extra] + rows[at..]
+  claim shared_rows(longer, others) == shared_rows(rows, others)
+  claim shared_rows(others, longer) == shared_rows(others, rows)
+
+  prove rows == rows[..at] + rows[at..]
+  filter_join(rows[..at], rows[at..], row => has_id(others, row.id))
+  filter_join(rows[..at], [extra], row => has_id(others, row.id))
+  filter_join(rows[..at] + [extra], rows[at..], row => has_id(others, row.id))
+  filter_same(others, row => has_id(longer, row.id), row => has_id(rows, row.id))
 }
 
 // `backward` is what swapping the lists should make of `forward`.

@@ -54,3 +54,200 @@ proof fn same_order_is_no_movement(shared: [SharedItem<Int>]) {
 
   claim every item in shared { item.old_shared_rank == item.new_shared_rank }
 }
+
+// Where the row at `index` is among the shared rows.
+spec fn place(rows: [Row], others: [Row], index: Int) -> Int {
+  if 0 <= index <= rows.size { rows[..index].count(row => has_id(others, row.id)) } else { 0 }
+}
+
+proof fn is_at_its_place(rows: [Row], others: [Row], index: Int) {
+  require 0 <= index < rows.size and has_id(others, rows[index].id)
+
+  spec kept = shared_rows(rows, others)
+  claim 0 <= place(rows, others, index) < kept.size
+  claim kept[place(rows, others, index)] == rows[index]
+  claim every later in index + 1..rows.size {
+    place(rows, others, index) < place(rows, others, later)
+  }
+
+  prove rows == rows[..index] + [rows[index]] + rows[index + 1..]
+  filter_join(rows[..index] + [rows[index]], rows[index + 1..], row => has_id(others, row.id))
+  filter_join(rows[..index], [rows[index]], row => has_id(others, row.id))
+}
+
+proof fn keys_are_the_shared_rows(
+  call: Call,
+  shared: [SharedItem<Int>],
+  old_rows: [Row],
+  new_rows: [Row],
+) {
+  require is_accepted(call, old_rows) and is_accepted(call, new_rows)
+  require meaning.are_in_both(shared, listing(call, old_rows), listing(call, new_rows))
+  claim shared.map(item => item.key) == shared_rows(new_rows, old_rows).map(row => row.id)
+
+  lists_the_ids(call, old_rows)
+  lists_the_ids(call, new_rows)
+  spec indexes = range_list(0, new_rows.size).filter(index => has_id(old_rows, new_rows[index].id))
+  prove every item in shared {
+    new_rows[item.new_index].id == item.key and has_id(old_rows, item.key)
+  }
+
+  prove every index in indexes {
+    any item in shared { item.new_index == index }
+  }
+
+  same_members_sorted(shared.map(item => Int(item.new_index)), indexes, (i, j) => i < j)
+  filter_by_index(new_rows, old_rows, new_rows.size)
+}
+
+proof fn filter_by_index(rows: [Row], others: [Row], end: Int) {
+  require 0 <= end <= rows.size
+  claim range_list(0, end).filter(index => has_id(others, rows[index].id)).map(index => rows[index])
+    == shared_rows(rows[..end], others)
+
+  if end > 0 { filter_by_index(rows, others, end - 1) }
+}
+
+// The same keys come in the same order, and each two have the same order or tie in each list.
+spec fn have_same_order(a: [SharedItem<Int>], b: [SharedItem<Int>]) -> Bool {
+  a.size == b.size and (every i in 0..a.size { a[i].key == b[i].key }) and every i in 0..a.size {
+    every j in 0..a.size {
+      (a[i].old_rank < a[j].old_rank) == (b[i].old_rank < b[j].old_rank)
+        and (a[i].new_rank < a[j].new_rank) == (b[i].new_rank < b[j].new_rank)
+    }
+  }
+}
+
+proof fn orders_match(
+  call: Call,
+  a: [SharedItem<Int>],
+  b: [SharedItem<Int>],
+  old_a: [Row],
+  new_a: [Row],
+  old_b: [Row],
+  new_b: [Row],
+) {
+  require is_accepted(call, old_a) and is_accepted(call, new_a)
+  require is_accepted(call, old_b) and is_accepted(call, new_b)
+  require meaning.are_in_both(a, listing(call, old_a), listing(call, new_a))
+  require meaning.are_in_both(b, listing(call, old_b), listing(call, new_b))
+  require rank_alike(call, shared_rows(old_a, new_a), shared_rows(old_b, new_b))
+  require rank_alike(call, shared_rows(new_a, old_a), shared_rows(new_b, old_b))
+  claim have_same_order(a, b)
+
+  keys_are_the_shared_rows(call, a, old_a, new_a)
+  keys_are_the_shared_rows(call, b, old_b, new_b)
+  prove a.size == b.size and every i in 0..a.size { a[i].key == b[i].key }
+  ranks_order_as_the_shared_rows(call, a, old_a, new_a)
+  ranks_order_as_the_shared_rows(call, b, old_b, new_b)
+}
+
+// The id `x` is ahead of the id `y`.
+spec fn leads(call: Call, rows: [Row], x: Int, y: Int) -> Bool {
+  any i in 0..rows.size {
+    any j in 0..rows.size {
+      rows[i].id == x and rows[j].id == y and is_ahead(call, rows, i, j)
+    }
+  }
+}
+
+proof fn ranks_order_as_the_shared_rows(
+  call: Call,
+  shared: [SharedItem<Int>],
+  old_rows: [Row],
+  new_rows: [Row],
+) {
+  require is_accepted(call, old_rows) and is_accepted(call, new_rows)
+  require meaning.are_in_both(shared, listing(call, old_rows), listing(call, new_rows))
+  claim every x in shared {
+    every y in shared {
+      (x.old_rank < y.old_rank) == leads(call, shared_rows(old_rows, new_rows), x.key, y.key)
+        and (x.new_rank < y.new_rank) == leads(call, shared_rows(new_rows, old_rows), x.key, y.key)
+    }
+  } by {
+    lists_the_ids(call, old_rows)
+    lists_the_ids(call, new_rows)
+    ranks_follow_the_rows(call, old_rows)
+    ranks_follow_the_rows(call, new_rows)
+    filter_keeps_the_lead(call, old_rows, new_rows, x.old_index, y.old_index)
+    filter_keeps_the_lead(call, new_rows, old_rows, x.new_index, y.new_index)
+  }
+}
+
+proof fn filter_keeps_the_lead(call: Call, rows: [Row], others: [Row], i: Int, j: Int) {
+  require ranking.are_distinct(rows.map(row => row.id))
+  require 0 <= i < rows.size and has_id(others, rows[i].id)
+  require 0 <= j < rows.size and has_id(others, rows[j].id)
+  claim is_ahead(call, rows, i, j) == leads(call, shared_rows(rows, others), rows[i].id, rows[j].id)
+
+  is_at_its_place(rows, others, i)
+  is_at_its_place(rows, others, j)
+  prove rows.all_distinct(row => row.id)
+  prove shared_rows(rows, others).all_distinct(row => row.id)
+  prove is_ahead(call, rows, i, j)
+    == is_ahead(call, shared_rows(rows, others), place(rows, others, i), place(rows, others, j))
+}
+
+proof fn same_order_same_movements(a: [SharedItem<Int>], b: [SharedItem<Int>]) {
+  require have_same_order(a, b) and items.has_shared_ranks(a) and items.has_shared_ranks(b)
+  claim every i in 0..a.size {
+    a[i].old_shared_rank == b[i].old_shared_rank and a[i].new_shared_rank == b[i].new_shared_rank
+  } by {
+    spec (in_a, in_b) = (a[i], b[i])
+    counts_match(a, b, x => x.old_rank < in_a.old_rank, y => y.old_rank < in_b.old_rank)
+    counts_match(a, b, x => x.new_rank < in_a.new_rank, y => y.new_rank < in_b.new_rank)
+  }
+}
+
+proof fn counts_match<T: Exact>(a: [T], b: [T], f: fn(T) -> Bool, g: fn(T) -> Bool) {
+  require a.size == b.size and every i in 0..a.size { f(a[i]) == g(b[i]) }
+  claim a.count(f) == b.count(g)
+
+  if a.size > 0 { counts_match(a[..a.size - 1], b[..a.size - 1], f, g) }
+}
+
+proof fn same_order_same_pairs(a: Comparison<Int>, b: Comparison<Int>) {
+  require have_same_order(a.shared, b.shared)
+  require pairs.are_counts_of(a.pairs, pairs.ranks_of(a.shared))
+  require pairs.are_counts_of(b.pairs, pairs.ranks_of(b.shared))
+  claim a.pairs == b.pairs
+
+  same_order_same_kinds(pairs.ranks_of(a.shared), pairs.ranks_of(b.shared))
+}
+
+proof fn same_order_same_kinds(a: [Ranks], b: [Ranks]) {
+  require a.size == b.size and every i in 0..a.size {
+    every j in 0..a.size {
+      (a[i].old_rank < a[j].old_rank) == (b[i].old_rank < b[j].old_rank)
+        and (a[i].new_rank < a[j].new_rank) == (b[i].new_rank < b[j].new_rank)
+    }
+  }
+
+  claim every kind: pairs.PairKind {
+    pairs.pairs_of_kind(a, kind) == pairs.pairs_of_kind(b, kind)
+  } by {
+    if a.size > 0 {
+      spec last = a.size - 1
+      spec (in_a, in_b) = (a[last], b[last])
+      same_order_same_kinds(a[..last], b[..last])
+      counts_match(
+        a[..last],
+        b[..last],
+        x => pairs.kind_of(x, in_a) == kind,
+        y => pairs.kind_of(y, in_b) == kind,
+      )
+    }
+  }
+}
+
+proof fn same_order_same_cuts(a: Comparison<Int>, b: Comparison<Int>) {
+  require have_same_order(a.shared, b.shared)
+  require cuts.are_cuts_of(a.cuts, a.shared) and cuts.are_cuts_of(b.cuts, b.shared)
+  claim a.cuts == b.cuts
+
+  prove every cut in 0..a.shared.size {
+    cuts.is_uncrossed(a.shared, cut) == cuts.is_uncrossed(b.shared, cut)
+  }
+
+  same_members_sorted(a.cuts, b.cuts, (x, y) => x < y)
+}

@@ -3,7 +3,7 @@
 import ./items { SharedItem }
 
 // The first `cut` items are ahead of all the others, in both lists.
-spec fn is_uncrossed<K: Key + Copy>(shared: [SharedItem<K>], cut: Int) -> Bool {
+pub spec fn is_uncrossed<K: Key + Copy>(shared: [SharedItem<K>], cut: Int) -> Bool {
   0 < cut < shared.size and every above in 0..cut {
     every below in cut..shared.size {
       shared[above].old_rank < shared[below].old_rank

@@ -60,9 +60,9 @@ pub fn ranks_of<K: Key + Copy>(shared: [SharedItem<K>]) -> List<Ranks> {
   shared.map(item => Ranks { old_rank: item.old_rank, new_rank: item.new_rank })
 }
 
-type PairKind = agreeing | reversed | tied_in_old_only | tied_in_new_only | tied_in_both
+pub type PairKind = agreeing | reversed | tied_in_old_only | tied_in_new_only | tied_in_both
 
-spec fn kind_of(a: Ranks, b: Ranks) -> PairKind {
+pub spec fn kind_of(a: Ranks, b: Ranks) -> PairKind {
   if a.old_rank == b.old_rank {
     if a.new_rank == b.new_rank { :tied_in_both } else { :tied_in_old_only }
   } else if a.new_rank == b.new_rank {
@@ -75,7 +75,7 @@ spec fn kind_of(a: Ranks, b: Ranks) -> PairKind {
 }
 
 // Counts the slow way, by visiting each pair.
-spec fn pairs_of_kind(shared: [Ranks], kind: PairKind) -> Int {
+pub spec fn pairs_of_kind(shared: [Ranks], kind: PairKind) -> Int {
   last = shared.last() else return 0
   earlier = shared[..shared.size - 1]
   pairs_of_kind(earlier, kind) + pairs_with(last, earlier, kind)

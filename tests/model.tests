@@ -252,18 +252,19 @@ test "swapping the lists swaps entrants with dropouts, and negates movements" (
     == Map.of(backward.shared, item => (item.key, -item.movement()))
 }
 
-test "an arrival or a departure changes nobody's movement" (
+test "an arrival or a departure changes no movement, pair count or cut" (
   all_scores: List<Scores>,
   score: Score,
 ) {
-  movements = movements_of(all_scores)
-  expect movements_of(all_scores + [Scores { old_score: none, new_score: score }]) == movements
-  expect movements_of(all_scores + [Scores { old_score: score, new_score: none }]) == movements
+  measures = measures_of(all_scores)
+  expect measures_of(all_scores + [Scores { old_score: none, new_score: score }]) == measures
+  expect measures_of(all_scores + [Scores { old_score: score, new_score: none }]) == measures
 }
 
-fn movements_of(all_scores: [Scores]) -> List<(Int, Int)> {
+fn measures_of(all_scores: [Scores]) -> (List<(Int, Int)>, PairCounts, List<Size>) {
   (old_rows, new_rows) = lists_of(all_scores)
-  compare_rows(old_rows, new_rows).shared.map(item => (item.key, item.movement()))
+  change = compare_rows(old_rows, new_rows)
+  (change.shared.map(item => (item.key, item.movement())), change.pairs, change.cuts)
 }
 
 test "tau is from -1 to 1, and the same both ways" (all_scores: List<Scores>) {
