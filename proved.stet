@@ -1,7 +1,7 @@
 // Laws that relate one comparison to another, or to the lists that a caller passed in. This file is
 // only here for its proofs, and the package's users can't import it.
 
-part proofs/arrivals, proofs/swapping
+part proofs/arrivals, proofs/displacement, proofs/swapping
 
 import ./rankdiff { Comparison, SharedItem, UnsharedItem }
 import ./src/cuts
@@ -79,6 +79,35 @@ proof fn lists_the_ids(call: Call, rows: [Row]) {
   claim every index, row in rows { list.keys[index] == row.id }
   claim every id: Int { list.keys.has(id) == has_id(rows, id) }
   claim ranking.are_distinct(list.keys)
+}
+
+spec fn count_ahead(unshared: [UnsharedItem<Int>], rank: Int) -> Int {
+  unshared.count(other => other.rank < rank)
+}
+
+// A movement comes only from the shared items. A displacement is a place up for each dropout that
+// was ahead, and a place down for each entrant that is ahead.
+pub fn each_climb_has_its_cause(call: Call, old_rows: [Row], new_rows: [Row]) -> Comparison<Int> {
+  claim succeeds == (is_accepted(call, old_rows) and is_accepted(call, new_rows))
+  claim if succeeds {
+    meaning.describes(result, listing(call, old_rows), listing(call, new_rows))
+  }
+
+  claim if succeeds {
+    every item in result.shared {
+      item.movement()
+          == items.count_ahead_in_old(result.shared, item.old_rank)
+            - items.count_ahead_in_new(result.shared, item.new_rank)
+        and item.displacement()
+          == count_ahead(result.dropouts, item.old_rank)
+            - count_ahead(result.entrants, item.new_rank)
+    }
+  }
+
+  change = compare_by(call, old_rows, new_rows)
+  proof old_ranks_split(call, change, old_rows, new_rows)
+  proof new_ranks_split(call, change, old_rows, new_rows)
+  change
 }
 
 // The row at `i` comes before the one at `j`, and doesn't tie with it.

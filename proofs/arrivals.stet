@@ -199,7 +199,7 @@ proof fn same_order_same_movements(a: [SharedItem<Int>], b: [SharedItem<Int>]) {
   }
 }
 
-proof fn counts_match<T: Exact>(a: [T], b: [T], f: fn(T) -> Bool, g: fn(T) -> Bool) {
+proof fn counts_match<A: Exact, B: Exact>(a: [A], b: [B], f: fn(A) -> Bool, g: fn(B) -> Bool) {
   require a.size == b.size and every i in 0..a.size { f(a[i]) == g(b[i]) }
   claim a.count(f) == b.count(g)
 
