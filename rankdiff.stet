@@ -56,6 +56,7 @@ pub fn Comparison.displaced(self) -> List<SharedItem<K>> {
 // Each depth weighs `decay` times as much as the one above, so a decay below 1 favors the top.
 pub fn Comparison.mean_overlap(self, decay: Decay = 1.0) -> F64 {
   claim if every top in @overlaps { top.is_possible() } { 0.0 <= result <= 1.0 }
+  claim if every top in @overlaps { top.is_whole() } { result == 1.0 }
 
   overlap.weighted_mean(@overlaps, decay)
 }

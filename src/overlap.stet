@@ -14,7 +14,8 @@ pub type Decay = F64 where 0.0 <= it <= 1.0
 // The part of the two tops that they have in common, from 0 to 1. Where each has `depth` items,
 // that's `in_both / depth`.
 pub fn Overlap.fraction(self) -> F64 {
-  claim if @is_possible() { 0.0 <= result <= 1.0 }
+  claim if @is_possible() { 0.0 <= result <= 1.0 and (result == 0.0) == (@in_both == 0) }
+  claim if @is_whole() { result == 1.0 }
 
   F64(2 * @in_both) / F64(@in_old + @in_new)
 }
@@ -22,6 +23,11 @@ pub fn Overlap.fraction(self) -> F64 {
 // The two tops aren't both empty, and they have no more in common than either holds.
 pub spec fn Overlap.is_possible(self) -> Bool {
   @in_old + @in_new > 0 and @in_both <= @in_old and @in_both <= @in_new
+}
+
+// The two tops have the same items.
+pub spec fn Overlap.is_whole(self) -> Bool {
+  @in_both > 0 and @in_both == @in_old and @in_both == @in_new
 }
 
 // There's an overlap for each depth, which counts the items whose ranks are within that depth.
@@ -96,6 +102,7 @@ proof fn top_is_a_prefix(ranks: [Size], depth: Int) {
 
 pub fn weighted_mean(overlaps: [Overlap], decay: Decay) -> F64 {
   claim if every top in overlaps { top.is_possible() } { 0.0 <= result <= 1.0 }
+  claim if every top in overlaps { top.is_whole() } { result == 1.0 }
 
   // Only two empty lists have no depths, and they're the same.
   if overlaps.is_empty() { return 1.0 }
@@ -107,6 +114,7 @@ pub fn weighted_mean(overlaps: [Overlap], decay: Decay) -> F64 {
     invariant 0.0 <= total_weight <= 2.0 * F64(overlaps.size - at)
     invariant at == overlaps.size or total_weight >= 1.0
     invariant if every top in overlaps { top.is_possible() } { 0.0 <= total <= total_weight }
+    invariant if every top in overlaps { top.is_whole() } { total == total_weight }
 
     prove if 0.0 <= total <= total_weight { 0.0 <= total * decay <= total_weight * decay }
 
