@@ -144,8 +144,6 @@ pub fn arrivals_move_nobody(call: Call, old_rows: [Row], new_rows: [Row]) -> Com
   }
 
   change = compare_by(call, old_rows, new_rows)
-  proof lists_the_ids(call, old_rows)
-  proof lists_the_ids(call, new_rows)
   proof ranks_follow_the_rows(call, old_rows)
   proof ranks_follow_the_rows(call, new_rows)
   prove every item in change.shared {
@@ -199,7 +197,6 @@ pub fn arrivals_change_no_measure(
   a = compare_by(call, old_a, new_a)
   b = compare_by(call, old_b, new_b)
   proof keys_are_the_shared_rows(call, a.shared, old_a, new_a)
-  proof keys_are_the_shared_rows(call, b.shared, old_b, new_b)
   proof orders_match(call, a.shared, b.shared, old_a, new_a, old_b, new_b)
   proof same_order_same_movements(a.shared, b.shared)
   proof same_order_same_pairs(a, b)
@@ -216,10 +213,6 @@ pub proof fn an_unshared_row_is_ignored(rows: [Row], others: [Row], at: Int, ext
   claim shared_rows(longer, others) == shared_rows(rows, others)
   claim shared_rows(others, longer) == shared_rows(others, rows)
 
-  prove rows == rows[..at] + rows[at..]
-  filter_join(rows[..at], rows[at..], row => has_id(others, row.id))
-  filter_join(rows[..at], [extra], row => has_id(others, row.id))
-  filter_join(rows[..at] + [extra], rows[at..], row => has_id(others, row.id))
   filter_same(others, row => has_id(longer, row.id), row => has_id(rows, row.id))
 }
 
@@ -244,8 +237,6 @@ pub fn swapping_mirrors(call: Call, a: [Row], b: [Row]) -> (Comparison<Int>, Com
 
   forward = compare_by(call, a, b)
   backward = compare_by(call, b, a)
-  proof lists_the_ids(call, a)
-  proof lists_the_ids(call, b)
   proof is_mirrored(forward, backward, listing(call, a), listing(call, b))
   (forward, backward)
 }

@@ -55,26 +55,6 @@ proof fn same_order_is_no_movement(shared: [SharedItem<Int>]) {
   claim every item in shared { item.old_shared_rank == item.new_shared_rank }
 }
 
-// Where the row at `index` is among the shared rows.
-spec fn place(rows: [Row], others: [Row], index: Int) -> Int {
-  if 0 <= index <= rows.size { rows[..index].count(row => has_id(others, row.id)) } else { 0 }
-}
-
-proof fn is_at_its_place(rows: [Row], others: [Row], index: Int) {
-  require 0 <= index < rows.size and has_id(others, rows[index].id)
-
-  spec kept = shared_rows(rows, others)
-  claim 0 <= place(rows, others, index) < kept.size
-  claim kept[place(rows, others, index)] == rows[index]
-  claim every later in index + 1..rows.size {
-    place(rows, others, index) < place(rows, others, later)
-  }
-
-  prove rows == rows[..index] + [rows[index]] + rows[index + 1..]
-  filter_join(rows[..index] + [rows[index]], rows[index + 1..], row => has_id(others, row.id))
-  filter_join(rows[..index], [rows[index]], row => has_id(others, row.id))
-}
-
 proof fn keys_are_the_shared_rows(
   call: Call,
   shared: [SharedItem<Int>],
@@ -180,22 +160,14 @@ proof fn filter_keeps_the_lead(call: Call, rows: [Row], others: [Row], i: Int, j
   require 0 <= j < rows.size and has_id(others, rows[j].id)
   claim is_ahead(call, rows, i, j) == leads(call, shared_rows(rows, others), rows[i].id, rows[j].id)
 
-  is_at_its_place(rows, others, i)
-  is_at_its_place(rows, others, j)
+  // A filter keeps the order, and no other row has either id.
   prove rows.all_distinct(row => row.id)
-  prove shared_rows(rows, others).all_distinct(row => row.id)
-  prove is_ahead(call, rows, i, j)
-    == is_ahead(call, shared_rows(rows, others), place(rows, others, i), place(rows, others, j))
 }
 
 proof fn same_order_same_movements(a: [SharedItem<Int>], b: [SharedItem<Int>]) {
   require have_same_order(a, b) and items.has_shared_ranks(a) and items.has_shared_ranks(b)
   claim every i in 0..a.size {
     a[i].old_shared_rank == b[i].old_shared_rank and a[i].new_shared_rank == b[i].new_shared_rank
-  } by {
-    spec (in_a, in_b) = (a[i], b[i])
-    counts_match(a, b, x => x.old_rank < in_a.old_rank, y => y.old_rank < in_b.old_rank)
-    counts_match(a, b, x => x.new_rank < in_a.new_rank, y => y.new_rank < in_b.new_rank)
   }
 }
 

@@ -19,13 +19,9 @@ proof fn rank_counts_both_kinds(
 
   spec found = (shared + unshared).filter(i => is_ahead(call, rows, i, index))
   spec ahead = range_list(0, index).filter(i => is_ahead(call, rows, i, index))
-  prove found.all_distinct(i => i)
-  prove every i in found { is_ahead(call, rows, i, index) }
   prove every i in 0..index { range_list(0, index)[i] == i and range_list(0, index).has(i) }
-  prove every i in 0..index {
-    if is_ahead(call, rows, i, index) { ahead.has(i) }
-  }
 
+  // Each list has all of the other's indexes, and none twice, so they're the same size.
   pigeonhole(found, i => i, ahead)
   pigeonhole(ahead, i => i, found)
   rank_counts_those_ahead(call, rows, index)
@@ -42,16 +38,6 @@ proof fn rank_counts_those_ahead(call: Call, rows: [Row], index: Int) {
   require 0 <= index < rows.size
   claim listing(call, rows).ranks[index]
     == 1 + range_list(0, index).count(i => is_ahead(call, rows, i, index))
-
-  if call == :compare_with_ties {
-    spec own = rows[index].score
-    counts_match(
-      range_list(0, index),
-      rows.map(row => row.score)[..index],
-      i => is_ahead(call, rows, i, index),
-      score => score != own,
-    )
-  }
 }
 
 proof fn old_ranks_split(call: Call, change: Comparison<Int>, old_rows: [Row], new_rows: [Row]) {
@@ -65,8 +51,6 @@ proof fn old_ranks_split(call: Call, change: Comparison<Int>, old_rows: [Row], n
         + count_ahead(change.dropouts, item.old_rank)
   }
 
-  lists_the_ids(call, old_rows)
-  lists_the_ids(call, new_rows)
   ranks_follow_the_rows(call, old_rows)
   spec shared = change.shared.map(item => Int(item.old_index))
   spec unshared = change.dropouts.map(item => Int(item.index))
@@ -104,8 +88,6 @@ proof fn new_ranks_split(call: Call, change: Comparison<Int>, old_rows: [Row], n
         + count_ahead(change.entrants, item.new_rank)
   }
 
-  lists_the_ids(call, old_rows)
-  lists_the_ids(call, new_rows)
   ranks_follow_the_rows(call, new_rows)
   spec shared = change.shared.map(item => Int(item.new_index))
   spec unshared = change.entrants.map(item => Int(item.index))
@@ -117,6 +99,8 @@ proof fn new_ranks_split(call: Call, change: Comparison<Int>, old_rows: [Row], n
         + count_ahead(change.entrants, item.new_rank)
   } by {
     rank_counts_both_kinds(call, new_rows, shared, unshared, item.new_index)
+
+    // Being ahead in the rows is the same as having a better rank, for both kinds of item.
     counts_match(
       shared,
       change.shared,

@@ -30,6 +30,7 @@ proof fn unshared_are_unique(
   require meaning.are_only_in(xs, own, other) and meaning.are_only_in(ys, own, other)
   claim xs == ys
 
+  // Both have the same items, in the order of their indexes.
   same_members_sorted(xs, ys, (x, y) => x.index < y.index)
 }
 

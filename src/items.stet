@@ -159,6 +159,7 @@ fn match_keys<K: Key + Copy>(old_keys: Set<K>, new_keys: Set<K>) -> List<Match> 
 
   var matches = List<Match>()
   for new_index in 0..new_keys.size {
+    // This short form lets `in_both` index with no guard, whatever the user's key type.
     invariant matches.all(found => found.old_index < old_keys.size and found.new_index < new_index)
 
     old_index = old_keys.position(new_keys.key_at(new_index)) else continue
