@@ -9,7 +9,7 @@
 2. Each pair of shared items is counted once, as what it really is: agreeing, reversed or tied. The counts add up to all the pairs.
 3. Long lists stay quick, because pairs are counted without visiting each one.
 4. If I swap the lists, entrants and dropouts trade places and every movement is negated.
-5. An arrival or a departure alone never counts as others moving.
+5. An arrival or a departure alone never counts as others moving. Entrants and dropouts change no movement, pair count or cut.
 6. The overlap at each depth is what I'd get by comparing the two tops by hand.
 7. A cut point is reported exactly where nothing crossed.
 
@@ -17,6 +17,5 @@
 - Scores tie only if they're exactly equal. To tie near ones, round them in the score function.
 - A NaN score is refused as unsorted, unless it's the list's only item.
 - One list's scores may rise while the other's fall. Scores are never compared across lists.
-- A `PairCounts` that a caller builds, as when pooling several comparisons, panics if a count is negative or their total overflows.
 - Two empty lists have no depths, and a mean overlap of 1.
 - The weighted mean divides by the weights of the depths that exist. It doesn't extrapolate past the lists' end, as rank-biased overlap does, since on a short list that gives the last depth the most weight.

@@ -49,19 +49,36 @@ A comparison takes O(n log n) time and O(n) memory.
 | `cuts` | Each n for which all of `shared[..n]` are ahead of all of `shared[n..]` in both lists. The two ends are left out. |
 
 ## What's proved
-- A list is refused exactly when it has a key twice, or its scores aren't sorted. Items share a rank exactly when their scores are equal.
-- Every item is reported once, as shared, an entrant or a dropout, with its index and rank. Its shared rank is one more than the number of shared items ahead of it.
-- Each of the five pair counts is what visiting every pair would give, and they add up to all the pairs of shared items.
-- Swapping the lists swaps entrants with dropouts, and negates every movement.
-- Whatever arrives or leaves, every movement is 0 if the shared items kept their order, or with ties, kept their scores in lists that have the highest first.
+These hold for both calls.
+
+- A list is refused exactly when it has a key twice, or its scores aren't sorted. The failure names a list that has that fault, and the first place where it does.
+- Every item is reported once, as shared, an entrant or a dropout, with its index and rank. With scores, items share a rank exactly when their scores are equal. A shared rank is one more than the number of shared items ahead.
+- Each of the five pair counts is what visiting every pair would give. They add up to `total()`, which is all the pairs of shared items, and `tied()` is those that neither agree nor are reversed.
 - The three counts of the overlap are right at every depth.
 - The cuts are exactly the points that nothing crossed.
+- Each fraction is from 0 to 1. It's 0 just when the tops have nothing in common, and 1 if they have the same items. The mean is from 0 to 1, and is 1 if the tops have the same items at every depth.
+- Tau is none exactly when one list ties all the shared items. Otherwise it's from -1 to 1, to within 1e-14.
+- Counting the pairs takes at most 160 steps for each shared item and about 4 for each item of the old list, by Stet's model of steps. So it can't be visiting each pair of a long list.
+- No index, sum or other check inside the package can panic.
 
-The proofs are checked for Int and Text keys, and Int and F64 scores. Those on swapping and arrivals, in proved.stet, are for Int keys and scores. They cover the calls that return: indexes and sums that aren't proved safe are checked at run time.
+Those proofs are checked for Int and Text keys, and Int and F64 scores. The ones below are for Int keys and scores, and all but the second are in proved.stet.
+
+- A movement is how many fewer shared items are ahead of the item than before. A displacement is the dropouts that were ahead of it, less the entrants that are.
+- `moved()` is exactly the items whose shared rank changed, and `displaced()` is the others whose rank changed.
+- Swapping the lists swaps entrants with dropouts, and negates every movement.
+- Adding or removing entrants and dropouts changes no movement, pair count or cut, however much the shared items moved.
+- If the shared items kept their order and their ties, every movement is 0. In this law and the one above, the scores themselves may change, and may run either way in each list.
+
+The proofs don't cover your key and score functions, or running out of memory. A program that says `must not panic` itself can't call the package yet, since Stet doesn't carry these proofs over to it. Use `must only panic explicitly` there.
+
+## What's checked at run time
+- A decay is from 0 to 1.
+- A `PairCounts` that you build has no negative count, and its total fits in an Int.
 
 ## What's only tested
-- That a climb is the positive direction, `displacement`, `moved`, `displaced`, `tied`, `total`, and all that returns a float.
-- The side and the indexes that a failure names.
-- Speed, on lists of a million items.
+- The values of tau, the fractions and the mean, beyond what's said above. They're compared with a slow model that uses other formulas, to within 1e-12.
+- The time that the rest of a comparison takes, on lists of a million items. Its use of memory isn't tested.
+- The wording of the failures.
+- That a program with other key and score types can add the package and be released.
 
-The tests also compare whole results with a slow model.
+The tests also compare whole results with that model.
