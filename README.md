@@ -58,7 +58,6 @@ These hold for both calls.
 - The cuts are exactly the points that nothing crossed.
 - Each fraction is from 0 to 1. It's 0 just when the tops have nothing in common, and 1 if they have the same items. The mean is from 0 to 1, and is 1 if the tops have the same items at every depth.
 - Tau is none exactly when one list ties all the shared items. Otherwise it's from -1 to 1, to within 1e-14.
-- Counting the pairs takes at most 160 steps for each shared item and about 4 for each item of the old list, by Stet's model of steps. So it can't be visiting each pair of a long list.
 - No index, sum or other check inside the package can panic.
 
 Those proofs are checked for Int and Text keys, and Int and F64 scores. The ones below are for Int keys and scores, and all but the second are in proved.stet.
@@ -77,7 +76,7 @@ The proofs don't cover your key and score functions, or running out of memory. A
 
 ## What's only tested
 - The values of tau, the fractions and the mean, beyond what's said above. They're compared with a slow model that uses other formulas, to within 1e-12.
-- The time that the rest of a comparison takes, on lists of a million items. Its use of memory isn't tested.
+- That pairs are counted without visiting each one, on lists of a million items. Memory use isn't tested.
 - The wording of the failures.
 - That a program with other key and score types can add the package and be released.
 

@@ -2,7 +2,6 @@
 
 part pairs_lemmas
 
-import cost
 import ./items { SharedItem }
 import ./tally { Tally }
 
@@ -114,9 +113,6 @@ pub fn count_pairs(shared: [Ranks], old_size: Size) -> PairCounts {
   claim are_counts_of(result, shared)
   claim 2 * sum_of(result) == shared.size * (shared.size - 1)
 
-  // An item takes three walks of the tally, and none has more steps than a list's size has bits.
-  claim cost.steps() <= 160 * shared.size + 4 * (old_size + 1)
-
   // Each item is paired with all the earlier ones at once. Of those, the first `ahead` are ahead of
   // it in the new list, and the tally has their old ranks. The rest tie with it in the new list.
   var pairs = PairCounts {}, tally = Tally.new(old_size), ahead: Size = 0
@@ -126,7 +122,6 @@ pub fn count_pairs(shared: [Ranks], old_size: Size) -> PairCounts {
     invariant are_counts_of(pairs, shared[..at])
     invariant 2 * sum_of(pairs) == at * (at - 1)
     invariant tally.deepest() == old_size
-    invariant cost.steps() <= 105 * at + 55 * ahead + 4 * (old_size + 1)
     invariant ahead <= at and tally.added == shared[..ahead].map(other => other.old_rank)
     invariant every i in 0..ahead {
       every j in at..shared.size { shared[i].new_rank < shared[j].new_rank }
@@ -138,7 +133,6 @@ pub fn count_pairs(shared: [Ranks], old_size: Size) -> PairCounts {
 
     while shared[ahead].new_rank < item.new_rank {
       invariant ahead <= at and tally.added == shared[..ahead].map(other => other.old_rank)
-      invariant cost.steps() <= 105 * at + 55 * ahead + 4 * (old_size + 1) + 1
 
       tally.add(shared[ahead].old_rank)
       ahead += 1

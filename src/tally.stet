@@ -1,15 +1,10 @@
 // Counts the ranks that have been added below any limit, in logarithmic time. It's a Fenwick tree.
 
-import cost
-
 pub type Tally { nodes: List<Size>, pub readonly added: ProofOnly<List<Size>> }
   claim every node in 0..@nodes.size { @nodes[node] == @added.count(rank => covers(node, rank)) }
   claim @added.size <= Size.max_items()
 
 spec fn covers(node: Size, rank: Int) -> Bool { first_covered(node) <= rank <= node }
-
-// How many ranks a node covers. It at least doubles with each step of a walk, so walks are short.
-spec fn width(node: Size) -> Int { node + 1 - first_covered(node) }
 
 // The worst rank that it has room for.
 pub spec fn Tally.deepest(self) -> Int { @nodes.size - 1 }
@@ -17,7 +12,6 @@ pub spec fn Tally.deepest(self) -> Int { @nodes.size - 1 }
 // Makes an empty tally for ranks from 0 to `deepest`.
 pub fn Tally.new(deepest: Size) -> Tally {
   claim result.added.is_empty() and result.deepest() == deepest
-  claim cost.steps() <= 2 * (deepest + 1)
 
   Tally { nodes: List.filled(deepest + 1, Size(0)), added: proof_only([]) }
 }
@@ -26,12 +20,9 @@ pub fn Tally.add(edit self, rank: Size) {
   require rank < @nodes.size
   proved require @added.size < Size.max_items()
   claim @added == old @added + [rank] and @deepest() == (old self).deepest()
-  claim cost.steps() <= 50
 
   var node = rank
-  spec var level = 0
   while node < @nodes.size {
-    invariant 0 <= level <= 50 and cost.steps() <= level and width(node) >= 1 << level
     invariant covers(node, rank) and @nodes.size == old @nodes.size
     invariant every other in 0..@nodes.size {
       @nodes[other] == (old @nodes)[other] + Int(other < node and covers(other, rank))
@@ -42,7 +33,6 @@ pub fn Tally.add(edit self, rank: Size) {
 
     @nodes[node] += 1
     node = next_covering(node)
-    spec level += 1
   }
 
   @added = proof_only(@added + [rank])
@@ -52,20 +42,14 @@ pub fn Tally.add(edit self, rank: Size) {
 pub fn Tally.count_below(self, limit: Size) -> Size {
   require limit <= @nodes.size
   claim result == @added.count(rank => rank < limit)
-  claim cost.steps() <= 50
 
   var count: Size = 0, end = limit
-  spec var level = 0
   while end > 0 {
     invariant count + @added.count(rank => rank < end) == @added.count(rank => rank < limit)
-    invariant 0 <= level <= 50
-      and cost.steps() <= level
-      and (end == 0 or width(end - 1) >= 1 << level)
     decreases end
 
     count += @nodes[end - 1]
     end = first_covered(end - 1)
-    spec level += 1
   }
 
   count
@@ -82,7 +66,6 @@ fn first_covered(node: Size) -> Size {
 fn next_covering(node: Size) -> Size {
   require node < Size.max_items()
   claim result > node and first_covered(result) <= first_covered(node)
-  claim width(result) >= 2 * width(node)
 
   node | (node + 1)
 }

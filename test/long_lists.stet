@@ -35,9 +35,28 @@ fn check_one_tie(ids: [Int]) {
   check(change.mean_overlap(decay: 0.9) == 1.0, "the overlap of one long tie")
 }
 
+// The items fill a square, which the old list ranks by row and the new one by column.
+fn check_many_ties(ids: [Int]) {
+  side = size.isqrt()
+  by_row = ids.map(id => (id, id / side))
+  by_column = ids.map(at => (at % side * side + at / side, at / side))
+  change = rankdiff.compare_with_ties(by_row, by_column, item => item.0, item => item.1)
+  in_a_line = side * (side - 1) / 2
+  expected = PairCounts {
+    agreeing: in_a_line * in_a_line,
+    reversed: in_a_line * in_a_line,
+    tied_in_old_only: side * in_a_line,
+    tied_in_new_only: side * in_a_line,
+  }
+
+  check(change.pairs == expected, "the pairs of many ties")
+  check(change.pairs.kendall_tau() == 0.0, "the tau of many ties")
+}
+
 fn main() {
   ids = List.filled_by(size, id => id)
   check_reversed(ids)
   check_arrival(ids)
   check_one_tie(ids)
+  check_many_ties(ids)
 }
