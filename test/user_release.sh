@@ -27,10 +27,19 @@ fn main() {
 
   tuples = rankdiff.compare_with_ties([1, 2], [2, 3], noisy_key, n => F64(n))
   Console.print("{lines.moved().size} {skus.displaced().size} {tuples.mean_overlap()}")
+
+  // The second number of a score breaks ties in the first.
+  hits = [("rye", [0.9, 0.2]), ("pita", [0.9, 0.1]), ("naan", [0.9, 0.1])]
+  criteria = rankdiff.compare_with_ties(hits, hits, hit => hit.0, hit => hit.1)
+  Console.print("{criteria.shared.map(item => item.new_rank)}")
 }
 END
 
 stet add "$package" local/rankdiff > added.txt 2>&1 || { cat added.txt; exit 1; }
 if grep -i 'unproved\|not proved' added.txt; then exit 1; fi
 stet release
-test "$(out/main)" = "2 1 0.25"
+out/main > printed.txt
+diff - printed.txt <<'END'
+2 1 0.25
+[1, 2, 2]
+END
