@@ -82,8 +82,23 @@ pub spec fn stands_for<K: Key + Copy>(own: Ranking<K>, list: Listing<K>) -> Bool
 }
 
 pub proof fn tied_ranks_are_counts<S: Ordered>(ranks: [Size], scores: [S]) {
-  require ranking.are_ranks_of(ranks, scores)
+  require ranking.are_sorted(scores)
+  require ranking.are_ranks(ranks) and ranking.are_ranks_of(ranks, scores)
   claim every index, rank in ranks { rank == rank_at(scores, index) }
+
+  only_equal_scores_tie(ranks, scores)
+}
+
+proof fn only_equal_scores_tie<S: Ordered>(ranks: [Size], scores: [S]) {
+  require ranking.are_sorted(scores)
+  require ranking.are_ranks(ranks) and ranking.are_ranks_of(ranks, scores)
+  claim every j in 0..ranks.size {
+    every i in 0..j { (ranks[i] == ranks[j]) == (scores[i] == scores[j]) }
+  }
+
+  if ranks.size > 0 {
+    only_equal_scores_tie(ranks[..ranks.size - 1], scores[..ranks.size - 1])
+  }
 }
 
 pub proof fn items_are_listed<K: Key + Copy>(

@@ -85,11 +85,10 @@ spec fn are_falling<S: Ordered>(scores: [S]) -> Bool {
   every i in 1..scores.size { scores[i - 1] >= scores[i] }
 }
 
-// Two items share a rank just if their scores are equal, and it's the place of the first such item.
+// An item has the rank of the one before it if their scores are equal, and otherwise its own place.
 pub spec fn are_ranks_of<S: Ordered>(ranks: [Size], scores: [S]) -> Bool {
-  ranks.size == scores.size and are_ranks(ranks) and every j in 0..ranks.size {
-    (ranks[j] == j + 1 or (j > 0 and ranks[j] == ranks[j - 1]))
-      and every i in 0..j { (ranks[i] == ranks[j]) == (scores[i] == scores[j]) }
+  ranks.size == scores.size and every at, rank in ranks {
+    rank == if at > 0 and scores[at] == scores[at - 1] { ranks[at - 1] } else { at + 1 }
   }
 }
 
@@ -119,40 +118,53 @@ pub fn tied_by_score<K: Key + Copy, S: Ordered>(side: Side, keys: [K], scores: [
   require keys.size == scores.size
   claim succeeds == (are_distinct(keys) and are_sorted(scores))
   claim if succeeds { result.has_keys(keys) and are_ranks_of(result.ranks, scores) }
+
   claim if fails DuplicateKey(e) { e.side == side and is_first_repeat(keys, e) }
   claim if fails UnsortedScores(e) { e.side == side and is_first_unsorted(scores, e.index) }
 
-  Ranking { keys: distinct_keys(side, keys), ranks: ranks_of_scores(side, scores) }
+  distinct = distinct_keys(side, keys)
+  check_sorted(side, scores)
+  ties = List.filled_by(scores.size, at => at > 0 and scores[at] == scores[at - 1])
+  Ranking { keys: distinct, ranks: ranks_of_ties(ties) }
 }
 
 // The scores may rise or fall, but not both. Otherwise an arrival could land between two equal
 // scores, and break a tie between items that hadn't changed.
-fn ranks_of_scores<S: Ordered>(side: Side, scores: [S]) -> List<Size> fails UnsortedScores {
+fn check_sorted<S: Ordered>(side: Side, scores: [S]) fails UnsortedScores {
   claim succeeds == are_sorted(scores)
-  claim if succeeds { are_ranks_of(result, scores) }
   claim if fails UnsortedScores(e) { e.side == side and is_first_unsorted(scores, e.index) }
 
-  var ranks = List<Size>(), has_risen = false, has_fallen = false
+  var is_rising = true, is_falling = true
   for index, score in scores {
-    invariant are_ranks_of(ranks, scores[..index])
-    invariant has_risen == not are_falling(scores[..index])
-    invariant has_fallen == not are_rising(scores[..index])
+    invariant is_rising == are_rising(scores[..index])
+    invariant is_falling == are_falling(scores[..index])
+    invariant is_rising or is_falling
 
-    if index > 0 {
-      previous = scores[index - 1]
-      if score == previous {
-        ranks.push(ranks[index - 1])
-        continue
-      } else if score > previous and not has_fallen {
-        has_risen = true
-      } else if score < previous and not has_risen {
-        has_fallen = true
-      } else {
-        fail UnsortedScores { side, index }
-      }
+    if index == 0 { continue }
+    is_rising = is_rising and scores[index - 1] <= score
+    is_falling = is_falling and scores[index - 1] >= score
+    if not is_rising and not is_falling { fail UnsortedScores { side, index } }
+  }
+}
+
+// `ties` says of each item whether it ties with the one before it. This doesn't take the scores,
+// since a user's release would then have to prove the ranks valid for its own type of score, and
+// is refused if that proof is too long.
+fn ranks_of_ties(ties: [Bool]) -> List<Size> {
+  claim result.size == ties.size
+  claim are_ranks(result)
+  claim every at, rank in result {
+    rank == if at > 0 and ties[at] { result[at - 1] } else { at + 1 }
+  }
+
+  var ranks = List<Size>()
+  for index, is_tied in ties {
+    invariant are_ranks(ranks)
+    invariant every at, rank in ranks {
+      rank == if at > 0 and ties[at] { ranks[at - 1] } else { at + 1 }
     }
 
-    ranks.push(index + 1)
+    ranks.push(if index > 0 and is_tied { ranks[index - 1] } else { index + 1 })
   }
 
   ranks
@@ -160,6 +172,7 @@ fn ranks_of_scores<S: Ordered>(side: Side, scores: [S]) -> List<Size> fails Unso
 
 fn distinct_keys<K: Key + Copy>(side: Side, keys: [K]) -> Set<K> fails DuplicateKey {
   claim succeeds == are_distinct(keys)
+  claim if succeeds { result.size == keys.size }
   claim if succeeds { is_set_of(result, keys) }
   claim if fails DuplicateKey(e) { e.side == side and is_first_repeat(keys, e) }
 
@@ -168,11 +181,9 @@ fn distinct_keys<K: Key + Copy>(side: Side, keys: [K]) -> Set<K> fails Duplicate
   for index, key in keys {
     invariant is_set_of(seen, keys[..index]) and are_distinct(keys[..index])
 
-    if seen.position(key) is some(first_index) {
-      fail DuplicateKey { side, first_index, second_index: index }
-    }
-
-    seen.add(key)
+    // Testing what `add` returns shows that the set grew, with no proof about the type of key.
+    first_index = seen.position(key) else index
+    if not seen.add(key) { fail DuplicateKey { side, first_index, second_index: index } }
   }
 
   seen
