@@ -58,7 +58,7 @@ These hold for both calls.
 - The cuts are exactly the points that nothing crossed.
 - Each fraction is from 0 to 1. It's 0 just when the tops have nothing in common, and 1 if they have the same items. The mean is from 0 to 1, and is 1 if the tops have the same items at every depth.
 - Tau is none exactly when one list ties all the shared items. Otherwise it's from -1 to 1, to within 1e-14.
-- No index, sum or other check inside the package can panic.
+- No index, sum or other check inside the package can panic, and every call ends.
 
 Those proofs are checked for Int and Text keys, and Int and F64 scores. The ones below are for Int keys and scores, and all but the second are in proved.stet.
 

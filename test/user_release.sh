@@ -1,6 +1,7 @@
 #!/bin/sh
 # Adds the package to a new program and releases that. A user's release checks `must not panic` again
-# for its own key and score types, so it can be refused even though the package's proofs pass.
+# for its own key and score types, so it can be refused even though the package's proofs pass. The
+# program's `must terminate` also has each of the package's loops proved to end.
 set -eu
 
 package=$(pwd)
@@ -10,6 +11,9 @@ cd "$folder"
 cp "$package/package.stet" .
 mkdir src
 cat > src/main.stet <<'END'
+must only panic explicitly
+must terminate
+
 import local/rankdiff
 
 data Sku { shop: Text, number: u8 }
@@ -31,7 +35,7 @@ fn main() {
   // The second number of a score breaks ties in the first.
   hits = [("rye", [0.9, 0.2]), ("pita", [0.9, 0.1]), ("naan", [0.9, 0.1])]
   criteria = rankdiff.compare_with_ties(hits, hits, hit => hit.0, hit => hit.1)
-  Console.print("{criteria.shared.map(item => item.new_rank)}")
+  Console.print("{criteria.shared.map(item => item.new_rank)} {criteria.pairs.kendall_tau() else 0.0}")
 }
 END
 
@@ -41,5 +45,5 @@ stet release
 out/main > printed.txt
 diff - printed.txt <<'END'
 2 1 0.25
-[1, 2, 2]
+[1, 2, 2] 1
 END
