@@ -76,7 +76,7 @@ The proofs don't cover your key and score functions, or running out of memory. A
 
 ## What's only tested
 - The values of tau, the fractions and the mean, beyond what's said above. They're compared with a slow model that uses other formulas, to within 1e-12.
-- That pairs are counted without visiting each one, on lists of a million items. Memory use isn't tested.
+- That pairs are counted without visiting each one, on lists of a million items, with limits of 60 s and 1 GiB.
 - The wording of the failures.
 - That a program with other key and score types can add the package and be released.
 

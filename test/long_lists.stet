@@ -1,10 +1,14 @@
-// Compares lists of a million items, in orders whose answers are known. Visiting each of their 500
-// billion pairs would take far longer than a script is given.
+// Compares lists of a million items, in orders whose answers are known.
 
 import rankdiff { PairCounts }
+import tasks
 
 const size = 1_000_000
 const all_pairs = size * (size - 1) / 2
+
+// The checks take a few seconds. Visiting each of the 500 billion pairs would take many minutes,
+// and nothing else limits a script's time.
+const limits = tasks.Limits { cpu: :total(60s), memory: 1 << 30 }
 
 fn check(holds: Bool, what: Str) {
   if not holds { panic("wrong answer for {what}") }
@@ -54,9 +58,11 @@ fn check_many_ties(ids: [Int]) {
 }
 
 fn main() {
-  ids = List.filled_by(size, id => id)
-  check_reversed(ids)
-  check_arrival(ids)
-  check_one_tie(ids)
-  check_many_ties(ids)
+  tasks.isolated(limits, f: () => {
+    ids = List.filled_by(size, id => id)
+    check_reversed(ids)
+    check_arrival(ids)
+    check_one_tie(ids)
+    check_many_ties(ids)
+  })
 }
