@@ -56,7 +56,7 @@ These hold for both calls.
 - Each of the five pair counts is what visiting every pair would give. They add up to `total()`, which is all the pairs of shared items, and `tied()` is those that neither agree nor are reversed.
 - The three counts of the overlap are right at every depth.
 - The cuts are exactly the points that nothing crossed.
-- Each fraction is from 0 to 1. It's 0 just when the tops have nothing in common, and 1 if they have the same items. The mean is from 0 to 1, and is 1 if the tops have the same items at every depth.
+- Each fraction is from 0 to 1. It's 0 just when the tops have nothing in common, and 1 if they have the same items. The mean is from 0 to 1. It's 1 if the tops have the same items at every depth, and 0 if the lists share no item and aren't both empty.
 - Tau is none exactly when one list ties all the shared items. Otherwise it's from -1 to 1, to within 1e-14.
 - No index, sum or other check inside the package can panic, and every call ends.
 

@@ -57,6 +57,7 @@ pub fn Comparison.displaced(self) -> List<SharedItem<K>> {
 pub fn Comparison.mean_overlap(self, decay: Decay = 1.0) -> F64 {
   claim if every top in @overlaps { top.is_possible() } { 0.0 <= result <= 1.0 }
   claim if every top in @overlaps { top.is_whole() } { result == 1.0 }
+  claim if overlap.have_nothing_in_common(@overlaps) { result == 0.0 }
 
   overlap.weighted_mean(@overlaps, decay)
 }

@@ -30,6 +30,11 @@ pub spec fn Overlap.is_whole(self) -> Bool {
   @in_both > 0 and @in_both == @in_old and @in_both == @in_new
 }
 
+// The lists aren't both empty, and at no depth do their tops share an item.
+pub spec fn have_nothing_in_common(overlaps: [Overlap]) -> Bool {
+  overlaps.size > 0 and every top in overlaps { top.is_possible() and top.in_both == 0 }
+}
+
 // There's an overlap for each depth, which counts the items whose ranks are within that depth.
 pub spec fn are_overlaps_of<K: Key + Copy>(
   overlaps: [Overlap],
@@ -103,6 +108,7 @@ proof fn top_is_a_prefix(ranks: [Size], depth: Int) {
 pub fn weighted_mean(overlaps: [Overlap], decay: Decay) -> F64 {
   claim if every top in overlaps { top.is_possible() } { 0.0 <= result <= 1.0 }
   claim if every top in overlaps { top.is_whole() } { result == 1.0 }
+  claim if have_nothing_in_common(overlaps) { result == 0.0 }
 
   // Only two empty lists have no depths, and they're the same.
   if overlaps.is_empty() { return 1.0 }
@@ -115,6 +121,7 @@ pub fn weighted_mean(overlaps: [Overlap], decay: Decay) -> F64 {
     invariant at == overlaps.size or total_weight >= 1.0
     invariant if every top in overlaps { top.is_possible() } { 0.0 <= total <= total_weight }
     invariant if every top in overlaps { top.is_whole() } { total == total_weight }
+    invariant if have_nothing_in_common(overlaps) { total == 0.0 }
 
     prove if 0.0 <= total <= total_weight { 0.0 <= total * decay <= total_weight * decay }
 
