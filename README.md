@@ -39,7 +39,7 @@ A comparison takes O(n log n) time and O(n) memory.
 |-|-|
 | `entrants`, `dropouts` | The items that only the new list has, or only the old. Each has a `key`, an `index` and a `rank`. |
 | `shared` | The items that both have, in the new order. Each has a `key`, and an old and a new index, rank and shared rank, such as `old_index` and `new_shared_rank`. |
-| `item.movement()` | The places that a shared item climbed among the shared items. It's negative for a fall, which includes being overtaken. |
+| `item.movement()` | The places that a shared item climbed among the shared items. It's negative for a fall, which includes being overtaken. It's 0 for an item that passed as many as passed it. |
 | `item.displacement()` | The rest of its climb, which is due to entrants and dropouts. |
 | `moved()`, `displaced()` | The shared items that have a movement, and those that have only a displacement. |
 | `pairs` | The pairs of shared items: `agreeing`, `reversed`, `tied()` and `total()`. Ties are split into `tied_in_old_only`, `tied_in_new_only` and `tied_in_both`. |
@@ -72,12 +72,12 @@ The proofs don't cover your key and score functions, or running out of memory. A
 
 ## What's checked at run time
 - A decay is from 0 to 1.
-- A `PairCounts` that you build has no negative count, and its total fits in an Int.
+- A `PairCounts` that you build has no negative count, and its total fits in an Int. An `Overlap` that you build isn't checked, and impossible counts give a meaningless fraction.
 
 ## What's only tested
 - The values of tau, the fractions and the mean, beyond what's said above. They're compared with a slow model that uses other formulas, to within 1e-12.
 - That pairs are counted without visiting each one, on lists of a million items, with limits of 60 s and 1 GiB.
 - The wording of the failures.
-- That a program with other key and score types can add the package and be released.
+- That a program with other key and score types, such as tuples, lists and records, can add the package and be released.
 
 The tests also compare whole results with that model.

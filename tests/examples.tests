@@ -90,6 +90,21 @@ test "a NaN score is refused, unless it's the list's only item" {
   expect change == rankdiff.compare([nan], [nan], _ => "a")
 }
 
+test "a NaN inside a score is refused only where the order depends on it" {
+  nan = 0.0 / 0.0
+  decided = [('a', (3.0, nan)), ('b', (2.0, nan))]
+  expect rankdiff.compare_with_ties(decided, decided, item => item.0, item => item.1)
+    == compare_tiers("a b", "a b")
+
+  undecided = [('a', (3.0, nan)), ('b', (3.0, 1.0))]
+  expect rankdiff.compare_with_ties(
+    decided,
+    undecided,
+    item => item.0,
+    item => item.1,
+  ) fails UnsortedScores { side: :new_list, index: 1 }
+}
+
 test "scores that aren't sorted are refused" {
   expect ranks_of([5.0, 3.0, 5.0]) fails UnsortedScores { side: :new_list, index: 2 }
   expect ranks_of([1.0, 2.0, 2.0, 0.0]) fails UnsortedScores { side: :new_list, index: 3 }
@@ -138,6 +153,17 @@ test "the order within a tie isn't movement, but catching up is" {
   expect compare_tiers("a bcd e", "a dxbc e").moved().is_empty()
   expect compare_tiers("a b c", "a bc").moved().map(item => (item.key, item.movement()))
     == [('c', 1)]
+}
+
+test "an item that passes as many as pass it hasn't moved" {
+  change = compare_words("a b c", "x c b a")
+  expect change.moved().map(item => item.key) == ["c", "a"]
+  expect change.displaced().map(item => item.key) == ["b"]
+}
+
+test "a leader hasn't moved if others catch up with it, or fall behind it" {
+  expect compare_tiers("a b c", "abc").shared.map(item => item.movement()) == [0, 1, 2]
+  expect compare_tiers("abc", "a b c").shared.map(item => item.movement()) == [0, -1, -2]
 }
 
 test "each pair of shared items is counted by its kind" {
