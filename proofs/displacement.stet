@@ -62,6 +62,8 @@ proof fn old_ranks_split(call: Call, change: Comparison<Int>, old_rows: [Row], n
         + count_ahead(change.dropouts, item.old_rank)
   } by {
     rank_counts_both_kinds(call, old_rows, shared, unshared, item.old_index)
+
+    // The rows ahead of each kind are the shared items ahead, and the dropouts ahead.
     counts_match(
       shared,
       change.shared,

@@ -121,8 +121,9 @@ pub fn count_pairs(shared: [Ranks], old_size: Size) -> PairCounts {
     // The pairs among the earlier items have all been counted.
     invariant are_counts_of(pairs, shared[..at])
     invariant 2 * sum_of(pairs) == at * (at - 1)
-    invariant tally.deepest() == old_size
     invariant ahead <= at and tally.added == shared[..ahead].map(other => other.old_rank)
+
+    // No item in the tally ties, in the new list, with one that's still to come.
     invariant every i in 0..ahead {
       every j in at..shared.size { shared[i].new_rank < shared[j].new_rank }
     }

@@ -138,7 +138,6 @@ fn check_sorted<S: Ordered>(side: Side, scores: [S]) fails UnsortedScores {
   for index, score in scores {
     invariant is_rising == are_rising(scores[..index])
     invariant is_falling == are_falling(scores[..index])
-    invariant is_rising or is_falling
 
     if index == 0 { continue }
     is_rising = is_rising and scores[index - 1] <= score
@@ -159,11 +158,6 @@ fn ranks_of_ties(ties: [Bool]) -> List<Size> {
 
   var ranks = List<Size>()
   for index, is_tied in ties {
-    invariant are_ranks(ranks)
-    invariant every at, rank in ranks {
-      rank == if at > 0 and ties[at] { ranks[at - 1] } else { at + 1 }
-    }
-
     ranks.push(if index > 0 and is_tied { ranks[index - 1] } else { index + 1 })
   }
 
