@@ -1,11 +1,6 @@
 # Notes
 ## Open questions about the spec
-- **How does a caller say that items tie?** The spec names only two lists and a key function. Here `compare` takes those and sees no ties, and `compare_with_ties` also takes a score.
-- **Does an item that was overtaken count as having moved?** Here it does. If one item climbs past nine shared ones, it moves by +9 and each of them by -1.
-- **Has an item moved if it passed as many as passed it?** Here it hasn't, since a movement is net. From `a b c` to `x c b a`, b is listed as only displaced, though its order with both a and c was reversed. The alternative is to list every item of a reversed pair as moved, even with a movement of 0.
-- **Who moves when a tie forms or breaks?** Here only the items whose rank changes, where ranks go 1, 2, 2, 4. If `a b c` become one tie, they move by 0, +1 and +2, so a lost its lead without moving. The alternative is to give tied items their mean rank. Then it's -1, 0 and +1 and movements always add up to 0, but they can be halves.
-- **Does a program that says `must not panic` have to be able to call this?** Today its release is refused. The sums in src/counting.stet, src/tally.stet and src/pairs.stet are proved safe by claims, and Stet doesn't carry those proofs over to a user. The alternative, which hasn't been tried, is wrapping arithmetic there and no checks on a `PairCounts`, so that a later slip would be left to the claims alone to catch.
-- **Does an entrant or a dropout cross a cut point?** Here it doesn't, since an arrival alone isn't movement. Cuts lie between shared items. The overlap says where the whole lists have the same top.
+None.
 
 ## Rules that must always hold
 1. Every item that I pass in is reported exactly once: as shared, as an entrant or as a dropout.
@@ -15,6 +10,9 @@
 5. An arrival or a departure alone never counts as others moving. Entrants and dropouts change no movement, pair count or cut.
 6. The overlap at each depth is what I'd get by comparing the two tops by hand.
 7. A cut point is reported exactly where nothing crossed.
+8. Every shared item is either held or a jumper. If I take the jumpers out of both lists, the shared items that remain have the same order and the same ties, and no smaller set of items would do that.
+9. A jumper is called certain exactly when every such smallest set has it.
+10. An arrival or a departure alone never makes an item a jumper, or changes a jump.
 
 ## Other rules
 - Scores tie only if they're exactly equal. To tie near ones, round them in the score function.
@@ -22,3 +20,9 @@
 - One list's scores may rise while the other's fall. Scores are never compared across lists.
 - Two empty lists have no depths, and a mean overlap of 1.
 - The weighted mean divides by the weights of the depths that exist. It doesn't extrapolate past the lists' end, as rank-biased overlap does, since on a short list that gives the last depth the most weight.
+- Tied items get no mean rank. If `a b c` become one tie, they move by 0, +1 and +2.
+- Of several largest sets, the held one has the least sum of movements, without their signs. If that leaves a choice, go down the shared items by old rank and then by new rank, and prefer the set that has the first item that the other lacks. The order in which tied items were listed never decides.
+- A jumper's length is how many held items it passed, and is negative if it fell. Joining or leaving a tie with one counts as passing it. Each held item counts the jumpers that passed it climbing, and those that passed it falling.
+- Jumpers are listed longest first, and equal ones in the new list's order. Held items are in the new list's order.
+- Swapping the lists keeps the number of jumpers and which are certain, but may change the choice among the others.
+- Asking for the jumps never fails, and takes seconds for a million shared items. A caller who doesn't ask pays nothing.

@@ -68,7 +68,7 @@ Those proofs are checked for Int and Text keys, and Int and F64 scores. The ones
 - Adding or removing entrants and dropouts changes no movement, pair count or cut, however much the shared items moved.
 - If the shared items kept their order and their ties, every movement is 0. In this law and the one above, the scores themselves may change, and may run either way in each list.
 
-The proofs don't cover your key and score functions, or running out of memory. A program that says `must not panic` itself can't call the package yet, since Stet doesn't carry these proofs over to it. Use `must only panic explicitly` there.
+The proofs don't cover your key and score functions, or running out of memory. A program that says `must not panic` itself can't call the package, since Stet doesn't carry these proofs over to it. Use `must only panic explicitly` there.
 
 ## What's checked at run time
 - A decay is from 0 to 1.
