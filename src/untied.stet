@@ -1,0 +1,50 @@
+// Breaks the ties among the shared items, so that two items have the same order in both lists
+// exactly when they stand as they stood. Items are named by their indexes in the shared list.
+
+import ./pairs { Ranks }
+
+// The items in one order, with no ties. Places count from 0.
+pub type Order { pub readonly indexes: List<Size>, pub readonly places: List<Size> }
+
+pub type Untied {
+  pub readonly ranks: List<Ranks>,
+  pub readonly old_order: Order,
+  pub readonly new_order: Order,
+}
+
+// A tie in one list is put in the reverse of the other list's order, so joining or leaving it looks
+// like passing. Items that tie in both lists get the same order in both.
+pub fn Untied.new(take ranks: List<Ranks>) -> Untied {
+  old_order = order_by(ranks.map(item => (item.old_rank, item.new_rank)))
+  new_order = order_by(ranks.map(item => (item.new_rank, item.old_rank)))
+  Untied { ranks, old_order, new_order }
+}
+
+pub fn Untied.size(self) -> Size { @ranks.size }
+
+// Orders the items by a rising rank, then by a falling rank in the other list, and then by index.
+fn order_by(ranks: [(Size, Size)]) -> Order {
+  var keys = List.filled_by(ranks.size, at => (ranks[at].0, -ranks[at].1, Size(at)))
+  keys.sort_with((a, b) => a < b)
+  indexes = keys.map(key => key.2)
+  var places = List.filled(indexes.size, Size(0))
+  for place, index in indexes { places[index] = place }
+
+  Order { indexes, places }
+}
+
+test "two items keep their untied order just if their pair agrees or ties in both" (
+  small_ranks: List<(u8, u8)>,
+) {
+  ranks = small_ranks.map(pair => Ranks { old_rank: pair.0 % 4, new_rank: pair.1 % 4 })
+  lists = Untied(ranks)
+  for i, a in ranks {
+    expect lists.old_order.indexes[lists.old_order.places[i]] == i
+    for j, b in ranks {
+      old_sign = (lists.old_order.places[i] - lists.old_order.places[j]).sign()
+      new_sign = (lists.new_order.places[i] - lists.new_order.places[j]).sign()
+      expect (old_sign == new_sign)
+        == ((a.old_rank - b.old_rank).sign() == (a.new_rank - b.new_rank).sign())
+    }
+  }
+}
