@@ -56,14 +56,14 @@ pub fn Tally.count_below(self, limit: Size) -> Size {
 }
 
 // Clears the run of 1 bits at the low end.
-fn first_covered(node: Size) -> Size {
+pub fn first_covered(node: Size) -> Size {
   claim result <= node
 
   node & (node + 1)
 }
 
 // The next node that covers all that this one does. It sets the lowest 0 bit.
-fn next_covering(node: Size) -> Size {
+pub fn next_covering(node: Size) -> Size {
   require node < Size.max_items()
   claim result > node and first_covered(result) <= first_covered(node)
 
