@@ -6,6 +6,7 @@ must not panic
 
 import ./src/cuts
 import ./src/items
+import ./src/jumps
 import ./src/meaning
 import ./src/overlap
 import ./src/pairs
@@ -13,6 +14,9 @@ import ./src/ranking { Ranking }
 
 pub type SharedItem<K: Key + Copy> = items.SharedItem<K>
 pub type UnsharedItem<K: Key + Copy> = items.UnsharedItem<K>
+pub type Jumps<K: Key + Copy> = jumps.Jumps<K>
+pub type Jumper<K: Key + Copy> = jumps.Jumper<K>
+pub type HeldItem<K: Key + Copy> = jumps.HeldItem<K>
 pub type PairCounts = pairs.PairCounts
 pub type Overlap = overlap.Overlap
 pub type Decay = overlap.Decay
@@ -51,6 +55,10 @@ pub fn Comparison.displaced(self) -> List<SharedItem<K>> {
 
   @shared.filter(item => item.movement() == 0 and item.displacement() != 0)
 }
+
+// The fewest shared items whose jumps explain the change, and the others, which are held. Each call
+// works them out, in O(n log n) time.
+pub fn Comparison.jumps(self) -> Jumps<K> { jumps.find_jumps(@shared) }
 
 // The mean of the overlaps' fractions, from 0 for lists with nothing in common to 1 for equal ones.
 // Each depth weighs `decay` times as much as the one above, so a decay below 1 favors the top.

@@ -2,7 +2,9 @@
 // package's code.
 
 import random
-import rankdiff { Comparison, Overlap, PairCounts, SharedItem, UnsharedItem }
+import rankdiff {
+  Comparison, HeldItem, Jumper, Jumps, Overlap, PairCounts, SharedItem, UnsharedItem,
+}
 
 // A higher score is better.
 data Row { id: Int, score: Int }
@@ -292,4 +294,69 @@ test "the mean overlap agrees with the model at any decay" (
   (old_rows, new_rows) = lists_of(all_scores)
   mean = compare_rows(old_rows, new_rows).mean_overlap(decay)
   expect is_close(mean, model_mean(model_overlaps(old_rows, new_rows), decay))
+}
+
+fn stand_as_they_stood(a: SharedItem<Int>, b: SharedItem<Int>) -> Bool {
+  (a.old_rank - b.old_rank).sign() == (a.new_rank - b.new_rank).sign()
+}
+
+// Lists every set of which each two items stand as they stood, and keeps the largest.
+fn largest_sets(shared: [SharedItem<Int>]) -> List<List<SharedItem<Int>>> {
+  var sets: List<List<SharedItem<Int>>> = [[]]
+  for item in shared {
+    fitting = sets.filter(set => set.all(other => stand_as_they_stood(item, other)))
+    sets.append(fitting.map(set => set + [item]))
+  }
+
+  most = sets.map(set => set.size).max()
+  sets.filter(set => set.size == most)
+}
+
+fn total_movement(set: [SharedItem<Int>]) -> Int {
+  set.sum(item => (item.old_shared_rank - item.new_shared_rank).abs())
+}
+
+fn model_held(
+  shared: [SharedItem<Int>],
+  largest: [List<SharedItem<Int>>],
+) -> List<SharedItem<Int>> {
+  least = largest.map(set => total_movement(set)).min()
+  var choices = largest.filter(set => total_movement(set) == least)
+  for item in shared.sorted_by(item => (item.old_rank, item.new_rank)) {
+    if choices.any(set => set.has(item)) { choices.retain(set => set.has(item)) }
+  }
+
+  [held] = choices else panic("the rules leave one set")
+  held
+}
+
+fn model_jumps(old_rows: [Row], new_rows: [Row]) -> Jumps<Int> {
+  shared = model(old_rows, new_rows).shared
+  held = model_held(shared, largest_sets(shared))
+  jumpers = shared.filter(item => not held.has(item))
+  Jumps { jumpers: jumpers.map(item => Jumper { item }), held: held.map(item => HeldItem { item }) }
+}
+
+// The model of jumps takes exponential time.
+type FewScores = List<Scores> where it.size <= 10
+
+test "the jumps of generated lists agree with the model" (all_scores: FewScores) {
+  (old_rows, new_rows) = lists_of(all_scores)
+  expect compare_rows(old_rows, new_rows).jumps() == model_jumps(old_rows, new_rows)
+  expect rankdiff.compare(old_rows, new_rows, row => row.id).jumps()
+    == model_jumps(without_ties(old_rows), without_ties(new_rows))
+}
+
+// Few generated lists have many shared items, or several largest sets that moved equally.
+test "the jumps of shuffled lists agree with the model, with many ties or few" {
+  score_count = each(2, 3, 4, 6, 100)
+  var rng = random.new(score_count)
+  for round in 0..400 {
+    ids = List.filled_by(4 + round % 9, id => id)
+    old_rows = ids.map(id => Row { id, score: rng.below(score_count) }).sorted_by(row => -row.score)
+    var new_rows = ids.map(id => Row { id, score: rng.below(score_count) })
+    rng.shuffle(edit new_rows)
+    new_rows.sort_by(row => -row.score)
+    expect compare_rows(old_rows, new_rows).jumps() == model_jumps(old_rows, new_rows)
+  }
 }
