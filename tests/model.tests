@@ -334,7 +334,21 @@ fn model_jumps(old_rows: [Row], new_rows: [Row]) -> Jumps<Int> {
   shared = model(old_rows, new_rows).shared
   held = model_held(shared, largest_sets(shared))
   jumpers = shared.filter(item => not held.has(item))
-  Jumps { jumpers: jumpers.map(item => Jumper { item }), held: held.map(item => HeldItem { item }) }
+  Jumps {
+    jumpers: jumpers
+      .map(item => Jumper { item, length: held.sum(other => passing(item, other)) })
+      .sorted_by(jumper => (-jumper.length.abs(), jumper.item.new_index)),
+    held: held.map(item => HeldItem {
+      item,
+      passed_by_climbers: jumpers.count(other => passing(other, item) == 1),
+      passed_by_fallers: jumpers.count(other => passing(other, item) == -1),
+    }),
+  }
+}
+
+// This is 1 if `a` climbed past `b`, -1 if it fell past it, and otherwise 0.
+fn passing(a: SharedItem<Int>, b: SharedItem<Int>) -> Int {
+  ((a.old_rank - b.old_rank).sign() - (a.new_rank - b.new_rank).sign()).sign()
 }
 
 // The model of jumps takes exponential time.
