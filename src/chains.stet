@@ -46,3 +46,22 @@ pub fn Chains.held(self) -> List<Size> {
 
   held
 }
+
+// Says of each item whether any largest chain has it.
+pub fn Chains.could_hold(self, lists: Untied) -> List<Bool> {
+  // An item is in a largest chain if it starts one, or if it's below an item of one that has just
+  // one more item below it. So going down the old list, this keeps the best new place of the items
+  // found so far, for each size of the chain below them.
+  var best_places = List.filled(@best.size + 1, lists.size())
+  var could_hold = List.filled(lists.size(), false)
+  for index in lists.old_order.indexes {
+    size_below = @below[index].size
+    place = lists.new_order.places[index]
+    if size_below + 1 == @best.size or best_places[size_below + 1] < place {
+      could_hold[index] = true
+      best_places[size_below] = min(best_places[size_below], place)
+    }
+  }
+
+  could_hold
+}

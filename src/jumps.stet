@@ -11,6 +11,8 @@ pub data Jumper<K: Key + Copy> {
   item: SharedItem<K>,
   // How many held items it passed, which is negative if it fell. Joining or leaving a tie counts.
   length: Int,
+  // No largest set holds it. Otherwise it's a jumper only by the rule that chooses among them.
+  is_certain: Bool,
 }
 
 // One of a largest set of shared items that kept their order and their ties among themselves.
@@ -36,7 +38,7 @@ pub fn find_jumps<K: Key + Copy>(shared: [SharedItem<K>]) -> Jumps<K> {
   var jumpers = List<Jumper<K>>(), held = List<HeldItem<K>>()
   for at, item in shared {
     match roles[at] {
-      :jumper(length) => jumpers.push(Jumper { item, length })
+      :jumper(length, is_certain) => jumpers.push(Jumper { item, length, is_certain })
       :held(passed_by_climbers, passed_by_fallers) =>
         held.push(HeldItem { item, passed_by_climbers, passed_by_fallers })
     }
@@ -47,13 +49,16 @@ pub fn find_jumps<K: Key + Copy>(shared: [SharedItem<K>]) -> Jumps<K> {
 }
 
 // What's reported about an item, without its key, so that the search isn't generic.
-type Role = jumper(Int) | held(Size, Size)
+type Role = jumper(Int, Bool) | held(Size, Size)
 
 fn find_roles(take ranks: List<Ranks>) -> List<Role> {
   lists = Untied(ranks)
-  held = Chains(lists).held()
+  found = Chains(lists)
+  held = found.held()
+  could_hold = found.could_hold(lists)
   passed = passes.count_passes(lists, held)
-  var roles = passed.lengths.map(length => Role.jumper(length))
+  var roles =
+    List.filled_by(lists.size(), at => Role.jumper(passed.lengths[at], not could_hold[at]))
   for index in held {
     roles[index] = :held(passed.climbers[index], passed.fallers[index])
   }

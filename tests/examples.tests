@@ -239,3 +239,57 @@ test "a key may be borrowed text" {
   change = rankdiff.compare("a\nb".lines(), "b\nc\na".lines(), line => line)
   expect change.pairs.reversed == 1 and change.entrants[0].key == "c"
 }
+
+// Writes each jumper as "a +2", with a question mark if it isn't certain, and then each held item
+// as "b 1/0", with the jumpers that passed it climbing and falling.
+fn jumps_text(change: Comparison<Char>) -> Text {
+  jumps = change.jumps()
+  jumpers = jumps.jumpers.map(jumper => {
+    sign = if jumper.length > 0 { "+" } else { "" }
+    "{jumper.item.key} {sign}{jumper.length}{if jumper.is_certain { "" } else { "?" }}"
+  })
+
+  held = jumps.held.map(one => "{one.item.key} {one.passed_by_climbers}/{one.passed_by_fallers}")
+  "{jumpers.join(", ")} | {held.join(", ")}"
+}
+
+test "an item that goes from tenth to first is the only jumper" {
+  change = compare_tiers("a b c d e f g h i j", "j a b c d e f g h i")
+  expect jumps_text(change)
+    == "j +9 | a 1/0, b 1/0, c 1/0, d 1/0, e 1/0, f 1/0, g 1/0, h 1/0, i 1/0"
+  expect change.moved().size == 10
+}
+
+test "a jump counts only held items, and not other jumpers, entrants or dropouts" {
+  change = compare_tiers("a b c d e f g y", "x f b c d e g a")
+  expect jumps_text(change) == "a -5, f +4 | b 1/1, c 1/1, d 1/1, e 1/1, g 0/1"
+  expect change.jumps().jumpers.map(jumper => jumper.item.movement()) == [-6, 5]
+  expect jumps_text(compare_tiers("a b c d e f g", "f b c d e g a")) == jumps_text(change)
+}
+
+test "when neighbors trade places, the one that was behind is an uncertain jumper" {
+  expect jumps_text(compare_tiers("a b c d e f", "b a f c d e"))
+    == "f +3, b +1? | a 1/0, c 1/0, d 1/0, e 1/0"
+  expect jumps_text(compare_tiers("b a f c d e", "a b c d e f"))
+    == "f -3, a +1? | b 1/0, c 0/1, d 0/1, e 0/1"
+}
+
+test "of several largest sets, the one that moved least is held" {
+  expect jumps_text(compare_tiers("a b c", "x c b a")) == "c +1?, a -1? | b 1/1"
+  expect jumps_text(compare_tiers("a bc d e", "d bce a")) == "d +2?, e +2?, a -2 | b 2/1, c 2/1"
+}
+
+test "leaving a tie is a jump, even with no movement" {
+  change = compare_tiers("abcd", "d abc")
+  expect jumps_text(change) == "d +3 | a 1/0, b 1/0, c 1/0"
+  expect change.jumps().jumpers[0].item.movement() == 0
+}
+
+test "a tie weighs as much as its items" {
+  expect jumps_text(compare_tiers("a b cde", "edc a b")) == "a -3, b -3 | e 0/2, d 0/2, c 0/2"
+}
+
+test "with no shared items, there are no jumpers and none are held" {
+  jumps = compare_words(each("", "a b"), each("", "x")).jumps()
+  expect jumps.jumpers.is_empty() and jumps.held.is_empty()
+}

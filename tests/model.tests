@@ -332,11 +332,16 @@ fn model_held(
 
 fn model_jumps(old_rows: [Row], new_rows: [Row]) -> Jumps<Int> {
   shared = model(old_rows, new_rows).shared
-  held = model_held(shared, largest_sets(shared))
+  largest = largest_sets(shared)
+  held = model_held(shared, largest)
   jumpers = shared.filter(item => not held.has(item))
   Jumps {
     jumpers: jumpers
-      .map(item => Jumper { item, length: held.sum(other => passing(item, other)) })
+      .map(item => Jumper {
+        item,
+        length: held.sum(other => passing(item, other)),
+        is_certain: not largest.any(set => set.has(item)),
+      })
       .sorted_by(jumper => (-jumper.length.abs(), jumper.item.new_index)),
     held: held.map(item => HeldItem {
       item,
