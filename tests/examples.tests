@@ -289,7 +289,25 @@ test "a tie weighs as much as its items" {
   expect jumps_text(compare_tiers("a b cde", "edc a b")) == "a -3, b -3 | e 0/2, d 0/2, c 0/2"
 }
 
+test "within an old tie the new rank decides between sets, however the ties were listed" {
+  // The largest sets are a and d, and b and c. The movements of each sum to 2.
+  old_tiers = each("abc d", "bca d", "cab d")
+  expect jumps_text(compare_tiers(old_tiers, "a bcd")) == "b -2?, c -2? | a 0/2, d 0/2"
+  expect jumps_text(compare_tiers(old_tiers, "a dcb")) == "c -2?, b -2? | a 0/2, d 0/2"
+}
+
 test "with no shared items, there are no jumpers and none are held" {
   jumps = compare_words(each("", "a b"), each("", "x")).jumps()
   expect jumps.jumpers.is_empty() and jumps.held.is_empty()
+}
+
+test "asking never fails, even of a comparison whose ranks a caller has changed" {
+  // The movements of the 200 held items add up to more than an Int holds.
+  ids = List.filled_by(201, id => id)
+  var change = rankdiff.compare(ids, ids[1..] + [0], id => id)
+  for edit item in change.shared { item.old_shared_rank += (1 << 56) - 201 }
+
+  jumps = change.jumps()
+  expect jumps.jumpers.map(jumper => (jumper.item.key, jumper.length)) == [(0, -200)]
+  expect jumps.held.size == 200
 }

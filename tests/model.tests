@@ -379,3 +379,48 @@ test "the jumps of shuffled lists agree with the model, with many ties or few" {
     expect compare_rows(old_rows, new_rows).jumps() == model_jumps(old_rows, new_rows)
   }
 }
+
+test "without its jumpers, a change has no movement, and no pair that's reversed or newly tied" (
+  all_scores: List<Scores>,
+) {
+  (old_rows, new_rows) = lists_of(all_scores)
+  jumps = compare_rows(old_rows, new_rows).jumps()
+  ids = jumps.jumpers.map(jumper => jumper.item.key)
+  rest = compare_rows(
+    old_rows.filter(row => not ids.has(row.id)),
+    new_rows.filter(row => not ids.has(row.id)),
+  )
+
+  expect rest.shared.map(item => item.key) == jumps.held.map(held => held.item.key)
+  expect rest.moved().is_empty()
+  expect rest.pairs.agreeing + rest.pairs.tied_in_both == rest.pairs.total()
+}
+
+test "swapping the lists keeps the number of jumpers, and which are certain" (
+  all_scores: List<Scores>,
+) {
+  (old_rows, new_rows) = lists_of(all_scores)
+  forward = compare_rows(old_rows, new_rows).jumps()
+  backward = compare_rows(new_rows, old_rows).jumps()
+  expect forward.jumpers.size == backward.jumpers.size
+  expect certain_ids(forward) == certain_ids(backward)
+}
+
+fn certain_ids(jumps: Jumps<Int>) -> Set<Int> {
+  Set.of(jumps.jumpers.filter(jumper => jumper.is_certain).map(jumper => jumper.item.key))
+}
+
+test "an arrival or a departure changes no jump" (all_scores: List<Scores>, score: Score) {
+  jumps = jumps_by_id(all_scores)
+  expect jumps_by_id(all_scores + [Scores { old_score: none, new_score: score }]) == jumps
+  expect jumps_by_id(all_scores + [Scores { old_score: score, new_score: none }]) == jumps
+}
+
+fn jumps_by_id(all_scores: [Scores]) -> (List<(Int, Int, Bool)>, List<(Int, Size, Size)>) {
+  (old_rows, new_rows) = lists_of(all_scores)
+  jumps = compare_rows(old_rows, new_rows).jumps()
+  (
+    jumps.jumpers.map(jumper => (jumper.item.key, jumper.length, jumper.is_certain)),
+    jumps.held.map(held => (held.item.key, held.passed_by_climbers, held.passed_by_fallers)),
+  )
+}
