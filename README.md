@@ -22,7 +22,7 @@ fn main() {
 }
 ```
 
-demo/main.stet is a longer program, with ties.
+demo/main.stet is a longer program, with ties and jumps.
 
 ## Comparing
 | Call | Ties |
@@ -47,6 +47,31 @@ A comparison takes O(n log n) time and O(n) memory.
 | `overlaps` | For each `depth`, from 1 to the size of the longer list, how many items have that rank or better: `in_old`, `in_new` and `in_both`. `fraction()` is `2 * in_both / (in_old + in_new)`. |
 | `mean_overlap(decay)` | The mean of those fractions, from 0 to 1. Each depth weighs `decay` times the one above. The default of 1 weighs all alike, and 0.9 puts about two thirds of a long list's weight on the top ten. A decay outside 0 to 1 panics. |
 | `cuts` | Each n for which all of `shared[..n]` are ahead of all of `shared[n..]` in both lists. The two ends are left out. |
+| `jumps()` | The fewest jumps that explain the change. See below. |
+
+## Jumps
+When one item goes from tenth to first, all ten have a movement, but only one *jumped*. A movement is the net change in an item's rank among all the shared items, so being overtaken gives it one. A jump is measured only against the items that held their order, and those have no jump at all. An item can also jump with a movement of 0, as when it leaves a tie to take the lead.
+
+```stet
+change = rankdiff.compare([1, 2, 3, 4, 5, 6], [2, 1, 6, 3, 4, 5], id => id)
+for jumper in change.jumps().jumpers {
+  Console.print("{jumper.item.key} {jumper.length} {jumper.is_certain}")  // 6 3 true, 2 1 false
+}
+```
+
+Two shared items *stand as they stood* if their pair is agreeing, or tied in both lists. Otherwise one *passed* the other, so joining or leaving a tie counts. The *held* items are a largest set of which every two stand as they stood, and every other shared item is a *jumper*. Entrants and dropouts are neither, and change no jump.
+
+| Part of `jumps()` | What it is |
+|-|-|
+| `jumpers` | The longest first, ignoring the sign, and equal ones in the new order. Each has its shared `item`. |
+| `jumper.length` | How many held items it passed. It's positive if it climbed, and negative if it fell. |
+| `jumper.is_certain` | Whether no largest set holds it. |
+| `held` | In the new order. Each has its shared `item`. |
+| `held.passed_by_climbers`, `held.passed_by_fallers` | How many jumpers passed it each way, which says why it slipped or rose. |
+
+**The choice among uncertain jumpers is only a convention.** When two neighbors trade places, either could have jumped, and the lists can't say which one your formula touched. Of several largest sets, the one held has the least sum of movements, without their signs. If that leaves a choice, go down the shared items by old rank, and within an old tie by new rank. The set that has the first item that the other lacks is held. The order in which tied items were listed never decides. Swapping the lists may change the choice, but not the number of jumpers or which are certain.
+
+`jumps()` never fails. Each call takes O(n log n) time and O(n) memory, so keep its result. A comparison does none of that work until you ask.
 
 ## What's proved
 These hold for both calls.

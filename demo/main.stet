@@ -43,6 +43,21 @@ fn print_items(change: Comparison<Text>) {
   }
 }
 
+fn print_jumps(change: Comparison<Text>) {
+  jumps = change.jumps()
+  for jumper in jumps.jumpers {
+    direction = if jumper.length > 0 { "up" } else { "down" }
+    doubt = if jumper.is_certain { "" } else { ", or others jumped instead" }
+    pages = jumper.length.abs().with_noun("held page", "held pages")
+    Console.print("jumped     {jumper.item.key} {direction} past {pages}{doubt}")
+  }
+
+  for held in jumps.held {
+    passes = "{held.passed_by_climbers} climbing and {held.passed_by_fallers} falling"
+    Console.print("held       {held.item.key}, passed by {passes}")
+  }
+}
+
 fn print_measures(change: Comparison<Text>) {
   pairs = change.pairs
   Console.print("pairs      {pairs.agreeing} kept, {pairs.reversed} reversed, {pairs.tied()} tied")
@@ -55,5 +70,6 @@ fn print_measures(change: Comparison<Text>) {
 fn main() {
   change = rankdiff.compare_with_ties(old_hits, new_hits, hit => hit.page, hit => hit.score)
   print_items(change)
+  print_jumps(change)
   print_measures(change)
 }
