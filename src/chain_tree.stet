@@ -22,25 +22,59 @@ pub fn Chain.beats(self, other: Chain) -> Bool {
   (@top_ranks.old_rank, @top_ranks.new_rank) < (other.top_ranks.old_rank, other.top_ranks.new_rank)
 }
 
-pub type ChainTree { nodes: List<Chain> }
+pub data Entry { slot: Size, chain: Chain }
+
+pub type ChainTree { nodes: List<Chain>, pub readonly added: ProofOnly<List<Entry>> }
+  claim every node, best in @nodes { is_best_in(best, @added, first_covered(node), node + 1) }
+
+// No chain that was added at these slots beats `best`, which is one of them or else is empty.
+pub spec fn is_best_in(best: Chain, added: [Entry], from: Int, to: Int) -> Bool {
+  (every entry in added {
+    if from <= entry.slot < to { not entry.chain.beats(best) }
+  })
+    and (best == Chain {} or any entry in added { from <= entry.slot < to and entry.chain == best })
+}
+
+pub spec fn ChainTree.size(self) -> Int { @nodes.size }
 
 // Makes an empty tree for slots from 0 to `size - 1`.
-pub fn ChainTree.new(size: Size) -> ChainTree { ChainTree { nodes: List.filled(size, Chain {}) } }
+pub fn ChainTree.new(size: Size) -> ChainTree {
+  claim result.added.is_empty() and result.size() == size
+
+  ChainTree { nodes: List.filled(size, Chain {}), added: proof_only([]) }
+}
 
 pub fn ChainTree.add(edit self, slot: Size, chain: Chain) {
+  require slot < @nodes.size
+  proved require @added.size < Size.max_items()
+  claim @added == old @added + [Entry { slot, chain }] and @size() == (old self).size()
+
   var node = slot
   while node < @nodes.size {
+    invariant first_covered(node) <= slot <= node and @nodes.size == old @nodes.size
+    invariant every other, before in old @nodes {
+      is_due = other < node and first_covered(other) <= slot <= other
+      @nodes[other] == if is_due and chain.beats(before) { chain } else { before }
+    }
+
+    // The step skips no node that covers the slot.
+    prove every other in node + 1..next_covering(node) { slot < first_covered(other) }
+
     if chain.beats(@nodes[node]) { @nodes[node] = chain }
     node = next_covering(node)
   }
+
+  @added = proof_only(@added + [Entry { slot, chain }])
 }
 
 // Returns the best chain whose slot is less than `limit`, or an empty one if there's none.
 pub fn ChainTree.best_below(self, limit: Size) -> Chain {
   require limit <= @nodes.size
+  claim is_best_in(result, @added, 0, limit)
 
   var best = Chain {}, end = limit
   while end > 0 {
+    invariant end <= limit and is_best_in(best, @added, end, limit)
     decreases end
 
     if @nodes[end - 1].beats(best) { best = @nodes[end - 1] }

@@ -5,16 +5,33 @@ import ./pairs { Ranks }
 
 // The items in one order, with no ties. Places count from 0.
 pub type Order { pub readonly indexes: List<Size>, pub readonly places: List<Size> }
+  claim @indexes.size == @places.size
+  claim every index, place in @places { place < @indexes.size and @indexes[place] == index }
+  claim every place, index in @indexes { index < @places.size and @places[index] == place }
 
 pub type Untied {
   pub readonly ranks: List<Ranks>,
   pub readonly old_order: Order,
   pub readonly new_order: Order,
 }
+  claim @old_order.places.size == @ranks.size and @new_order.places.size == @ranks.size
+  claim is_order_by(@old_order, @ranks.map(item => (item.old_rank, item.new_rank)))
+  claim is_order_by(@new_order, @ranks.map(item => (item.new_rank, item.old_rank)))
+
+spec fn is_order_by(order: Order, ranks: [(Size, Size)]) -> Bool {
+  order.places.size == ranks.size and every i, a in ranks {
+    every j, b in ranks {
+      (order.places[i] < order.places[j])
+        == (a.0 < b.0 or (a.0 == b.0 and (a.1 > b.1 or (a.1 == b.1 and i < j))))
+    }
+  }
+}
 
 // A tie in one list is put in the reverse of the other list's order, so joining or leaving it looks
 // like passing. Items that tie in both lists get the same order in both.
 pub fn Untied.new(take ranks: List<Ranks>) -> Untied {
+  claim result.ranks == old ranks
+
   old_order = order_by(ranks.map(item => (item.old_rank, item.new_rank)))
   new_order = order_by(ranks.map(item => (item.new_rank, item.old_rank)))
   Untied { ranks, old_order, new_order }
@@ -24,11 +41,30 @@ pub fn Untied.size(self) -> Size { @ranks.size }
 
 // Orders the items by a rising rank, then by a falling rank in the other list, and then by index.
 fn order_by(ranks: [(Size, Size)]) -> Order {
+  claim is_order_by(result, ranks)
+
   var keys = List.filled_by(ranks.size, at => (ranks[at].0, -ranks[at].1, Size(at)))
   keys.sort_with((a, b) => a < b)
   indexes = keys.map(key => key.2)
+  prove every key in keys {
+    key.2 < ranks.size and key.0 == ranks[key.2].0 and key.1 == -ranks[key.2].1
+  }
+
+  prove indexes.all_distinct(index => index)
+  proof pigeonhole_in_range(indexes, index => index, 0, ranks.size)
   var places = List.filled(indexes.size, Size(0))
-  for place, index in indexes { places[index] = place }
+  for place, index in indexes {
+    invariant every done in 0..place { places[indexes[done]] == done }
+
+    places[index] = place
+  }
+
+  prove every index, place in places { place < indexes.size and indexes[place] == index }
+  prove every j in 0..keys.size {
+    every i in 0..j { keys[i] < keys[j] }
+  }
+
+  prove every index, place in places { keys[place] == (ranks[index].0, -ranks[index].1, index) }
 
   Order { indexes, places }
 }
