@@ -1,30 +1,105 @@
 // Finds the largest sets of shared items of which every two stand as they stood, in O(n log n)
 // time. Such a set is a chain: its items have the same order in both untied lists.
 
+part chains_lemmas
+
 import ./chain_tree { Chain, ChainTree }
 import ./untied { Untied }
 
 pub type Chains {
+  pub readonly lists: Untied,
   // For each item, the best chain that's wholly below it in both lists.
   below: List<Chain>,
+  // For each item, the best chain that starts with it.
+  starting: ProofOnly<List<Chain>>,
   best: Chain,
 }
+  claim @below.size == @lists.size() and @starting.size == @lists.size()
+  claim every index in 0..@below.size { is_settled(@lists, @below[index], @starting, index) }
+  claim every chain in @starting { not chain.beats(@best) }
+  claim @best == Chain {} or (@best.top < @starting.size and @best == @starting[@best.top])
+  claim @best.size <= @lists.size()
 
-pub fn Chains.new(lists: Untied) -> Chains {
+// `rest` is the best chain below the item, and the best that starts with the item goes on to it.
+spec fn is_settled(lists: Untied, rest: Chain, starting: [Chain], index: Int) -> Bool {
+  0 <= index < starting.size
+    and is_topped_by(starting[index], lists, index, rest)
+    and (every other, chain in starting {
+      if lists.is_above(index, other) { not chain.beats(rest) }
+    })
+    and (rest == Chain {}
+      or (lists.is_above(index, rest.top)
+        and rest.top < starting.size
+        and rest == starting[rest.top]))
+}
+
+spec fn is_topped_by(chain: Chain, lists: Untied, top: Int, rest: Chain) -> Bool {
+  0 <= top < lists.size()
+    and chain.size == rest.size + 1
+    and chain.movement == rest.movement + movement_of(lists, top)
+    and chain.top == top
+    and chain.top_ranks == lists.ranks[top]
+}
+
+pub spec fn movement_of(lists: Untied, index: Int) -> Int {
+  ranks = lists.ranks.get(index) else return 0
+  max(ranks.old_rank - ranks.new_rank, ranks.new_rank - ranks.old_rank)
+}
+
+// The chain is no longer than `size`, and moved no more than that many items could.
+spec fn is_within(chain: Chain, size: Int) -> Bool {
+  chain.size <= size and 0 <= chain.movement <= size * (1 << 56)
+}
+
+pub fn Chains.new(take lists: Untied) -> Chains {
+  claim identical(result.lists, old lists)
+
   // Going up the old list, the tree has the best chain that starts at each item passed so far. Its
   // slots count from the bottom of the new list.
   size = lists.size()
   var tree = ChainTree.new(size), below = List.filled(size, Chain {})
-  for index in reverse lists.old_order.indexes {
+  spec var starting = copy below
+  for place in reverse 0..size {
+    invariant below.size == size and starting.size == size and tree.size() == size
+    invariant tree.added.size == size - place
+    invariant every entry in tree.added {
+      entry.chain.top < size
+        and lists.old_order.places[entry.chain.top] >= place
+        and entry.chain == starting[entry.chain.top]
+        and entry.slot == size - 1 - lists.new_order.places[entry.chain.top]
+        and is_within(entry.chain, size - place)
+    }
+
+    invariant every done, at in lists.old_order.places {
+      if at >= place { tree.added[size - 1 - at].chain.top == done }
+    }
+
+    invariant every done, at in lists.old_order.places {
+      if at >= place { is_settled(lists, below[done], starting, done) }
+    }
+
+    index = lists.old_order.indexes[place]
     slot = size - 1 - lists.new_order.places[index]
-    below[index] = tree.best_below(slot)
-    tree.add(slot, topped_by(lists, index, below[index]))
+    rest = tree.best_below(slot)
+    prove is_within(rest, size - 1 - place)
+    prove every other, chain in starting {
+      if lists.is_above(index, other) { not chain.beats(rest) }
+    }
+
+    chain = topped_by(lists, index, rest)
+    below[index] = rest
+    tree.add(slot, chain)
+    spec starting = starting.with_item_at(index, chain)
   }
 
-  Chains { below, best: tree.best_below(size) }
+  best = tree.best_below(size)
+  Chains { lists, below, starting: proof_only(starting), best }
 }
 
 fn topped_by(lists: Untied, top: Size, rest: Chain) -> Chain {
+  proved require top < lists.size() and is_within(rest, Size.max_items())
+  claim is_topped_by(result, lists, top, rest)
+
   ranks = lists.ranks[top]
   Chain {
     size: rest.size + 1,
@@ -34,10 +109,33 @@ fn topped_by(lists: Untied, top: Size, rest: Chain) -> Chain {
   }
 }
 
+// These are the items of the best chain, from the top down.
+pub spec fn Chains.are_held(self, held: [Int]) -> Bool {
+  held.size == @best.size and every at, index in held {
+    0 <= index < @below.size
+      and @starting[index].size == held.size - at
+      and @starting[index] == if at == 0 { @best } else { @below.get(held[at - 1]) else @best }
+  }
+}
+
 // Returns the items of the best chain, from the top down.
 pub fn Chains.held(self) -> List<Size> {
+  claim @are_held(result)
+  claim @lists.is_chain(result) and result.size <= @lists.size()
+
   var held = List<Size>(), rest = @best
   while rest.size > 0 {
+    invariant held.size + rest.size == @best.size
+    invariant rest == Chain {} or (rest.top < @below.size and rest == @starting[rest.top])
+    invariant every at, index in held {
+      index < @below.size
+        and @starting[index].size == @best.size - at
+        and @starting[index] == if at == 0 { @best } else { @below.get(held[at - 1]) else @best }
+    }
+
+    invariant rest == if held.is_empty() { @best } else { @below[held[held.size - 1]] }
+    invariant @lists.is_chain(held)
+    invariant rest.size == 0 or every index in held { @lists.is_above(index, rest.top) }
     decreases rest.size
 
     held.push(rest.top)
@@ -47,16 +145,51 @@ pub fn Chains.held(self) -> List<Size> {
   held
 }
 
+// The item starts a largest chain, or is one step down from an item that could be held.
+spec fn Chains.is_reached(self, could_hold: [Bool], index: Int) -> Bool {
+  0 <= index < @below.size
+    and (@below[index].size + 1 == @best.size or any other, could in could_hold {
+      could and @lists.is_above(other, index) and @below[other].size == @below[index].size + 1
+    })
+}
+
+pub spec fn Chains.are_holdable(self, could_hold: [Bool]) -> Bool {
+  could_hold.size == @below.size
+    and every index, could in could_hold { could == @is_reached(could_hold, index) }
+}
+
 // Says of each item whether any largest chain has it.
-pub fn Chains.could_hold(self, lists: Untied) -> List<Bool> {
+pub fn Chains.could_hold(self) -> List<Bool> {
+  claim @are_holdable(result)
+
   // An item is in a largest chain if it starts one, or if it's below an item of one that has just
   // one more item below it. So going down the old list, this keeps the best new place of the items
   // found so far, for each size of the chain below them.
-  var best_places = List.filled(@best.size + 1, lists.size())
-  var could_hold = List.filled(lists.size(), false)
-  for index in lists.old_order.indexes {
+  var best_places = List.filled(@best.size + 1, @lists.size())
+  var could_hold = List.filled(@lists.size(), false)
+  for old_place, index in @lists.old_order.indexes {
+    invariant best_places.size == @best.size + 1 and could_hold.size == @below.size
+    invariant every other, could in could_hold {
+      could == (@lists.old_order.places[other] < old_place and @is_reached(could_hold, other))
+    }
+
+    invariant every other, could in could_hold {
+      if could {
+        best_places[@below[other].size] <= @lists.new_order.places[other]
+      }
+    }
+
+    invariant every size, best_place in best_places {
+      best_place == @lists.size() or any other, could in could_hold {
+        could and @below[other].size == size and @lists.new_order.places[other] == best_place
+      }
+    }
+
     size_below = @below[index].size
-    place = lists.new_order.places[index]
+    place = @lists.new_order.places[index]
+    prove size_below < @best.size
+    prove @is_reached(could_hold, index)
+      == (size_below + 1 == @best.size or best_places[size_below + 1] < place)
     if size_below + 1 == @best.size or best_places[size_below + 1] < place {
       could_hold[index] = true
       best_places[size_below] = min(best_places[size_below], place)

@@ -52,10 +52,10 @@ pub fn find_jumps<K: Key + Copy>(shared: [SharedItem<K>]) -> Jumps<K> {
 type Role = jumper(Int, Bool) | held(Size, Size)
 
 fn find_roles(take ranks: List<Ranks>) -> List<Role> {
-  lists = Untied(ranks)
-  found = Chains(lists)
+  found = Chains(Untied(ranks))
+  lists = found.lists
   held = found.held()
-  could_hold = found.could_hold(lists)
+  could_hold = found.could_hold()
   passed = passes.count_passes(lists, held)
   var roles =
     List.filled_by(lists.size(), at => Role.jumper(passed.lengths[at], not could_hold[at]))

@@ -9,6 +9,10 @@ pub type Order { pub readonly indexes: List<Size>, pub readonly places: List<Siz
   claim every index, place in @places { place < @indexes.size and @indexes[place] == index }
   claim every place, index in @indexes { index < @places.size and @places[index] == place }
 
+pub spec fn Order.is_ahead(self, i: Int, j: Int) -> Bool {
+  0 <= i < @places.size and 0 <= j < @places.size and @places[i] < @places[j]
+}
+
 pub type Untied {
   pub readonly ranks: List<Ranks>,
   pub readonly old_order: Order,
@@ -38,6 +42,23 @@ pub fn Untied.new(take ranks: List<Ranks>) -> Untied {
 }
 
 pub fn Untied.size(self) -> Size { @ranks.size }
+
+// The item `i` is ahead of `j` in both untied lists.
+pub spec fn Untied.is_above(self, i: Int, j: Int) -> Bool {
+  @old_order.is_ahead(i, j) and @new_order.is_ahead(i, j)
+}
+
+// Each of these items is above those after it, so every two stand as they stood.
+pub spec fn Untied.is_chain(self, indexes: [Int]) -> Bool {
+  every j in 0..indexes.size {
+    0 <= indexes[j] < @ranks.size and every i in 0..j { @is_above(indexes[i], indexes[j]) }
+  }
+}
+
+// This is 1 if the item `i` climbed past `j`, -1 if it fell past it, and otherwise 0.
+pub spec fn Untied.passing(self, i: Int, j: Int) -> Int {
+  Int(@old_order.is_ahead(j, i)) - Int(@new_order.is_ahead(j, i))
+}
 
 // Orders the items by a rising rank, then by a falling rank in the other list, and then by index.
 fn order_by(ranks: [(Size, Size)]) -> Order {
