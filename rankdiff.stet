@@ -58,7 +58,11 @@ pub fn Comparison.displaced(self) -> List<SharedItem<K>> {
 
 // The fewest shared items whose jumps explain the change, and the others, which are held. Each call
 // works them out, in O(n log n) time.
-pub fn Comparison.jumps(self) -> Jumps<K> { jumps.find_jumps(@shared) }
+pub fn Comparison.jumps(self) -> Jumps<K> {
+  claim if jumps.are_ranked(@shared) { jumps.are_jumps_of(result, @shared) }
+
+  jumps.find_jumps(@shared)
+}
 
 // The mean of the overlaps' fractions, from 0 for lists with nothing in common to 1 for equal ones.
 // Each depth weighs `decay` times as much as the one above, so a decay below 1 favors the top.

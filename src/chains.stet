@@ -52,6 +52,7 @@ spec fn is_within(chain: Chain, size: Int) -> Bool {
 }
 
 pub fn Chains.new(take lists: Untied) -> Chains {
+  claim result.lists.ranks.size == old lists.ranks.size
   claim identical(result.lists, old lists)
 
   // Going up the old list, the tree has the best chain that starts at each item passed so far. Its
@@ -124,8 +125,8 @@ pub fn Chains.held(self) -> List<Size> {
   claim @lists.is_chain(result) and result.size <= @lists.size()
 
   var held = List<Size>(), rest = @best
-  while rest.size > 0 {
-    invariant held.size + rest.size == @best.size
+  for taken in 0..@best.size {
+    invariant held.size == taken and taken + rest.size == @best.size
     invariant rest == Chain {} or (rest.top < @below.size and rest == @starting[rest.top])
     invariant every at, index in held {
       index < @below.size
@@ -136,7 +137,6 @@ pub fn Chains.held(self) -> List<Size> {
     invariant rest == if held.is_empty() { @best } else { @below[held[held.size - 1]] }
     invariant @lists.is_chain(held)
     invariant rest.size == 0 or every index in held { @lists.is_above(index, rest.top) }
-    decreases rest.size
 
     held.push(rest.top)
     rest = @below[rest.top]

@@ -36,6 +36,9 @@ fn main() {
   hits = [("rye", [0.9, 0.2]), ("pita", [0.9, 0.1]), ("naan", [0.9, 0.1])]
   criteria = rankdiff.compare_with_ties(hits, hits, hit => hit.0, hit => hit.1)
   Console.print("{criteria.shared.map(item => item.new_rank)} {criteria.pairs.kendall_tau() else 0.0}")
+
+  jumps = lines.jumps()
+  Console.print("{jumps.jumpers.map(jumper => jumper.item.key)} {skus.jumps().held.size}")
 }
 END
 
@@ -46,4 +49,5 @@ out/main > printed.txt
 diff - printed.txt <<'END'
 2 1 0.25
 [1, 2, 2] 1
+["b"] 1
 END

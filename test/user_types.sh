@@ -29,6 +29,7 @@ fn check<K: Key + Copy, S: Ordered>(key: fn(Int) -> K, score: fn(Int) -> S) {
   change = rankdiff.compare_with_ties([0, 1, 2, 3], [1, 0, 3, 4], key, score)
   ranks = change.shared.map(item => (item.old_rank, item.new_rank))
   if ranks != [(1, 1), (1, 1), (3, 3)] { panic("wrong ranks") }
+  if change.jumps().held.size != 3 { panic("wrong jumps") }
 }
 
 fn main() {

@@ -1,0 +1,228 @@
+// The lemmas that turn what's known about chains of indexes into what's promised about items.
+
+part of jumps
+
+// The untied lists were made from these items.
+spec fn stands_for<K: Key + Copy>(lists: Untied, shared: [SharedItem<K>]) -> Bool {
+  are_ranked(shared) and lists.size() == shared.size and every at, item in shared {
+    lists.ranks[at].old_rank == item.old_shared_rank
+      and lists.ranks[at].new_rank == item.new_shared_rank
+  }
+}
+
+// The set has the items at these indexes.
+spec fn are_at<K: Key + Copy>(
+  set: [SharedItem<K>],
+  indexes: [Int],
+  shared: [SharedItem<K>],
+) -> Bool {
+  set.size == indexes.size
+    and every at, index in indexes { 0 <= index < shared.size and set[at] == shared[index] }
+}
+
+proof fn better_rank_has_fewer_ahead<K: Key + Copy>(
+  shared: [SharedItem<K>],
+  item: SharedItem<K>,
+  rank: Int,
+) {
+  claim if item.old_rank < rank {
+    items.count_ahead_in_old(shared, item.old_rank) + Int(shared.has(item))
+      <= items.count_ahead_in_old(shared, rank)
+  }
+
+  claim if item.new_rank < rank {
+    items.count_ahead_in_new(shared, item.new_rank) + Int(shared.has(item))
+      <= items.count_ahead_in_new(shared, rank)
+  }
+
+  if shared.size > 0 {
+    better_rank_has_fewer_ahead(shared[..shared.size - 1], item, rank)
+  }
+}
+
+proof fn untying_keeps_the_meaning<K: Key + Copy>(lists: Untied, shared: [SharedItem<K>]) {
+  require stands_for(lists, shared)
+  claim every i, a in shared {
+    every j, b in shared {
+      lists.passing(i, j) == passing(a, b)
+        and lists.is_above(i, j) == (i < j and stand_as_they_stood(a, b))
+        and chains.comes_first(lists, i, j) == ((a.old_rank, a.new_rank) < (b.old_rank, b.new_rank))
+    }
+  } by {
+    better_rank_has_fewer_ahead(shared, a, b.old_rank)
+    better_rank_has_fewer_ahead(shared, a, b.new_rank)
+    better_rank_has_fewer_ahead(shared, b, a.old_rank)
+    better_rank_has_fewer_ahead(shared, b, a.new_rank)
+    prove (a.old_rank < b.old_rank) == (a.old_shared_rank < b.old_shared_rank)
+    prove (a.old_rank > b.old_rank) == (a.old_shared_rank > b.old_shared_rank)
+    prove (a.new_rank < b.new_rank) == (a.new_shared_rank < b.new_shared_rank)
+    prove (a.new_rank > b.new_rank) == (a.new_shared_rank > b.new_shared_rank)
+  }
+}
+
+proof fn sets_are_chains<K: Key + Copy>(
+  lists: Untied,
+  shared: [SharedItem<K>],
+  set: [SharedItem<K>],
+  indexes: [Int],
+) {
+  require stands_for(lists, shared) and are_at(set, indexes, shared)
+  claim can_be_held(set, shared) == lists.is_chain(indexes)
+  claim every at, item in shared { set.has(item) == indexes.has(at) }
+  claim total_movement(set) == chains.total_movement(lists, indexes)
+
+  untying_keeps_the_meaning(lists, shared)
+  sums_match(
+    set,
+    indexes,
+    item => max(item.movement(), -item.movement()),
+    index => chains.movement_of(lists, index),
+  )
+}
+
+proof fn sums_match<A: Exact, B: Exact>(a: [A], b: [B], f: fn(A) -> Int, g: fn(B) -> Int) {
+  require a.size == b.size and every i in 0..a.size { f(a[i]) == g(b[i]) }
+  claim a.sum(f) == b.sum(g)
+
+  if a.size > 0 { sums_match(a[..a.size - 1], b[..a.size - 1], f, g) }
+}
+
+spec fn indexes_of<K: Key + Copy>(set: [SharedItem<K>], shared: [SharedItem<K>]) -> [Int] {
+  claim if every item in set { shared.has(item) } { are_at(set, result, shared) }
+
+  set.map(item => shared.find(item) else 0)
+}
+
+spec fn items_at<K: Key + Copy>(indexes: [Int], shared: [SharedItem<K>]) -> [SharedItem<K>] {
+  require every index in indexes { 0 <= index < shared.size }
+  claim are_at(result, indexes, shared)
+
+  last = indexes.last() else return []
+  items_at(indexes[..indexes.size - 1], shared) + [shared[last]]
+}
+
+proof fn held_is_chosen<K: Key + Copy>(
+  found: Chains,
+  shared: [SharedItem<K>],
+  set: [SharedItem<K>],
+  held: [Int],
+  other: [SharedItem<K>],
+) {
+  require stands_for(found.lists, shared) and are_at(set, held, shared)
+  require found.are_held(held) and found.lists.is_chain(held) and can_be_held(other, shared)
+  claim is_chosen_over(set, other)
+
+  spec indexes = indexes_of(other, shared)
+  sets_are_chains(found.lists, shared, set, held)
+  sets_are_chains(found.lists, shared, other, indexes)
+  chains.held_is_best(found, held, indexes)
+  untying_keeps_the_meaning(found.lists, shared)
+  prove if chains.is_preferred(found.lists, held, indexes) { is_preferred(set, other) }
+}
+
+proof fn could_hold_is_exact<K: Key + Copy>(
+  found: Chains,
+  shared: [SharedItem<K>],
+  could_hold: [Bool],
+  index: Int,
+) {
+  require stands_for(found.lists, shared)
+    and found.are_holdable(could_hold)
+    and 0 <= index < shared.size
+  claim could_hold[index] == is_in_a_set_of(found.largest_size(), shared[index], shared)
+
+  if could_hold[index] {
+    spec chain = chains.largest_with(found, could_hold, index)
+    spec set = items_at(chain, shared)
+    sets_are_chains(found.lists, shared, set, chain)
+    prove can_be_held(set, shared) and set.size == found.largest_size() and set.has(shared[index])
+  } else {
+    prove every set: List<SharedItem<K>> {
+      if can_be_held(set, shared) and set.size == found.largest_size() {
+        not set.has(shared[index])
+      }
+    } by {
+      spec chain = indexes_of(set, shared)
+      sets_are_chains(found.lists, shared, set, chain)
+      if chain.find(index) is some(at) {
+        chains.largest_could_be_held(found, could_hold, chain, at)
+      }
+    }
+  }
+}
+
+proof fn passes_match<K: Key + Copy>(
+  lists: Untied,
+  shared: [SharedItem<K>],
+  set: [SharedItem<K>],
+  held: [Int],
+  index: Int,
+  item: SharedItem<K>,
+) {
+  require stands_for(lists, shared) and are_at(set, held, shared)
+  require 0 <= index < shared.size and item == shared[index]
+  claim passes.length_of(lists, held, index) == set.sum(other => passing(item, other))
+  claim passes.count_passing(lists, index, 1) == shared.count(other => passing(other, item) == 1)
+  claim passes.count_passing(lists, index, -1) == shared.count(other => passing(other, item) == -1)
+
+  untying_keeps_the_meaning(lists, shared)
+  sums_match(held, set, other => lists.passing(index, other), other => passing(item, other))
+  passers_match(lists, shared, index, item, 1)
+  passers_match(lists, shared, index, item, -1)
+}
+
+proof fn passers_match<K: Key + Copy>(
+  lists: Untied,
+  shared: [SharedItem<K>],
+  index: Int,
+  item: SharedItem<K>,
+  direction: Int,
+) {
+  require every at, other in shared { lists.passing(at, index) == passing(other, item) }
+  claim range_list(0, shared.size).count(other => lists.passing(other, index) == direction)
+    == shared.count(other => passing(other, item) == direction)
+
+  if shared.size > 0 {
+    passers_match(lists, shared[..shared.size - 1], index, item, direction)
+  }
+}
+
+proof fn roles_give_jumps<K: Key + Copy>(
+  jumps: Jumps<K>,
+  shared: [SharedItem<K>],
+  roles: [Role],
+  found: Chains,
+  held: [Int],
+  could_hold: [Bool],
+) {
+  require stands_for(found.lists, shared) and found.are_held(held) and found.lists.is_chain(held)
+  require found.are_holdable(could_hold) and are_roles(roles, found.lists, held, could_hold)
+  require has_roles(jumps.jumpers, jumps.held, shared, roles) and are_longest_first(jumps.jumpers)
+  require items.is_in_new_order(jumps.held.map(one => one.item))
+  claim are_jumps_of(jumps, shared)
+
+  spec set = items_at(held, shared)
+  spec listed = jumps.held.map(one => one.item)
+  sets_are_chains(found.lists, shared, set, held)
+  prove every item in listed { set.has(item) }
+  prove every item in set { listed.has(item) }
+  same_members_sorted(set, listed, (a, b) => a.new_index < b.new_index)
+  prove are_the_rest(jumps.jumpers, set, shared)
+  prove every other: List<SharedItem<K>> {
+    if can_be_held(other, shared) { is_chosen_over(set, other) }
+  } by {
+    held_is_chosen(found, shared, set, held, other)
+  }
+
+  prove every index, item in shared {
+    could_hold[index] == is_in_a_set_of(set.size, item, shared)
+      and passes.length_of(found.lists, held, index) == set.sum(other => passing(item, other))
+      and passes.count_passing(found.lists, index, 1)
+        == shared.count(other => passing(other, item) == 1)
+      and passes.count_passing(found.lists, index, -1)
+        == shared.count(other => passing(other, item) == -1)
+  } by {
+    could_hold_is_exact(found, shared, could_hold, index)
+    passes_match(found.lists, shared, set, held, index, item)
+  }
+}
