@@ -3,9 +3,10 @@
 
 part proofs/arrivals, proofs/displacement, proofs/swapping
 
-import ./rankdiff { Comparison, SharedItem, UnsharedItem }
+import ./rankdiff { Comparison, Jumps, SharedItem, UnsharedItem }
 import ./src/cuts
 import ./src/items
+import ./src/jumps
 import ./src/meaning { Listing }
 import ./src/pairs { Ranks }
 import ./src/ranking
@@ -204,8 +205,36 @@ pub fn arrivals_change_no_measure(
   (a, b)
 }
 
+// Those two comparisons also have the same jumpers and held items, with the same numbers.
+pub fn arrivals_change_no_jump(
+  call: Call,
+  old_a: [Row],
+  new_a: [Row],
+  old_b: [Row],
+  new_b: [Row],
+) -> (Jumps<Int>, Jumps<Int>) {
+  proved require rank_alike(call, shared_rows(old_a, new_a), shared_rows(old_b, new_b))
+  proved require rank_alike(call, shared_rows(new_a, old_a), shared_rows(new_b, old_b))
+  claim succeeds
+    == (is_accepted(call, old_a)
+      and is_accepted(call, new_a)
+      and is_accepted(call, old_b)
+      and is_accepted(call, new_b))
+  claim if succeeds {
+    jumps.are_repeated_in(result.0, result.1) and jumps.are_repeated_in(result.1, result.0)
+  }
+
+  a = compare_by(call, old_a, new_a)
+  b = compare_by(call, old_b, new_b)
+  proof orders_match(call, a.shared, b.shared, old_a, new_a, old_b, new_b)
+  proof same_order_same_movements(a.shared, b.shared)
+  proof jumps.same_ranks_same_jumps(a.shared, b.shared)
+  proof jumps.same_ranks_same_jumps(b.shared, a.shared)
+  (a.jumps(), b.jumps())
+}
+
 // A row that's put anywhere in one list, with an id that the other lacks, leaves the shared rows as
-// they were. So the law above applies to every entrant and every dropout.
+// they were. So the two laws above apply to every entrant and every dropout.
 pub proof fn an_unshared_row_is_ignored(rows: [Row], others: [Row], at: Int, extra: Row) {
   require 0 <= at <= rows.size and not has_id(others, extra.id)
 
@@ -239,4 +268,26 @@ pub fn swapping_mirrors(call: Call, a: [Row], b: [Row]) -> (Comparison<Int>, Com
   backward = compare_by(call, b, a)
   proof is_mirrored(forward, backward, listing(call, a), listing(call, b))
   (forward, backward)
+}
+
+// The jumps of any two lists are as promised. Nobody is named if the shared items kept their order
+// and their ties, and if there are any, they aren't all named.
+pub fn nobody_jumps_needlessly(
+  call: Call,
+  old_rows: [Row],
+  new_rows: [Row],
+) -> (Comparison<Int>, Jumps<Int>) {
+  claim succeeds == (is_accepted(call, old_rows) and is_accepted(call, new_rows))
+  claim if succeeds {
+    meaning.describes(result.0, listing(call, old_rows), listing(call, new_rows))
+      and jumps.are_jumps_of(result.1, result.0.shared)
+  }
+
+  claim if succeeds and jumps.all_stand(result.0.shared) { result.1.jumpers.is_empty() }
+  claim if succeeds { result.1.held.is_empty() == result.0.shared.is_empty() }
+
+  change = compare_by(call, old_rows, new_rows)
+  found = change.jumps()
+  proof jumps.as_many_as_can_be_are_held(found, change.shared)
+  (change, found)
 }

@@ -38,6 +38,12 @@ pub spec fn stand_as_they_stood<K: Key + Copy>(a: SharedItem<K>, b: SharedItem<K
     and (a.old_rank == b.old_rank) == (a.new_rank == b.new_rank)
 }
 
+pub spec fn all_stand<K: Key + Copy>(set: [SharedItem<K>]) -> Bool {
+  every a in set {
+    every b in set { stand_as_they_stood(a, b) }
+  }
+}
+
 // This is 1 if `a` climbed past `b`, -1 if it fell past it, and otherwise 0.
 pub spec fn passing<K: Key + Copy>(a: SharedItem<K>, b: SharedItem<K>) -> Int {
   if stand_as_they_stood(a, b) { return 0 }
@@ -46,9 +52,7 @@ pub spec fn passing<K: Key + Copy>(a: SharedItem<K>, b: SharedItem<K>) -> Int {
 
 // These are shared items, once each and in the new order, and every two stand as they stood.
 pub spec fn can_be_held<K: Key + Copy>(set: [SharedItem<K>], shared: [SharedItem<K>]) -> Bool {
-  items.is_in_new_order(set) and every a in set {
-    shared.has(a) and every b in set { stand_as_they_stood(a, b) }
-  }
+  items.is_in_new_order(set) and all_stand(set) and every item in set { shared.has(item) }
 }
 
 spec fn total_movement<K: Key + Copy>(set: [SharedItem<K>]) -> Int {
@@ -120,6 +124,24 @@ pub spec fn are_jumps_of<K: Key + Copy>(jumps: Jumps<K>, shared: [SharedItem<K>]
     }
 }
 
+// Each jumper and held item of `a` is one in `b` too, with the same numbers.
+pub spec fn are_repeated_in<K: Key + Copy>(a: Jumps<K>, b: Jumps<K>) -> Bool {
+  (every jumper in a.jumpers {
+    any twin in b.jumpers {
+      twin.item.key == jumper.item.key
+        and twin.length == jumper.length
+        and twin.is_certain == jumper.is_certain
+    }
+  })
+    and every one in a.held {
+      any twin in b.held {
+        twin.item.key == one.item.key
+          and twin.passed_by_climbers == one.passed_by_climbers
+          and twin.passed_by_fallers == one.passed_by_fallers
+      }
+    }
+}
+
 // This is true of any comparison that a caller hasn't changed.
 pub spec fn are_ranked<K: Key + Copy>(shared: [SharedItem<K>]) -> Bool {
   items.is_in_new_order(shared) and items.has_shared_ranks(shared)
@@ -127,6 +149,14 @@ pub spec fn are_ranked<K: Key + Copy>(shared: [SharedItem<K>]) -> Bool {
 
 pub fn find_jumps<K: Key + Copy>(shared: [SharedItem<K>]) -> Jumps<K> {
   claim if are_ranked(shared) { are_jumps_of(result, shared) }
+
+  // The roles depend on nothing but the shared ranks.
+  claim has_roles(
+    result.jumpers,
+    result.held,
+    shared,
+    find_roles(Chains(Untied(shared_ranks_of(shared)))),
+  )
 
   found = Chains(Untied(shared_ranks_of(shared)))
   roles = find_roles(found)

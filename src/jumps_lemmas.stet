@@ -226,3 +226,58 @@ proof fn roles_give_jumps<K: Key + Copy>(
     passes_match(found.lists, shared, set, held, index, item)
   }
 }
+
+pub proof fn same_ranks_same_jumps<K: Key + Copy>(a: [SharedItem<K>], b: [SharedItem<K>]) {
+  require items.is_in_new_order(a) and items.is_in_new_order(b)
+  require a.size == b.size and every at in 0..a.size {
+    a[at].key == b[at].key
+      and a[at].old_shared_rank == b[at].old_shared_rank
+      and a[at].new_shared_rank == b[at].new_shared_rank
+  }
+
+  claim are_repeated_in(find_jumps(a), find_jumps(b))
+
+  prove shared_ranks_of(a) == shared_ranks_of(b)
+
+  same_roles_same_jumps(
+    find_jumps(a),
+    find_jumps(b),
+    a,
+    b,
+    find_roles(Chains(Untied(shared_ranks_of(a)))),
+  )
+}
+
+proof fn same_roles_same_jumps<K: Key + Copy>(
+  of_a: Jumps<K>,
+  of_b: Jumps<K>,
+  a: [SharedItem<K>],
+  b: [SharedItem<K>],
+  roles: [Role],
+) {
+  require has_roles(of_a.jumpers, of_a.held, a, roles)
+    and has_roles(of_b.jumpers, of_b.held, b, roles)
+  require items.is_in_new_order(b) and every at in 0..a.size { a[at].key == b[at].key }
+  claim are_repeated_in(of_a, of_b)
+}
+
+pub proof fn as_many_as_can_be_are_held<K: Key + Copy>(jumps: Jumps<K>, shared: [SharedItem<K>]) {
+  require items.is_in_new_order(shared) and are_jumps_of(jumps, shared)
+  require shared.size <= Size.max_items()
+  claim jumps.held.is_empty() == shared.is_empty()
+  claim if all_stand(shared) { jumps.jumpers.is_empty() }
+
+  spec held = jumps.held.map(one => one.item)
+  if shared.size > 0 {
+    prove can_be_held(shared[..1], shared)
+    prove is_chosen_over(held, shared[..1])
+  }
+
+  if all_stand(shared) {
+    prove can_be_held(shared, shared)
+    prove is_chosen_over(held, shared)
+    pigeonhole(held, item => item, shared)
+    prove every item in shared { held.has(item) }
+    if jumps.jumpers.size > 0 { prove held.has(jumps.jumpers[0].item) }
+  }
+}
