@@ -83,6 +83,8 @@ These hold for both calls.
 - The cuts are exactly the points that nothing crossed.
 - Each fraction is from 0 to 1. It's 0 just when the tops have nothing in common, and 1 if they have the same items. The mean is from 0 to 1. It's 1 if the tops have the same items at every depth, and 0 if the lists share no item and aren't both empty.
 - Tau is none exactly when one list ties all the shared items. Otherwise it's from -1 to 1, to within 1e-14.
+- Every shared item is either held or a jumper, once, and both lists are in the order given above. Every two held items stand as they stood, and no larger set does. Of the largest sets, the held one is the one that the convention chooses.
+- A jumper is certain exactly when no largest set holds it. Each length, and each count of climbers and fallers, is what visiting every pair would give.
 - No index, sum or other check inside the package can panic, and every call ends.
 
 Those proofs are checked for Int and Text keys, and Int and F64 scores. The ones below are for Int keys and scores, and all but the second are in proved.stet.
@@ -91,7 +93,8 @@ Those proofs are checked for Int and Text keys, and Int and F64 scores. The ones
 - `moved()` is exactly the items whose shared rank changed, and `displaced()` is the others whose rank changed.
 - Swapping the lists swaps entrants with dropouts, and negates every movement.
 - Adding or removing entrants and dropouts changes no movement, pair count or cut, however much the shared items moved.
-- If the shared items kept their order and their ties, every movement is 0. In this law and the one above, the scores themselves may change, and may run either way in each list.
+- Nor does that change which items are held, or any length, certainty or count of passes.
+- If the shared items kept their order and their ties, every movement is 0, and nobody jumps. In this law and the two above, the scores themselves may change, and may run either way in each list.
 
 The proofs don't cover your key and score functions, or running out of memory. A program that says `must not panic` itself can't call the package, since Stet doesn't carry these proofs over to it. Use `must only panic explicitly` there.
 
@@ -102,6 +105,8 @@ The proofs don't cover your key and score functions, or running out of memory. A
 ## What's only tested
 - The values of tau, the fractions and the mean, beyond what's said above. They're compared with a slow model that uses other formulas, to within 1e-12.
 - That pairs are counted without visiting each one, on lists of a million items, with limits of 60 s and 1 GiB.
+- That jumps are found within the same limits, in six orders of a million items.
+- That swapping the lists keeps the number of jumpers, and which are certain.
 - The wording of the failures.
 - That a program with other key and score types, such as tuples, lists and records, can add the package and be released.
 
