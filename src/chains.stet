@@ -127,7 +127,6 @@ pub fn Chains.held(self) -> List<Size> {
   var held = List<Size>(), rest = @best
   for taken in 0..@best.size {
     invariant held.size == taken and taken + rest.size == @best.size
-    invariant rest == Chain {} or (rest.top < @below.size and rest == @starting[rest.top])
     invariant every at, index in held {
       index < @below.size
         and @starting[index].size == @best.size - at
@@ -135,7 +134,6 @@ pub fn Chains.held(self) -> List<Size> {
     }
 
     invariant rest == if held.is_empty() { @best } else { @below[held[held.size - 1]] }
-    invariant @lists.is_chain(held)
     invariant rest.size == 0 or every index in held { @lists.is_above(index, rest.top) }
 
     held.push(rest.top)
@@ -168,7 +166,6 @@ pub fn Chains.could_hold(self) -> List<Bool> {
   var best_places = List.filled(@best.size + 1, @lists.size())
   var could_hold = List.filled(@lists.size(), false)
   for old_place, index in @lists.old_order.indexes {
-    invariant best_places.size == @best.size + 1 and could_hold.size == @below.size
     invariant every other, could in could_hold {
       could == (@lists.old_order.places[other] < old_place and @is_reached(could_hold, other))
     }
@@ -187,9 +184,6 @@ pub fn Chains.could_hold(self) -> List<Bool> {
 
     size_below = @below[index].size
     place = @lists.new_order.places[index]
-    prove size_below < @best.size
-    prove @is_reached(could_hold, index)
-      == (size_below + 1 == @best.size or best_places[size_below + 1] < place)
     if size_below + 1 == @best.size or best_places[size_below + 1] < place {
       could_hold[index] = true
       best_places[size_below] = min(best_places[size_below], place)

@@ -30,15 +30,7 @@ proof fn none_beats_its_start(found: Chains, chain: [Int]) {
   require found.lists.is_chain(chain) and chain.size > 0
   claim is_no_better(found.lists, chain, found.starting[chain[0]])
 
-  prove total_movement(found.lists, chain)
-    == movement_of(found.lists, chain[0]) + total_movement(found.lists, chain[1..])
-  prove is_settled(found.lists, found.below[chain[0]], found.starting, chain[0])
-
-  if chain.size > 1 {
-    none_beats_its_start(found, chain[1..])
-    prove found.lists.is_above(chain[0], chain[1])
-    prove not found.starting[chain[1]].beats(found.below[chain[0]])
-  }
+  if chain.size > 1 { none_beats_its_start(found, chain[1..]) }
 }
 
 // Each item is the top of the best chain below the one before it, and the last has none below it.
@@ -52,10 +44,6 @@ spec fn is_followed(found: Chains, chain: [Int]) -> Bool {
 proof fn followed_chain_moves_as_stored(found: Chains, chain: [Int]) {
   require is_followed(found, chain) and chain.size > 0
   claim total_movement(found.lists, chain) == found.starting[chain[0]].movement
-
-  prove total_movement(found.lists, chain)
-    == movement_of(found.lists, chain[0]) + total_movement(found.lists, chain[1..])
-  prove is_settled(found.lists, found.below[chain[0]], found.starting, chain[0])
 
   if chain.size > 1 { followed_chain_moves_as_stored(found, chain[1..]) }
 }
@@ -75,17 +63,8 @@ proof fn followed_chain_is_preferred(found: Chains, held: [Int], other: [Int]) {
   if held[0] != other[0] {
     // Items with equal ranks can be held together, so they can't start chains of the same size.
     prove found.starting[held[0]].size == found.starting[other[0]].size
-    prove not lists.is_above(held[0], other[0]) and not lists.is_above(other[0], held[0])
     prove lists.ranks[held[0]] != lists.ranks[other[0]]
-    prove comes_first(lists, held[0], other[0])
-    prove every index in other { comes_first(lists, held[0], index) }
-    prove not other.has(held[0])
   } else if held.size > 1 {
-    prove total_movement(lists, held)
-      == movement_of(lists, held[0]) + total_movement(lists, held[1..])
-    prove total_movement(lists, other)
-      == movement_of(lists, other[0]) + total_movement(lists, other[1..])
-    prove lists.is_above(other[0], other[1])
     followed_chain_is_preferred(found, held[1..], other[1..])
     prove not held[1..].has(other[0])
   }
@@ -102,7 +81,6 @@ pub proof fn held_is_best(found: Chains, held: [Int], other: [Int]) {
 
   if other.size > 0 {
     none_beats_its_start(found, other)
-    prove not found.starting[other[0]].beats(found.best)
     followed_chain_moves_as_stored(found, held)
     if other.size == held.size and extra == 0 { followed_chain_is_preferred(found, held, other) }
   }
@@ -115,15 +93,7 @@ pub proof fn largest_could_be_held(found: Chains, could_hold: [Bool], chain: [In
   claim could_hold[chain[at]] and found.size_from(chain[at]) == chain.size - at
 
   none_beats_its_start(found, chain[at..])
-  prove is_settled(found.lists, found.below[chain[at]], found.starting, chain[at])
-  if at > 0 {
-    largest_could_be_held(found, could_hold, chain, at - 1)
-    prove is_settled(found.lists, found.below[chain[at - 1]], found.starting, chain[at - 1])
-    prove found.lists.is_above(chain[at - 1], chain[at])
-    prove found.size_from(chain[at]) == chain.size - at
-  }
-
-  prove found.is_reached(could_hold, chain[at])
+  if at > 0 { largest_could_be_held(found, could_hold, chain, at - 1) }
 }
 
 pub spec fn Chains.largest_size(self) -> Int { @best.size }

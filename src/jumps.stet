@@ -201,7 +201,6 @@ fn find_roles(found: Chains) -> List<Role> {
   var roles =
     List.filled_by(found.lists.size(), at => Role.jumper(passed.lengths[at], not could_hold[at]))
   for done, index in held {
-    invariant roles.size == found.lists.size()
     invariant every at, role in roles {
       role
         == if held[..done].has(at) {

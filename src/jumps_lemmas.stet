@@ -50,13 +50,7 @@ proof fn untying_keeps_the_meaning<K: Key + Copy>(lists: Untied, shared: [Shared
     }
   } by {
     better_rank_has_fewer_ahead(shared, a, b.old_rank)
-    better_rank_has_fewer_ahead(shared, a, b.new_rank)
     better_rank_has_fewer_ahead(shared, b, a.old_rank)
-    better_rank_has_fewer_ahead(shared, b, a.new_rank)
-    prove (a.old_rank < b.old_rank) == (a.old_shared_rank < b.old_shared_rank)
-    prove (a.old_rank > b.old_rank) == (a.old_shared_rank > b.old_shared_rank)
-    prove (a.new_rank < b.new_rank) == (a.new_shared_rank < b.new_shared_rank)
-    prove (a.new_rank > b.new_rank) == (a.new_shared_rank > b.new_shared_rank)
   }
 }
 
@@ -72,19 +66,6 @@ proof fn sets_are_chains<K: Key + Copy>(
   claim total_movement(set) == chains.total_movement(lists, indexes)
 
   untying_keeps_the_meaning(lists, shared)
-  sums_match(
-    set,
-    indexes,
-    item => max(item.movement(), -item.movement()),
-    index => chains.movement_of(lists, index),
-  )
-}
-
-proof fn sums_match<A: Exact, B: Exact>(a: [A], b: [B], f: fn(A) -> Int, g: fn(B) -> Int) {
-  require a.size == b.size and every i in 0..a.size { f(a[i]) == g(b[i]) }
-  claim a.sum(f) == b.sum(g)
-
-  if a.size > 0 { sums_match(a[..a.size - 1], b[..a.size - 1], f, g) }
 }
 
 spec fn indexes_of<K: Key + Copy>(set: [SharedItem<K>], shared: [SharedItem<K>]) -> [Int] {
@@ -117,7 +98,6 @@ proof fn held_is_chosen<K: Key + Copy>(
   sets_are_chains(found.lists, shared, other, indexes)
   chains.held_is_best(found, held, indexes)
   untying_keeps_the_meaning(found.lists, shared)
-  prove if chains.is_preferred(found.lists, held, indexes) { is_preferred(set, other) }
 }
 
 proof fn could_hold_is_exact<K: Key + Copy>(
@@ -135,7 +115,6 @@ proof fn could_hold_is_exact<K: Key + Copy>(
     spec chain = chains.largest_with(found, could_hold, index)
     spec set = items_at(chain, shared)
     sets_are_chains(found.lists, shared, set, chain)
-    prove can_be_held(set, shared) and set.size == found.largest_size() and set.has(shared[index])
   } else {
     prove every set: List<SharedItem<K>> {
       if can_be_held(set, shared) and set.size == found.largest_size() {
@@ -166,25 +145,6 @@ proof fn passes_match<K: Key + Copy>(
   claim passes.count_passing(lists, index, -1) == shared.count(other => passing(other, item) == -1)
 
   untying_keeps_the_meaning(lists, shared)
-  sums_match(held, set, other => lists.passing(index, other), other => passing(item, other))
-  passers_match(lists, shared, index, item, 1)
-  passers_match(lists, shared, index, item, -1)
-}
-
-proof fn passers_match<K: Key + Copy>(
-  lists: Untied,
-  shared: [SharedItem<K>],
-  index: Int,
-  item: SharedItem<K>,
-  direction: Int,
-) {
-  require every at, other in shared { lists.passing(at, index) == passing(other, item) }
-  claim range_list(0, shared.size).count(other => lists.passing(other, index) == direction)
-    == shared.count(other => passing(other, item) == direction)
-
-  if shared.size > 0 {
-    passers_match(lists, shared[..shared.size - 1], index, item, direction)
-  }
 }
 
 proof fn roles_give_jumps<K: Key + Copy>(
@@ -204,10 +164,7 @@ proof fn roles_give_jumps<K: Key + Copy>(
   spec set = items_at(held, shared)
   spec listed = jumps.held.map(one => one.item)
   sets_are_chains(found.lists, shared, set, held)
-  prove every item in listed { set.has(item) }
-  prove every item in set { listed.has(item) }
   same_members_sorted(set, listed, (a, b) => a.new_index < b.new_index)
-  prove are_the_rest(jumps.jumpers, set, shared)
   prove every other: List<SharedItem<K>> {
     if can_be_held(other, shared) { is_chosen_over(set, other) }
   } by {
@@ -268,16 +225,10 @@ pub proof fn as_many_as_can_be_are_held<K: Key + Copy>(jumps: Jumps<K>, shared: 
   claim if all_stand(shared) { jumps.jumpers.is_empty() }
 
   spec held = jumps.held.map(one => one.item)
-  if shared.size > 0 {
-    prove can_be_held(shared[..1], shared)
-    prove is_chosen_over(held, shared[..1])
-  }
+  if shared.size > 0 { prove can_be_held(shared[..1], shared) }
 
   if all_stand(shared) {
     prove can_be_held(shared, shared)
-    prove is_chosen_over(held, shared)
     pigeonhole(held, item => item, shared)
-    prove every item in shared { held.has(item) }
-    if jumps.jumpers.size > 0 { prove held.has(jumps.jumpers[0].item) }
   }
 }

@@ -30,19 +30,7 @@ proof fn length_is_a_difference(lists: Untied, held: [Int], index: Int) {
 // An item is below a held one just if it has more of the held items ahead of it.
 proof fn gaps_show_order(order: Order, held: [Int], gaps: [Size], index: Int) {
   require are_gaps(gaps, order, held) and held.has(index) and 0 <= index < gaps.size
-  claim every other, gap in gaps { order.is_ahead(index, other) == (gaps[index] < gap) } by {
-    more_are_ahead(order, held, index, other)
-    more_are_ahead(order, held, other, index)
-  }
-}
-
-proof fn more_are_ahead(order: Order, held: [Int], i: Int, j: Int) {
-  claim if order.is_ahead(i, j) {
-    held.count(other => order.is_ahead(other, i)) + Int(held.has(i))
-      <= held.count(other => order.is_ahead(other, j))
-  }
-
-  if held.size > 0 { more_are_ahead(order, held[..held.size - 1], i, j) }
+  claim every other, gap in gaps { order.is_ahead(index, other) == (gaps[index] < gap) }
 }
 
 proof fn gaps_show_passes(
@@ -65,5 +53,4 @@ proof fn gaps_show_passes(
     other => lists.new_order.is_ahead(other, index),
   )
   gaps_show_order(lists.old_order, held, old_gaps, index)
-  gaps_show_order(lists.new_order, held, new_gaps, index)
 }

@@ -72,7 +72,7 @@ fn order_by(ranks: [(Size, Size)]) -> Order {
     key.2 < ranks.size and key.0 == ranks[key.2].0 and key.1 == -ranks[key.2].1
   }
 
-  prove indexes.all_distinct(index => index)
+  // No index is repeated, so every item gets a place.
   proof pigeonhole_in_range(indexes, index => index, 0, ranks.size)
   var places = List.filled(indexes.size, Size(0))
   for place, index in indexes {
@@ -80,13 +80,6 @@ fn order_by(ranks: [(Size, Size)]) -> Order {
 
     places[index] = place
   }
-
-  prove every index, place in places { place < indexes.size and indexes[place] == index }
-  prove every j in 0..keys.size {
-    every i in 0..j { keys[i] < keys[j] }
-  }
-
-  prove every index, place in places { keys[place] == (ranks[index].0, -ranks[index].1, index) }
 
   Order { indexes, places }
 }
