@@ -59,18 +59,7 @@ pub fn count_passes(lists: Untied, held: [Size]) -> Passes {
     above_in_either[gap] - above_in_old[gap] == count_passing(lists, index, 1)
       and above_in_either[gap] - above_in_new[gap] == count_passing(lists, index, -1)
   } by {
-    gaps_show_passes(lists, held, old_gaps, new_gaps, index)
-    either_counts_more(old_gaps, new_gaps, higher_gaps, old_gaps[index], old_gaps.size)
-    count_same(
-      range_list(0, lists.size()),
-      other => lists.passing(other, index) == 1,
-      other => crosses(old_gaps, new_gaps, other, old_gaps[index]),
-    )
-    count_same(
-      range_list(0, lists.size()),
-      other => lists.passing(other, index) == -1,
-      other => crosses(new_gaps, old_gaps, other, old_gaps[index]),
-    )
+    passers_are_counted(lists, held, old_gaps, new_gaps, higher_gaps, index)
   }
 
   Passes {

@@ -54,3 +54,25 @@ proof fn gaps_show_passes(
   )
   gaps_show_order(lists.old_order, held, old_gaps, index)
 }
+
+proof fn passers_are_counted(
+  lists: Untied,
+  held: [Int],
+  old_gaps: [Size],
+  new_gaps: [Size],
+  higher_gaps: [Size],
+  index: Int,
+) {
+  require lists.is_chain(held) and held.has(index)
+  require are_gaps(old_gaps, lists.old_order, held) and are_gaps(new_gaps, lists.new_order, held)
+  require higher_gaps.size == lists.size()
+  require every at, higher in higher_gaps { higher == min(old_gaps[at], new_gaps[at]) }
+
+  spec gap = old_gaps[index]
+  spec in_either = counting.count_within(higher_gaps, gap)
+  claim in_either - counting.count_within(old_gaps, gap) == count_passing(lists, index, 1)
+  claim in_either - counting.count_within(new_gaps, gap) == count_passing(lists, index, -1)
+
+  gaps_show_passes(lists, held, old_gaps, new_gaps, index)
+  either_counts_more(old_gaps, new_gaps, higher_gaps, gap, lists.size())
+}
