@@ -1,6 +1,7 @@
 # Notes
 ## Open questions about the spec
-None.
+- **May an entrant or a dropout chain two shared items into a tie?** The ticket on gaps says that ties chain, but that would break rules 5 and 10. From `a 10, b 9` to `a 10, x 9.5, b 9` with gaps of 0.5, the arrival of x alone would move b, and make a jumper. Here those rules win. All three have the new rank 1, as rule 12 needs, but the shared items are chained without x. So a is still ahead of b among them, and b is only displaced. The alternative is to give up rules 5 and 10 when there's a gap.
+- **With a gap, does rule 8 chain the ties again once the jumpers are out?** Here it doesn't, and the items that remain keep the ties that they had among all the shared items. The ticket's case 3 needs that: it names b and c, though with b alone taken out, the lists would compare as unchanged. So if a jumper was the link between two held items, comparing again without it can part them.
 
 ## Rules that must always hold
 1. Every item that I pass in is reported exactly once: as shared, as an entrant or as a dropout.
@@ -13,9 +14,14 @@ None.
 8. Every shared item is either held or a jumper. If I take the jumpers out of both lists, the shared items that remain have the same order and the same ties, and no smaller set of items would do that.
 9. A jumper is called certain exactly when every such smallest set has it.
 10. An arrival or a departure alone never makes an item a jumper, or changes a jump.
+11. With both gaps 0, every answer is what comparing with ties gives.
+12. Two items of one list whose scores differ by no more than its gap always tie.
 
 ## Other rules
-- Scores tie only if they're exactly equal. To tie near ones, round them in the score function.
+- Without a gap, scores tie only if they're exactly equal.
+- A caller with floating-point scores may give each list a gap. Two neighbors tie if their scores are equal, or differ by no more than the gap, and ties chain. The difference is rounded as the scores' own type rounds it.
+- Ranks and overlaps follow the chains of the whole list. Shared ranks, movements, pairs, cuts and jumps follow the chains of the shared items alone.
+- A gap is 0 or more, and may be infinite. Any other panics, as a decay outside 0 to 1 does. A gap never changes whether a list is refused, or how.
 - A NaN score is refused as unsorted, unless it's the list's only item. A NaN inside a tuple or a list is refused only where the order depends on it.
 - One list's scores may rise while the other's fall. Scores are never compared across lists.
 - Two empty lists have no depths, and a mean overlap of 1.
