@@ -59,7 +59,7 @@ pub fn Comparison.displaced(self) -> List<SharedItem<K>> {
 // The fewest shared items whose jumps explain the change, and the others, which are held. Each call
 // works them out, in O(n log n) time.
 pub fn Comparison.jumps(self) -> Jumps<K> {
-  claim if jumps.are_ranked(@shared) { jumps.are_jumps_of(result, @shared) }
+  claim if items.is_in_new_order(@shared) { jumps.are_jumps_of(result, @shared) }
 
   jumps.find_jumps(@shared)
 }
@@ -135,7 +135,7 @@ fn compare_rankings<K: Key + Copy>(
   claim items.are_in_both(result.shared, old_ranking, new_ranking)
   claim items.are_only_in(result.entrants, new_ranking, old_ranking)
   claim items.are_only_in(result.dropouts, old_ranking, new_ranking)
-  claim items.has_shared_ranks(result.shared)
+  claim items.has_shared_ranks(result.shared) and items.ranks_agree(result.shared)
   claim pairs.are_counts_of(result.pairs, pairs.ranks_of(result.shared))
   claim overlap.are_overlaps_of(
     result.overlaps, old_ranking.ranks, new_ranking.ranks, result.shared,

@@ -6,8 +6,8 @@ import ./items { SharedItem }
 pub spec fn is_uncrossed<K: Key + Copy>(shared: [SharedItem<K>], cut: Int) -> Bool {
   0 < cut < shared.size and every above in 0..cut {
     every below in cut..shared.size {
-      shared[above].old_rank < shared[below].old_rank
-        and shared[above].new_rank < shared[below].new_rank
+      shared[above].old_shared_rank < shared[below].old_shared_rank
+        and shared[above].new_shared_rank < shared[below].new_shared_rank
     }
   }
 }
@@ -27,12 +27,13 @@ pub fn find_cuts<K: Key + Copy>(shared: [SharedItem<K>]) -> List<Size> {
   best_below = best_old_rank_from(shared)
   var cuts = List<Size>(), worst_above: Size = 0
   for cut in 1..shared.size {
-    invariant every at in 0..cut - 1 { shared[at].old_rank <= worst_above }
-    invariant worst_above == 0 or any at in 0..cut - 1 { shared[at].old_rank == worst_above }
+    invariant every at in 0..cut - 1 { shared[at].old_shared_rank <= worst_above }
+    invariant worst_above == 0 or any at in 0..cut - 1 { shared[at].old_shared_rank == worst_above }
     invariant every found in cuts { found < cut and is_uncrossed(shared, found) }
 
-    worst_above = max(worst_above, shared[cut - 1].old_rank)
-    is_cut = worst_above < best_below[cut] and shared[cut - 1].new_rank < shared[cut].new_rank
+    worst_above = max(worst_above, shared[cut - 1].old_shared_rank)
+    is_cut = worst_above < best_below[cut]
+      and shared[cut - 1].new_shared_rank < shared[cut].new_shared_rank
     if is_cut { cuts.push(cut) }
   }
 
@@ -40,19 +41,23 @@ pub fn find_cuts<K: Key + Copy>(shared: [SharedItem<K>]) -> List<Size> {
 }
 
 spec fn is_best_from<K: Key + Copy>(shared: [SharedItem<K>], from: Size, rank: Int) -> Bool {
-  (every at in from..shared.size { rank <= shared[at].old_rank })
-    and any at in from..shared.size { rank == shared[at].old_rank }
+  (every at in from..shared.size { rank <= shared[at].old_shared_rank })
+    and any at in from..shared.size { rank == shared[at].old_shared_rank }
 }
 
-// Returns, for each position, the best old rank from there to the end.
+// Returns, for each position, the best old shared rank from there to the end.
 fn best_old_rank_from<K: Key + Copy>(shared: [SharedItem<K>]) -> List<Size> {
   claim result.size == shared.size
   claim every from, rank in result { is_best_from(shared, from, rank) }
 
-  var best = shared.map(item => item.old_rank)
+  var best = shared.map(item => item.old_shared_rank)
   for at in reverse 1..best.size {
     invariant every from, rank in best {
-      if from < at - 1 { rank == shared[from].old_rank } else { is_best_from(shared, from, rank) }
+      if from < at - 1 {
+        rank == shared[from].old_shared_rank
+      } else {
+        is_best_from(shared, from, rank)
+      }
     }
 
     best[at - 1] = min(best[at - 1], best[at])

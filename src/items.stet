@@ -28,7 +28,9 @@ pub fn SharedItem.displacement(self) -> Int { @old_rank - @new_rank - @movement(
 pub spec fn is_in_new_order<K: Key + Copy>(shared: [SharedItem<K>]) -> Bool {
   every j in 0..shared.size {
     every i in 0..j {
-      shared[i].new_index < shared[j].new_index and shared[i].new_rank <= shared[j].new_rank
+      shared[i].new_index < shared[j].new_index
+        and shared[i].new_rank <= shared[j].new_rank
+        and shared[i].new_shared_rank <= shared[j].new_shared_rank
     }
   }
 }
@@ -82,6 +84,17 @@ pub spec fn has_shared_ranks<K: Key + Copy>(shared: [SharedItem<K>]) -> Bool {
   }
 }
 
+// Two items have the same order or tie by their shared ranks as by their ranks in the whole list.
+// Pairs, cuts and jumps go by the shared ranks, so then they're right by the others too.
+pub spec fn ranks_agree<K: Key + Copy>(shared: [SharedItem<K>]) -> Bool {
+  every a in shared {
+    every b in shared {
+      (a.old_shared_rank < b.old_shared_rank) == (a.old_rank < b.old_rank)
+        and (a.new_shared_rank < b.new_shared_rank) == (a.new_rank < b.new_rank)
+    }
+  }
+}
+
 // Returns the items of `own` that `other` lacks, in their order.
 pub fn only_in<K: Key + Copy>(own: Ranking<K>, other: Ranking<K>) -> List<UnsharedItem<K>> {
   claim are_only_in(result, own, other)
@@ -107,7 +120,7 @@ pub fn in_both<K: Key + Copy>(
   new_ranking: Ranking<K>,
 ) -> List<SharedItem<K>> {
   claim are_in_both(result, old_ranking, new_ranking)
-  claim has_shared_ranks(result)
+  claim has_shared_ranks(result) and ranks_agree(result)
   claim result.size <= new_ranking.keys.size
 
   matches = match_keys(old_ranking.keys, new_ranking.keys)
@@ -135,7 +148,45 @@ pub fn in_both<K: Key + Copy>(
     counting.count_within(new_ranks, item.new_rank - 1) == count_ahead_in_new(shared, item.new_rank)
   }
 
+  proof shared_ranks_agree(shared)
   shared
+}
+
+proof fn shared_ranks_agree<K: Key + Copy>(shared: [SharedItem<K>]) {
+  require has_shared_ranks(shared)
+  claim ranks_agree(shared)
+
+  prove every a in shared {
+    every b in shared {
+      (a.old_shared_rank < b.old_shared_rank) == (a.old_rank < b.old_rank)
+        and (a.new_shared_rank < b.new_shared_rank) == (a.new_rank < b.new_rank)
+    }
+  } by {
+    better_rank_has_fewer_ahead(shared, a, b.old_rank)
+    better_rank_has_fewer_ahead(shared, b, a.old_rank)
+    better_rank_has_fewer_ahead(shared, a, b.new_rank)
+    better_rank_has_fewer_ahead(shared, b, a.new_rank)
+  }
+}
+
+proof fn better_rank_has_fewer_ahead<K: Key + Copy>(
+  shared: [SharedItem<K>],
+  item: SharedItem<K>,
+  rank: Int,
+) {
+  claim if item.old_rank < rank {
+    count_ahead_in_old(shared, item.old_rank) + Int(shared.has(item))
+      <= count_ahead_in_old(shared, rank)
+  }
+
+  claim if item.new_rank < rank {
+    count_ahead_in_new(shared, item.new_rank) + Int(shared.has(item))
+      <= count_ahead_in_new(shared, rank)
+  }
+
+  if shared.size > 0 {
+    better_rank_has_fewer_ahead(shared[..shared.size - 1], item, rank)
+  }
 }
 
 data Match { old_index: Size, new_index: Size }

@@ -4,7 +4,7 @@ part jumps_lemmas
 
 import ./chains { Chains }
 import ./items { SharedItem }
-import ./pairs { Ranks }
+import ./pairs
 import ./passes
 import ./untied { Untied }
 
@@ -34,8 +34,8 @@ pub data Jumps<K: Key + Copy> {
 
 // Their pair is agreeing, or tied in both lists.
 pub spec fn stand_as_they_stood<K: Key + Copy>(a: SharedItem<K>, b: SharedItem<K>) -> Bool {
-  (a.old_rank < b.old_rank) == (a.new_rank < b.new_rank)
-    and (a.old_rank == b.old_rank) == (a.new_rank == b.new_rank)
+  (a.old_shared_rank < b.old_shared_rank) == (a.new_shared_rank < b.new_shared_rank)
+    and (a.old_shared_rank == b.old_shared_rank) == (a.new_shared_rank == b.new_shared_rank)
 }
 
 pub spec fn all_stand<K: Key + Copy>(set: [SharedItem<K>]) -> Bool {
@@ -47,7 +47,11 @@ pub spec fn all_stand<K: Key + Copy>(set: [SharedItem<K>]) -> Bool {
 // This is 1 if `a` climbed past `b`, -1 if it fell past it, and otherwise 0.
 pub spec fn passing<K: Key + Copy>(a: SharedItem<K>, b: SharedItem<K>) -> Int {
   if stand_as_they_stood(a, b) { return 0 }
-  if a.old_rank > b.old_rank or a.new_rank < b.new_rank { 1 } else { -1 }
+  if a.old_shared_rank > b.old_shared_rank or a.new_shared_rank < b.new_shared_rank {
+    1
+  } else {
+    -1
+  }
 }
 
 // These are shared items, once each and in the new order, and every two stand as they stood.
@@ -59,11 +63,13 @@ spec fn total_movement<K: Key + Copy>(set: [SharedItem<K>]) -> Int {
   set.sum(item => max(item.movement(), -item.movement()))
 }
 
-// The first item that only one of the sets has, by old rank and then by new rank, is in `held`.
+// The first item that only one of the sets has, by old and then new shared rank, is in `held`.
 spec fn is_preferred<K: Key + Copy>(held: [SharedItem<K>], other: [SharedItem<K>]) -> Bool {
   every lacked in other {
     held.has(lacked) or any own in held {
-      not other.has(own) and (own.old_rank, own.new_rank) < (lacked.old_rank, lacked.new_rank)
+      not other.has(own)
+        and (own.old_shared_rank, own.new_shared_rank)
+          < (lacked.old_shared_rank, lacked.new_shared_rank)
     }
   }
 }
@@ -142,36 +148,25 @@ pub spec fn are_repeated_in<K: Key + Copy>(a: Jumps<K>, b: Jumps<K>) -> Bool {
     }
 }
 
-// This is true of any comparison that a caller hasn't changed.
-pub spec fn are_ranked<K: Key + Copy>(shared: [SharedItem<K>]) -> Bool {
-  items.is_in_new_order(shared) and items.has_shared_ranks(shared)
-}
-
 pub fn find_jumps<K: Key + Copy>(shared: [SharedItem<K>]) -> Jumps<K> {
-  claim if are_ranked(shared) { are_jumps_of(result, shared) }
+  claim if items.is_in_new_order(shared) { are_jumps_of(result, shared) }
 
   // The roles depend on nothing but the shared ranks.
   claim has_roles(
     result.jumpers,
     result.held,
     shared,
-    find_roles(Chains(Untied(shared_ranks_of(shared)))),
+    find_roles(Chains(Untied(pairs.ranks_of(shared)))),
   )
 
-  found = Chains(Untied(shared_ranks_of(shared)))
+  found = Chains(Untied(pairs.ranks_of(shared)))
   roles = find_roles(found)
   jumps = list_by_role(shared, roles)
-  prove if are_ranked(shared) { are_jumps_of(jumps, shared) } by {
+  prove if items.is_in_new_order(shared) { are_jumps_of(jumps, shared) } by {
     roles_give_jumps(jumps, shared, roles, found, found.held(), found.could_hold())
   }
 
   jumps
-}
-
-pub fn shared_ranks_of<K: Key + Copy>(shared: [SharedItem<K>]) -> List<Ranks> {
-  claim result.size == shared.size
-
-  shared.map(item => Ranks { old_rank: item.old_shared_rank, new_rank: item.new_shared_rank })
 }
 
 // What's reported about an item, without its key, so that the search isn't generic.

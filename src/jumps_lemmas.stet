@@ -4,7 +4,7 @@ part of jumps
 
 // The untied lists were made from these items.
 spec fn stands_for<K: Key + Copy>(lists: Untied, shared: [SharedItem<K>]) -> Bool {
-  are_ranked(shared) and lists.size() == shared.size and every at, item in shared {
+  items.is_in_new_order(shared) and lists.size() == shared.size and every at, item in shared {
     lists.ranks[at].old_rank == item.old_shared_rank
       and lists.ranks[at].new_rank == item.new_shared_rank
   }
@@ -20,37 +20,15 @@ spec fn are_at<K: Key + Copy>(
     and every at, index in indexes { 0 <= index < shared.size and set[at] == shared[index] }
 }
 
-proof fn better_rank_has_fewer_ahead<K: Key + Copy>(
-  shared: [SharedItem<K>],
-  item: SharedItem<K>,
-  rank: Int,
-) {
-  claim if item.old_rank < rank {
-    items.count_ahead_in_old(shared, item.old_rank) + Int(shared.has(item))
-      <= items.count_ahead_in_old(shared, rank)
-  }
-
-  claim if item.new_rank < rank {
-    items.count_ahead_in_new(shared, item.new_rank) + Int(shared.has(item))
-      <= items.count_ahead_in_new(shared, rank)
-  }
-
-  if shared.size > 0 {
-    better_rank_has_fewer_ahead(shared[..shared.size - 1], item, rank)
-  }
-}
-
 proof fn untying_keeps_the_meaning<K: Key + Copy>(lists: Untied, shared: [SharedItem<K>]) {
   require stands_for(lists, shared)
   claim every i, a in shared {
     every j, b in shared {
       lists.passing(i, j) == passing(a, b)
         and lists.is_above(i, j) == (i < j and stand_as_they_stood(a, b))
-        and chains.comes_first(lists, i, j) == ((a.old_rank, a.new_rank) < (b.old_rank, b.new_rank))
+        and chains.comes_first(lists, i, j)
+          == ((a.old_shared_rank, a.new_shared_rank) < (b.old_shared_rank, b.new_shared_rank))
     }
-  } by {
-    better_rank_has_fewer_ahead(shared, a, b.old_rank)
-    better_rank_has_fewer_ahead(shared, b, a.old_rank)
   }
 }
 
@@ -194,14 +172,14 @@ pub proof fn same_ranks_same_jumps<K: Key + Copy>(a: [SharedItem<K>], b: [Shared
 
   claim are_repeated_in(find_jumps(a), find_jumps(b))
 
-  prove shared_ranks_of(a) == shared_ranks_of(b)
+  prove pairs.ranks_of(a) == pairs.ranks_of(b)
 
   same_roles_same_jumps(
     find_jumps(a),
     find_jumps(b),
     a,
     b,
-    find_roles(Chains(Untied(shared_ranks_of(a)))),
+    find_roles(Chains(Untied(pairs.ranks_of(a)))),
   )
 }
 

@@ -35,6 +35,7 @@ pub spec fn describes<K: Key + Copy>(
 ) -> Bool {
   are_in_both(change.shared, old_list, new_list)
     and items.has_shared_ranks(change.shared)
+    and items.ranks_agree(change.shared)
     and are_only_in(change.entrants, new_list, old_list)
     and are_only_in(change.dropouts, old_list, new_list)
     and pairs.are_counts_of(change.pairs, pairs.ranks_of(change.shared))

@@ -46,17 +46,18 @@ pub fn PairCounts.kendall_tau(self) -> F64? {
   F64(@agreeing - @reversed) / (F64(ordered_in_old) * F64(ordered_in_new)).sqrt()
 }
 
-// A shared item without its key, so that the counting isn't generic. A user's release checks the
-// guards of generic code again for its own key type, and is refused if one needs a long proof.
+// An item's shared ranks, without its key, so that the counting isn't generic. A user's release
+// checks the guards of generic code again for its own key type, and is refused if one needs a long
+// proof.
 pub data Ranks { old_rank: Size, new_rank: Size }
 
 pub fn ranks_of<K: Key + Copy>(shared: [SharedItem<K>]) -> List<Ranks> {
   claim result.size == shared.size
   claim every at, item in shared {
-    result[at].old_rank == item.old_rank and result[at].new_rank == item.new_rank
+    result[at].old_rank == item.old_shared_rank and result[at].new_rank == item.new_shared_rank
   }
 
-  shared.map(item => Ranks { old_rank: item.old_rank, new_rank: item.new_rank })
+  shared.map(item => Ranks { old_rank: item.old_shared_rank, new_rank: item.new_shared_rank })
 }
 
 pub type PairKind = agreeing | reversed | tied_in_old_only | tied_in_new_only | tied_in_both
