@@ -20,6 +20,7 @@ pub type HeldItem<K: Key + Copy> = jumps.HeldItem<K>
 pub type PairCounts = pairs.PairCounts
 pub type Overlap = overlap.Overlap
 pub type Decay = overlap.Decay
+pub type Gap = ranking.Gap
 pub type Side = ranking.Side
 pub type DuplicateKey = ranking.DuplicateKey
 pub type UnsortedScores = ranking.UnsortedScores
@@ -89,7 +90,7 @@ pub fn compare<T, K: Key + Copy>(old_items: [T], new_items: [T], key: fn(T) -> K
 
   old_ranking = ranking.untied(:old_list, old_items.map(key))
   new_ranking = ranking.untied(:new_list, new_items.map(key))
-  change = compare_rankings(old_ranking, new_ranking)
+  change = compare_rankings(old_ranking, new_ranking, items.in_both(old_ranking, new_ranking))
   proof meaning.items_are_listed(change, old_ranking, new_ranking, old_list, new_list)
   change
 }
@@ -121,21 +122,42 @@ pub fn compare_with_ties<T, K: Key + Copy, S: Ordered>(
 
   old_ranking = ranking.tied_by_score(:old_list, old_items.map(key), old_items.map(score))
   new_ranking = ranking.tied_by_score(:new_list, new_items.map(key), new_items.map(score))
-  change = compare_rankings(old_ranking, new_ranking)
+  change = compare_rankings(old_ranking, new_ranking, items.in_both(old_ranking, new_ranking))
   proof meaning.tied_ranks_are_counts(old_ranking.ranks, old_items.map(score))
   proof meaning.tied_ranks_are_counts(new_ranking.ranks, new_items.map(score))
   proof meaning.items_are_listed(change, old_ranking, new_ranking, old_list, new_list)
   change
 }
 
+// Compares as `compare_with_ties` does, but two neighbors also tie if their scores, which are F64s
+// or F32s, differ by no more than their list's gap. Ties chain, so a wide gap can tie a whole list.
+// Shared ranks, pairs, cuts and jumps go by the chains that the shared items form by themselves.
+pub fn compare_with_gaps<T, K: Key + Copy, S: Float + Number>(
+  old_items: [T],
+  new_items: [T],
+  key: fn(T) -> K,
+  score: fn(T) -> S,
+  old_gap: Gap,
+  new_gap: Gap,
+) -> Comparison<K> fails DuplicateKey | UnsortedScores {
+  old_scores = old_items.map(score)
+  old_ranking = ranking.tied_within_gap(:old_list, old_items.map(key), old_scores, old_gap)
+  new_scores = new_items.map(score)
+  new_ranking = ranking.tied_within_gap(:new_list, new_items.map(key), new_scores, new_gap)
+  shared =
+    items.in_both_with_gaps(old_ranking, new_ranking, old_scores, new_scores, old_gap, new_gap)
+  compare_rankings(old_ranking, new_ranking, shared)
+}
+
 fn compare_rankings<K: Key + Copy>(
   old_ranking: Ranking<K>,
   new_ranking: Ranking<K>,
+  take shared: List<SharedItem<K>>,
 ) -> Comparison<K> {
-  claim items.are_in_both(result.shared, old_ranking, new_ranking)
+  proved require items.are_in_both(shared, old_ranking, new_ranking)
+  claim identical(result.shared, old shared)
   claim items.are_only_in(result.entrants, new_ranking, old_ranking)
   claim items.are_only_in(result.dropouts, old_ranking, new_ranking)
-  claim items.has_shared_ranks(result.shared) and items.ranks_agree(result.shared)
   claim pairs.are_counts_of(result.pairs, pairs.ranks_of(result.shared))
   claim overlap.are_overlaps_of(
     result.overlaps, old_ranking.ranks, new_ranking.ranks, result.shared,
@@ -144,7 +166,6 @@ fn compare_rankings<K: Key + Copy>(
   claim cuts.are_cuts_of(result.cuts, result.shared)
   claim 2 * pairs.sum_of(result.pairs) == result.shared.size * (result.shared.size - 1)
 
-  shared = items.in_both(old_ranking, new_ranking)
   overlaps = overlap.at_every_depth(old_ranking.ranks, new_ranking.ranks, shared)
   proof overlap.overlaps_are_possible(overlaps, old_ranking, new_ranking, shared)
   Comparison {

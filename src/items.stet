@@ -1,7 +1,7 @@
 // Matches the items of two rankings by their keys.
 
 import ./counting
-import ./ranking { Ranking }
+import ./ranking { Gap, Ranking }
 
 // An item that's in only one list. Its index counts from 0, and its rank from 1.
 pub data UnsharedItem<K: Key + Copy> { key: K, index: Size, rank: Size }
@@ -128,15 +128,7 @@ pub fn in_both<K: Key + Copy>(
   new_ranks = matches.map(found => new_ranking.ranks[found.new_index])
   old_shared_ranks = counting.close_gaps(old_ranks, old_ranking.ranks.size)
   new_shared_ranks = counting.close_gaps(new_ranks, new_ranking.ranks.size)
-  shared = List.filled_by(matches.size, at => SharedItem<K> {
-    key: new_ranking.keys.key_at(matches[at].new_index),
-    old_index: matches[at].old_index,
-    new_index: matches[at].new_index,
-    old_rank: old_ranks[at],
-    new_rank: new_ranks[at],
-    old_shared_rank: old_shared_ranks[at],
-    new_shared_rank: new_shared_ranks[at],
-  })
+  shared = list_matches(matches, old_ranking, new_ranking, old_shared_ranks, new_shared_ranks)
 
   prove old_ranks == shared.map(item => item.old_rank)
   prove new_ranks == shared.map(item => item.new_rank)
@@ -150,6 +142,48 @@ pub fn in_both<K: Key + Copy>(
 
   proof shared_ranks_agree(shared)
   shared
+}
+
+// Returns the same items as `in_both`, but their shared ranks come from chaining their own scores.
+// Otherwise an entrant or a dropout could link two of them into a tie, and so move one.
+pub fn in_both_with_gaps<K: Key + Copy, S: Float + Number>(
+  old_ranking: Ranking<K>,
+  new_ranking: Ranking<K>,
+  old_scores: [S],
+  new_scores: [S],
+  old_gap: Gap,
+  new_gap: Gap,
+) -> List<SharedItem<K>> {
+  proved require old_scores.size == old_ranking.keys.size
+    and new_scores.size == new_ranking.keys.size
+
+  matches = match_keys(old_ranking.keys, new_ranking.keys)
+  old_shared_ranks = ranking.ranks_among(matches.map(found => found.old_index), old_scores, old_gap)
+  new_shared_ranks = ranking.ranks_among(matches.map(found => found.new_index), new_scores, new_gap)
+  list_matches(matches, old_ranking, new_ranking, old_shared_ranks, new_shared_ranks)
+}
+
+fn list_matches<K: Key + Copy>(
+  matches: [Match],
+  old_ranking: Ranking<K>,
+  new_ranking: Ranking<K>,
+  old_shared_ranks: [Size],
+  new_shared_ranks: [Size],
+) -> List<SharedItem<K>> {
+  proved require old_shared_ranks.size == matches.size and new_shared_ranks.size == matches.size
+  proved require matches.all(found => {
+    found.old_index < old_ranking.keys.size and found.new_index < new_ranking.keys.size
+  })
+
+  List.filled_by(matches.size, at => SharedItem<K> {
+    key: new_ranking.keys.key_at(matches[at].new_index),
+    old_index: matches[at].old_index,
+    new_index: matches[at].new_index,
+    old_rank: old_ranking.ranks[matches[at].old_index],
+    new_rank: new_ranking.ranks[matches[at].new_index],
+    old_shared_rank: old_shared_ranks[at],
+    new_shared_rank: new_shared_ranks[at],
+  })
 }
 
 proof fn shared_ranks_agree<K: Key + Copy>(shared: [SharedItem<K>]) {

@@ -2,6 +2,9 @@
 
 pub type Side = old_list | new_list
 
+// The most that the scores of two neighbors may differ by, and still tie. It may be infinite.
+pub type Gap = F64 where it >= 0.0
+
 // Two items of one list have the same key, so it isn't clear where that key ranks.
 pub data DuplicateKey { side: Side, first_index: Size, second_index: Size }
 
@@ -126,6 +129,41 @@ pub fn tied_by_score<K: Key + Copy, S: Ordered>(side: Side, keys: [K], scores: [
   check_sorted(side, scores)
   ties = List.filled_by(scores.size, at => at > 0 and scores[at] == scores[at - 1])
   Ranking { keys: distinct, ranks: ranks_of_ties(ties) }
+}
+
+// Ranks the keys as `tied_by_score` does, but neighbors also tie if they're within the gap.
+pub fn tied_within_gap<K: Key + Copy, S: Float + Number>(
+  side: Side,
+  keys: [K],
+  scores: [S],
+  gap: Gap,
+) -> Ranking<K> fails DuplicateKey | UnsortedScores {
+  require keys.size == scores.size
+
+  distinct = distinct_keys(side, keys)
+  check_sorted(side, scores)
+  Ranking { keys: distinct, ranks: ranks_of_ties(ties_within_gap(scores, gap)) }
+}
+
+// Ranks the items at `indexes` as if their list had no others, so that no other can link two of
+// them into a tie. The ranks are in the order of `indexes`.
+pub fn ranks_among<S: Float + Number>(indexes: [Size], scores: [S], gap: Gap) -> List<Size> {
+  proved require every index in indexes { index < scores.size }
+  claim result.size == indexes.size
+
+  in_order = indexes.sorted()
+  ranks = ranks_of_ties(ties_within_gap(in_order.map(index => scores[index]), gap))
+  var by_index = List.filled(scores.size, Size(0))
+  for at, index in in_order { by_index[index] = ranks[at] }
+
+  indexes.map(index => by_index[index])
+}
+
+fn ties_within_gap<S: Float + Number>(scores: [S], gap: Gap) -> List<Bool> {
+  // Equal infinities tie, though their difference is a NaN.
+  List.filled_by(scores.size, at => {
+    at > 0 and (scores[at] == scores[at - 1] or F64(scores[at - 1] - scores[at]).abs() <= gap)
+  })
 }
 
 // The scores may rise or fall, but not both. Otherwise an arrival could land between two equal

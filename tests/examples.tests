@@ -1,6 +1,8 @@
 // Cases that were worked out by hand.
 
-import rankdiff { Comparison, DuplicateKey, PairCounts, UnsharedItem, UnsortedScores }
+import rankdiff { Comparison, DuplicateKey, Gap, Overlap, PairCounts, UnsharedItem, UnsortedScores }
+import sim
+import tasks
 
 // Compares two lists of words, such as "a b c".
 fn compare_words(old_words: Str, new_words: Str) -> Comparison<Text> {
@@ -310,4 +312,170 @@ test "asking never fails, even of a comparison whose ranks a caller has changed"
   jumps = change.jumps()
   expect jumps.jumpers.map(jumper => (jumper.item.key, jumper.length)) == [(0, -200)]
   expect jumps.held.size == 200
+}
+
+// Reads a list such as "a inf, b 9.5", in which each letter is an item.
+fn scored(list: Str) -> List<(Char, F64)> {
+  list.split(',').map(entry => {
+    [name, text] = entry.words().list() else panic("an entry is a letter and a score")
+    score = text.to_float() else text.to_inf_or_nan() else panic("a score is a number")
+    (name.char_list()[0], score)
+  })
+}
+
+fn compare_scored(old_list: Str, new_list: Str, old_gap: Gap, new_gap: Gap) -> Comparison<Char> {
+  rankdiff.compare_with_gaps(
+    scored(old_list),
+    scored(new_list),
+    item => item.0,
+    item => item.1,
+    old_gap,
+    new_gap,
+  )
+}
+
+fn ranks_with_gap<S: Float + Number>(scores: [S], gap: Gap) -> List<Size> {
+  indexes = List.filled_by(scores.size, index => index)
+  change = rankdiff.compare_with_gaps(indexes, indexes, at => at, at => scores[at], gap, gap)
+  change.shared.map(item => item.new_rank)
+}
+
+fn movements(change: Comparison<Char>) -> List<(Char, Int)> {
+  change.moved().map(item => (item.key, item.movement()))
+}
+
+// Returns the ranks down the old list and down the new, of the shared items.
+fn both_ranks(change: Comparison<Char>) -> (List<Size>, List<Size>) {
+  (
+    change.shared.sorted_by(item => item.old_index).map(item => item.old_rank),
+    change.shared.map(item => item.new_rank),
+  )
+}
+
+const noisy_old = "a 0.6000000000000001, b 0.6, c 0.2"
+const noisy_new = "b 0.6000000000000001, a 0.6, c 0.2"
+
+test "rounding noise within the gap is no change" {
+  change = compare_scored(noisy_old, noisy_new, 1e-9, 1e-9)
+  expect both_ranks(change) == ([1, 1, 3], [1, 1, 3])
+  expect change.moved().is_empty() and change.jumps().jumpers.is_empty()
+  expect change.pairs == PairCounts { agreeing: 2, tied_in_both: 1 }
+  expect change.cuts == [2] and change.mean_overlap() == 1.0
+}
+
+test "with gaps of 0, rounding noise is a change" {
+  change = compare_scored(noisy_old, noisy_new, 0.0, 0.0)
+  expect movements(change) == [('b', 1), ('a', -1)]
+  expect change.pairs == PairCounts { agreeing: 2, reversed: 1 }
+  expect jumps_text(change) == "b +1? | a 1/0, c 0/0"
+}
+
+test "ties chain" {
+  change = compare_scored("a 10, b 9.5, c 9, d 8.25", "a 10, b 9, c 8, d 7", 0.5, 0.5)
+  expect both_ranks(change) == ([1, 1, 1, 4], [1, 2, 3, 4])
+  expect movements(change) == [('b', -1), ('c', -2)]
+  expect change.pairs == PairCounts { agreeing: 3, tied_in_old_only: 3 }
+  expect change.cuts == [3]
+  expect jumps_text(change) == "b -1?, c -1? | a 0/2, d 0/0"
+}
+
+test "each list has its own gap, and its own direction" {
+  change = compare_scored("a 90, b 88, c 70, d 50", "b 1, a 1.25, d 2, c 3", 2.0, 0.25)
+  expect both_ranks(change) == ([1, 1, 3, 4], [1, 1, 3, 4])
+  expect movements(change) == [('d', 1), ('c', -1)]
+  expect change.pairs == PairCounts { agreeing: 4, reversed: 1, tied_in_both: 1 }
+  expect jumps_text(change) == "d +1? | b 0/0, a 0/0, c 1/0"
+}
+
+test "an entrant or a dropout ties with a shared item that's near it" {
+  change = compare_scored("a 9, b 7, y 6.75, c 3", "x 9.25, a 9, b 7, c 3", 0.5, 0.5)
+  expect change.entrants == [UnsharedItem { key: 'x', index: 0, rank: 1 }]
+  expect change.dropouts == [UnsharedItem { key: 'y', index: 2, rank: 2 }]
+  expect change.moved().is_empty() and change.jumps().jumpers.is_empty()
+  expect change.displaced().map(item => (item.key, item.displacement())) == [('b', -1)]
+  expect change.overlaps[0] == Overlap { depth: 1, in_old: 1, in_new: 2, in_both: 1 }
+}
+
+test "an entrant or a dropout that links two shared items only displaces one" {
+  arrival = compare_scored("a 10, b 9", "a 10, x 9.5, b 9", 0.5, 0.5)
+  expect both_ranks(arrival) == ([1, 2], [1, 1]) and arrival.entrants[0].rank == 1
+  expect arrival.displaced().map(item => (item.key, item.displacement())) == [('b', 1)]
+  expect arrival.overlaps[0] == Overlap { depth: 1, in_old: 1, in_new: 3, in_both: 1 }
+
+  departure = compare_scored("a 10, y 9.5, b 9", "a 10, b 9", 0.5, 0.5)
+  expect both_ranks(departure) == ([1, 1], [1, 2]) and departure.dropouts[0].rank == 1
+  expect departure.displaced().map(item => (item.key, item.displacement())) == [('b', -1)]
+
+  for change in [arrival, departure] {
+    expect change.moved().is_empty() and change.jumps().jumpers.is_empty()
+    expect change.pairs == PairCounts { agreeing: 1 } and change.cuts == [1]
+  }
+}
+
+test "an entrant or a dropout that links two shared items doesn't hide their reversal" {
+  change = compare_scored("a 10, y 9.5, b 9", "b 10, x 9.5, a 9", 0.5, 0.5)
+  expect both_ranks(change) == ([1, 1], [1, 1])
+  expect movements(change) == [('b', 1), ('a', -1)]
+  expect change.pairs == PairCounts { reversed: 1 }
+}
+
+test "held items keep a tie that a jumper linked" {
+  change = compare_scored("a 10, b 9.5, c 9", "a 5, c 5, b 1", 0.5, 0.5)
+  expect jumps_text(change) == "b -2 | a 0/1, c 0/1"
+}
+
+test "equal infinities tie, whatever the gap" {
+  change = compare_scored("a inf, b inf, c 5, d 4.5", "b inf, a inf, c 5, d 2", 1.0, 1.0)
+  expect both_ranks(change) == ([1, 1, 3, 3], [1, 1, 3, 4])
+  expect movements(change) == [('d', -1)]
+}
+
+test "only an infinite gap spans an infinite difference" {
+  (most, infinity) = (F64.max_value(), F64.infinity())
+  expect ranks_with_gap([infinity, most, -most, -infinity], most) == [1, 2, 3, 4]
+  expect ranks_with_gap([infinity, most, -most, -infinity], infinity) == [1, 1, 1, 1]
+}
+
+test "a difference is rounded as the scores' own type rounds it" {
+  expect ranks_with_gap([1.1, 1.0], 0.1) == [1, 2]
+  expect ranks_with_gap([1.0, -1e-20], 1.0) == [1, 1]
+  expect ranks_with_gap([F32(1.0), F32(-1e-10)], 1.0) == [1, 1]
+  expect ranks_with_gap([1.0, -1e-10], 1.0) == [1, 2]
+  expect ranks_with_gap([5e-324, 0.0, -0.0], each(0.0, -0.0)) == [1, 2, 2]
+}
+
+test "a gap excuses no unsorted score, and no repeated key" {
+  gap = each(0.0, 1.0, F64.infinity())
+  expect compare_scored("a 5, b 4, c 4.25", "a 5, b 4, c 3", gap, gap) fails UnsortedScores {
+    side: :old_list,
+    index: 2,
+  }
+
+  expect compare_scored("a 5", "a 5, b nan", gap, gap) fails UnsortedScores {
+    side: :new_list,
+    index: 1,
+  }
+
+  expect compare_scored("a 5, a 4", "a 5", gap, gap) fails DuplicateKey { side: :old_list, .. }
+  expect ranks_with_gap([0.0 / 0.0], gap) == [1]
+}
+
+test "a negative gap, or one that isn't a number, panics as a bad decay does" {
+  bad = each(-1.0, -5e-324, -F64.infinity(), 0.0 / 0.0)
+  list = "a 5, b 4, c 3"
+  sim.allow_panics(3)
+  expect tasks.isolated(f: () => compare_scored(list, list, bad, 1.0).cuts) fails tasks.StopReport {
+    reason: :panic,
+    ..,
+  }
+
+  expect tasks.isolated(f: () => compare_scored(list, list, 1.0, bad).cuts) fails tasks.StopReport {
+    reason: :panic,
+    ..,
+  }
+
+  expect tasks.isolated(f: () => compare_words("a", "a").mean_overlap(bad)) fails tasks.StopReport {
+    reason: :panic,
+    ..,
+  }
 }
