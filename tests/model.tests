@@ -3,7 +3,8 @@
 
 import random
 import rankdiff {
-  Comparison, HeldItem, Jumper, Jumps, Overlap, PairCounts, SharedItem, UnsharedItem,
+  Comparison, DuplicateKey, Gap, HeldItem, Jumper, Jumps, Overlap, PairCounts, SharedItem,
+  UnsharedItem, UnsortedScores,
 }
 
 // A higher score is better.
@@ -418,9 +419,164 @@ test "an arrival or a departure changes no jump" (all_scores: List<Scores>, scor
 
 fn jumps_by_id(all_scores: [Scores]) -> (List<(Int, Int, Bool)>, List<(Int, Size, Size)>) {
   (old_rows, new_rows) = lists_of(all_scores)
-  jumps = compare_rows(old_rows, new_rows).jumps()
+  without_ranks(compare_rows(old_rows, new_rows).jumps())
+}
+
+fn without_ranks(jumps: Jumps<Int>) -> (List<(Int, Int, Bool)>, List<(Int, Size, Size)>) {
   (
     jumps.jumpers.map(jumper => (jumper.item.key, jumper.length, jumper.is_certain)),
     jumps.held.map(held => (held.item.key, held.passed_by_climbers, held.passed_by_fallers)),
   )
+}
+
+data Hit { id: Int, score: F64 }
+
+fn compare_hits(old_hits: [Hit], new_hits: [Hit], old_gap: Gap, new_gap: Gap) -> Comparison<Int> {
+  rankdiff.compare_with_gaps(old_hits, new_hits, hit => hit.id, hit => hit.score, old_gap, new_gap)
+}
+
+fn hits_of(rows: [Row], unit: F64) -> List<Hit> {
+  rows.map(row => Hit { id: row.id, score: F64(row.score) * unit })
+}
+
+fn are_near(a: Hit, b: Hit, gap: Gap) -> Bool {
+  a.score == b.score or (a.score - b.score).abs() <= gap
+}
+
+// Gives each tie a whole score of its own. It joins any two near hits, and not only neighbors.
+fn chained(hits: [Hit], gap: Gap) -> List<Row> {
+  var rows = List.filled_by(hits.size, at => Row { id: hits[at].id, score: -at })
+  for j, later in hits {
+    for i, earlier in hits[..j] {
+      if are_near(earlier, later, gap) { rows[j].score = max(rows[j].score, rows[i].score) }
+    }
+  }
+
+  rows
+}
+
+fn shared_hits(hits: [Hit], others: [Hit]) -> List<Hit> {
+  hits.filter(hit => others.any(other => other.id == hit.id))
+}
+
+// What concerns only the shared items is what the model says of the lists without the others.
+fn expect_gaps_as_model(old_hits: [Hit], new_hits: [Hit], old_gap: Gap, new_gap: Gap) {
+  old_shared = chained(shared_hits(old_hits, new_hits), old_gap)
+  new_shared = chained(shared_hits(new_hits, old_hits), new_gap)
+  var expected = model(chained(old_hits, old_gap), chained(new_hits, new_gap))
+  expected.pairs = model_pairs(old_shared, new_shared)
+  expected.cuts = model_cuts(old_shared, new_shared)
+  for edit item in expected.shared {
+    item.old_shared_rank = rank_in(old_shared, item.key)
+    item.new_shared_rank = rank_in(new_shared, item.key)
+  }
+
+  change = compare_hits(old_hits, new_hits, old_gap, new_gap)
+  expect change == expected
+  expect without_ranks(change.jumps()) == without_ranks(model_jumps(old_shared, new_shared))
+}
+
+// The scores are tenths, so rounding decides which neighbors are within a gap of 0.1.
+test "generated lists with gaps agree with the model" (all_scores: FewScores) {
+  (old_rows, new_rows) = lists_of(all_scores)
+  for old_gap in [0.0, 0.1, 0.25, F64.infinity()] {
+    for new_gap in [0.0, 1.0, 2.0] {
+      expect_gaps_as_model(hits_of(old_rows, 0.1), hits_of(new_rows, -1.0), old_gap, new_gap)
+    }
+  }
+}
+
+// Generated lists seldom have an entrant or a dropout that links two shared items.
+test "shuffled lists with gaps agree with the model, and mirror when swapped" {
+  var rng = random.new(each(1, 2, 3)), linked = 0
+  for _ in 0..200 {
+    var old_hits = List<Hit>(), new_hits = List<Hit>()
+    for id in 0..12 {
+      if rng.below(4) > 0 { old_hits.push(Hit { id, score: F64(rng.below(14)) }) }
+      if rng.below(4) > 0 { new_hits.push(Hit { id, score: rng.float() }) }
+    }
+
+    old_hits.sort_by(hit => -hit.score)
+    new_hits.sort_by(hit => hit.score)
+    expect_gaps_as_model(old_hits, new_hits, 1.0, 0.1)
+
+    forward = compare_hits(old_hits, new_hits, 1.0, 0.1)
+    backward = compare_hits(new_hits, old_hits, 0.1, 1.0)
+    expect forward.entrants == backward.dropouts and forward.dropouts == backward.entrants
+    expect Map.of(forward.shared, item => (item.key, item.movement()))
+      == Map.of(backward.shared, item => (item.key, -item.movement()))
+    expect forward.jumps().jumpers.size == backward.jumps().jumpers.size
+    expect certain_ids(forward.jumps()) == certain_ids(backward.jumps())
+
+    linked += Int(forward.shared.any(a => forward.shared.any(b => {
+      a.old_rank == b.old_rank and a.old_shared_rank != b.old_shared_rank
+    })))
+  }
+
+  expect linked > 20
+}
+
+test "with gaps, entrants and dropouts change no movement, pair count, cut or jump" (
+  all_scores: List<Scores>,
+) {
+  (old_rows, new_rows) = lists_of(all_scores)
+  (old_hits, new_hits) = (hits_of(old_rows, 1.0), hits_of(new_rows, 1.0))
+  whole = compare_hits(old_hits, new_hits, 1.0, 2.0)
+  bare = compare_hits(shared_hits(old_hits, new_hits), shared_hits(new_hits, old_hits), 1.0, 2.0)
+  expect whole.shared.map(item => item.movement()) == bare.shared.map(item => item.movement())
+  expect whole.pairs == bare.pairs and whole.cuts == bare.cuts
+  expect without_ranks(whole.jumps()) == without_ranks(bare.jumps())
+}
+
+test "two items within the gap tie, whatever the floats" (scores: List<F64>, gap: Gap) {
+  var sorted = scores.filter(score => not score.is_nan()).sorted()
+  if each(false, true) { sorted.reverse() }
+
+  hits = List.filled_by(sorted.size, id => Hit { id, score: sorted[id] })
+  shared = compare_hits(hits, hits, gap, gap).shared
+  for a in shared {
+    for b in shared.filter(other => are_near(hits[a.key], hits[other.key], gap)) {
+      expect a.old_rank == b.old_rank and a.old_shared_rank == b.old_shared_rank
+      expect a.new_rank == b.new_rank and a.new_shared_rank == b.new_shared_rank
+    }
+  }
+}
+
+type Outcome = compared(Comparison<Int>) | repeated(DuplicateKey) | unsorted(UnsortedScores)
+
+fn outcome(old_hits: [Hit], new_hits: [Hit], gap: Gap?) -> Outcome {
+  Outcome.compared(match gap {
+    some(both) => compare_hits(old_hits, new_hits, both, both)
+    none => rankdiff.compare_with_ties(old_hits, new_hits, hit => hit.id, hit => hit.score)
+  }) catch e {
+    match e {
+      DuplicateKey(repeat) => :repeated(repeat)
+      UnsortedScores(unsorted) => :unsorted(unsorted)
+    }
+  }
+}
+
+test "gaps of 0 change no answer, and no gap changes a refusal" {
+  scores = [0.0, -0.0, 5e-324, 1.0, 1.5, F64.infinity(), -F64.infinity(), 0.0 / 0.0]
+  var rng = random.new(1), refused = 0
+  for _ in 0..3000 {
+    old_hits =
+      List.filled_by(rng.below(5), _ => Hit { id: rng.below(7), score: scores[rng.below(8)] })
+    new_hits =
+      List.filled_by(rng.below(5), _ => Hit { id: rng.below(7), score: scores[rng.below(8)] })
+    expected = outcome(old_hits, new_hits, none)
+    expect outcome(old_hits, new_hits, 0.0) == expected
+    for gap in [1.0, F64.infinity()] {
+      with_gap = outcome(old_hits, new_hits, gap)
+      if expected is :compared(_) {
+        expect with_gap is :compared(_)
+      } else {
+        expect with_gap == expected
+      }
+    }
+
+    refused += Int(expected is not :compared(_))
+  }
+
+  expect 500 < refused < 2500
 }
