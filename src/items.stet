@@ -128,7 +128,9 @@ pub fn in_both<K: Key + Copy>(
   new_ranks = matches.map(found => new_ranking.ranks[found.new_index])
   old_shared_ranks = counting.close_gaps(old_ranks, old_ranking.ranks.size)
   new_shared_ranks = counting.close_gaps(new_ranks, new_ranking.ranks.size)
-  shared = list_matches(matches, old_ranking, new_ranking, old_shared_ranks, new_shared_ranks)
+  shared = list_matches(
+    matches, new_ranking.keys, old_ranks, new_ranks, old_shared_ranks, new_shared_ranks,
+  )
 
   prove old_ranks == shared.map(item => item.old_rank)
   prove new_ranks == shared.map(item => item.new_rank)
@@ -158,29 +160,32 @@ pub fn in_both_with_gaps<K: Key + Copy, S: Float + Number>(
     and new_scores.size == new_ranking.keys.size
 
   matches = match_keys(old_ranking.keys, new_ranking.keys)
+  old_ranks = matches.map(found => old_ranking.ranks[found.old_index])
+  new_ranks = matches.map(found => new_ranking.ranks[found.new_index])
   old_shared_ranks = ranking.ranks_among(matches.map(found => found.old_index), old_scores, old_gap)
   new_shared_ranks = ranking.ranks_among(matches.map(found => found.new_index), new_scores, new_gap)
-  list_matches(matches, old_ranking, new_ranking, old_shared_ranks, new_shared_ranks)
+  list_matches(matches, new_ranking.keys, old_ranks, new_ranks, old_shared_ranks, new_shared_ranks)
 }
 
+// Each list of ranks has one for each match.
 fn list_matches<K: Key + Copy>(
   matches: [Match],
-  old_ranking: Ranking<K>,
-  new_ranking: Ranking<K>,
+  new_keys: Set<K>,
+  old_ranks: [Size],
+  new_ranks: [Size],
   old_shared_ranks: [Size],
   new_shared_ranks: [Size],
 ) -> List<SharedItem<K>> {
-  proved require old_shared_ranks.size == matches.size and new_shared_ranks.size == matches.size
-  proved require matches.all(found => {
-    found.old_index < old_ranking.keys.size and found.new_index < new_ranking.keys.size
-  })
+  require old_ranks.size == matches.size and new_ranks.size == matches.size
+  require old_shared_ranks.size == matches.size and new_shared_ranks.size == matches.size
+  proved require matches.all(found => found.new_index < new_keys.size)
 
   List.filled_by(matches.size, at => SharedItem<K> {
-    key: new_ranking.keys.key_at(matches[at].new_index),
+    key: new_keys.key_at(matches[at].new_index),
     old_index: matches[at].old_index,
     new_index: matches[at].new_index,
-    old_rank: old_ranking.ranks[matches[at].old_index],
-    new_rank: new_ranking.ranks[matches[at].new_index],
+    old_rank: old_ranks[at],
+    new_rank: new_ranks[at],
     old_shared_rank: old_shared_ranks[at],
     new_shared_rank: new_shared_ranks[at],
   })
