@@ -8,7 +8,7 @@ import ./src/cuts
 import ./src/items
 import ./src/jumps
 import ./src/meaning { Listing }
-import ./src/pairs { Ranks }
+import ./src/pairs
 import ./src/ranking
 
 pub data Row { id: Int, score: Int }
@@ -200,8 +200,8 @@ pub fn arrivals_change_no_measure(
   proof keys_are_the_shared_rows(call, a.shared, old_a, new_a)
   proof orders_match(call, a.shared, b.shared, old_a, new_a, old_b, new_b)
   proof same_order_same_movements(a.shared, b.shared)
-  proof same_order_same_pairs(a, b)
-  proof same_order_same_cuts(a, b)
+  proof same_ranks_same_pairs(a, b)
+  proof same_ranks_same_cuts(a, b)
   (a, b)
 }
 

@@ -140,13 +140,42 @@ pub fn compare_with_gaps<T, K: Key + Copy, S: Float + Number>(
   old_gap: Gap,
   new_gap: Gap,
 ) -> Comparison<K> fails DuplicateKey | UnsortedScores {
+  spec old_keys = old_items.map(key)
+  spec new_keys = new_items.map(key)
+  claim succeeds
+    == (ranking.are_distinct(old_keys)
+      and ranking.are_distinct(new_keys)
+      and ranking.are_sorted(old_items.map(score))
+      and ranking.are_sorted(new_items.map(score)))
+  claim if fails DuplicateKey(e) { ranking.is_repeat_in(e, old_keys, new_keys) }
+  claim if fails UnsortedScores(e) {
+    ranking.is_unsorted_in(e, old_items.map(score), new_items.map(score))
+  }
+
+  spec old_list = meaning.chained(old_keys, old_items.map(score), old_gap)
+  spec new_list = meaning.chained(new_keys, new_items.map(score), new_gap)
+  claim if succeeds {
+    meaning.describes_given_shared_ranks(result, old_list, new_list)
+  }
+
+  spec old_part = meaning.shared_part(old_keys, old_items.map(score), old_gap, new_keys)
+  spec new_part = meaning.shared_part(new_keys, new_items.map(score), new_gap, old_keys)
+  claim if succeeds {
+    meaning.has_shared_ranks_of(result.shared, old_part, new_part)
+  }
+
   old_scores = old_items.map(score)
   old_ranking = ranking.tied_within_gap(:old_list, old_items.map(key), old_scores, old_gap)
   new_scores = new_items.map(score)
   new_ranking = ranking.tied_within_gap(:new_list, new_items.map(key), new_scores, new_gap)
   shared =
     items.in_both_with_gaps(old_ranking, new_ranking, old_scores, new_scores, old_gap, new_gap)
-  compare_rankings(old_ranking, new_ranking, shared)
+  change = compare_rankings(old_ranking, new_ranking, shared)
+  proof meaning.items_are_listed(change, old_ranking, new_ranking, old_list, new_list)
+  proof meaning.shared_ranks_are_listed(
+    change.shared, old_keys, new_keys, old_scores, new_scores, old_gap, new_gap,
+  )
+  change
 }
 
 fn compare_rankings<K: Key + Copy>(
@@ -155,6 +184,8 @@ fn compare_rankings<K: Key + Copy>(
   take shared: List<SharedItem<K>>,
 ) -> Comparison<K> {
   proved require items.are_in_both(shared, old_ranking, new_ranking)
+  proved require every item in shared { item.old_shared_rank <= old_ranking.ranks.size }
+  proved require shared.size <= new_ranking.keys.size
   claim identical(result.shared, old shared)
   claim items.are_only_in(result.entrants, new_ranking, old_ranking)
   claim items.are_only_in(result.dropouts, old_ranking, new_ranking)

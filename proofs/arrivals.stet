@@ -166,9 +166,7 @@ proof fn filter_keeps_the_lead(call: Call, rows: [Row], others: [Row], i: Int, j
 
 proof fn same_order_same_movements(a: [SharedItem<Int>], b: [SharedItem<Int>]) {
   require have_same_order(a, b) and items.has_shared_ranks(a) and items.has_shared_ranks(b)
-  claim every i in 0..a.size {
-    a[i].old_shared_rank == b[i].old_shared_rank and a[i].new_shared_rank == b[i].new_shared_rank
-  }
+  claim have_same_shared_ranks(a, b)
 }
 
 proof fn counts_match<A: Exact, B: Exact>(a: [A], b: [B], f: fn(A) -> Bool, g: fn(B) -> Bool) {
@@ -178,42 +176,23 @@ proof fn counts_match<A: Exact, B: Exact>(a: [A], b: [B], f: fn(A) -> Bool, g: f
   if a.size > 0 { counts_match(a[..a.size - 1], b[..a.size - 1], f, g) }
 }
 
-proof fn same_order_same_pairs(a: Comparison<Int>, b: Comparison<Int>) {
-  require have_same_order(a.shared, b.shared)
+spec fn have_same_shared_ranks(a: [SharedItem<Int>], b: [SharedItem<Int>]) -> Bool {
+  a.size == b.size and every i in 0..a.size {
+    a[i].old_shared_rank == b[i].old_shared_rank and a[i].new_shared_rank == b[i].new_shared_rank
+  }
+}
+
+proof fn same_ranks_same_pairs(a: Comparison<Int>, b: Comparison<Int>) {
+  require have_same_shared_ranks(a.shared, b.shared)
   require pairs.are_counts_of(a.pairs, pairs.ranks_of(a.shared))
   require pairs.are_counts_of(b.pairs, pairs.ranks_of(b.shared))
   claim a.pairs == b.pairs
 
-  same_order_same_kinds(pairs.ranks_of(a.shared), pairs.ranks_of(b.shared))
+  prove pairs.ranks_of(a.shared) == pairs.ranks_of(b.shared)
 }
 
-proof fn same_order_same_kinds(a: [Ranks], b: [Ranks]) {
-  require a.size == b.size and every i in 0..a.size {
-    every j in 0..a.size {
-      (a[i].old_rank < a[j].old_rank) == (b[i].old_rank < b[j].old_rank)
-        and (a[i].new_rank < a[j].new_rank) == (b[i].new_rank < b[j].new_rank)
-    }
-  }
-
-  claim every kind: pairs.PairKind {
-    pairs.pairs_of_kind(a, kind) == pairs.pairs_of_kind(b, kind)
-  } by {
-    if a.size > 0 {
-      spec last = a.size - 1
-      spec (in_a, in_b) = (a[last], b[last])
-      same_order_same_kinds(a[..last], b[..last])
-      counts_match(
-        a[..last],
-        b[..last],
-        x => pairs.kind_of(x, in_a) == kind,
-        y => pairs.kind_of(y, in_b) == kind,
-      )
-    }
-  }
-}
-
-proof fn same_order_same_cuts(a: Comparison<Int>, b: Comparison<Int>) {
-  require have_same_order(a.shared, b.shared)
+proof fn same_ranks_same_cuts(a: Comparison<Int>, b: Comparison<Int>) {
+  require have_same_shared_ranks(a.shared, b.shared)
   require cuts.are_cuts_of(a.cuts, a.shared) and cuts.are_cuts_of(b.cuts, b.shared)
   claim a.cuts == b.cuts
 

@@ -121,6 +121,7 @@ pub fn in_both<K: Key + Copy>(
 ) -> List<SharedItem<K>> {
   claim are_in_both(result, old_ranking, new_ranking)
   claim has_shared_ranks(result) and ranks_agree(result)
+  claim every item in result { item.old_shared_rank <= old_ranking.ranks.size }
   claim result.size <= new_ranking.keys.size
 
   matches = match_keys(old_ranking.keys, new_ranking.keys)
@@ -143,6 +144,7 @@ pub fn in_both<K: Key + Copy>(
   }
 
   proof shared_ranks_agree(shared)
+  proof shared_ranks_fit(shared, old_ranking, new_ranking)
   shared
 }
 
@@ -158,6 +160,21 @@ pub fn in_both_with_gaps<K: Key + Copy, S: Float + Number>(
 ) -> List<SharedItem<K>> {
   proved require old_scores.size == old_ranking.keys.size
     and new_scores.size == new_ranking.keys.size
+  claim are_in_both(result, old_ranking, new_ranking)
+  claim every item in result { item.old_shared_rank <= old_ranking.ranks.size }
+  claim ranking.are_ranks_among(
+    result.map(item => item.old_shared_rank),
+    result.map(item => item.old_index),
+    old_scores,
+    old_gap,
+  )
+  claim ranking.are_ranks_among(
+    result.map(item => item.new_shared_rank),
+    result.map(item => item.new_index),
+    new_scores,
+    new_gap,
+  )
+  claim result.size <= new_ranking.keys.size
 
   matches = match_keys(old_ranking.keys, new_ranking.keys)
   old_ranks = matches.map(found => old_ranking.ranks[found.old_index])
@@ -178,7 +195,7 @@ fn list_matches<K: Key + Copy>(
 ) -> List<SharedItem<K>> {
   require old_ranks.size == matches.size and new_ranks.size == matches.size
   require old_shared_ranks.size == matches.size and new_shared_ranks.size == matches.size
-  proved require matches.all(found => found.new_index < new_keys.size)
+  require matches.all(found => found.new_index < new_keys.size)
 
   List.filled_by(matches.size, at => SharedItem<K> {
     key: new_keys.key_at(matches[at].new_index),
@@ -205,6 +222,18 @@ proof fn shared_ranks_agree<K: Key + Copy>(shared: [SharedItem<K>]) {
     better_rank_has_fewer_ahead(shared, b, a.old_rank)
     better_rank_has_fewer_ahead(shared, a, b.new_rank)
     better_rank_has_fewer_ahead(shared, b, a.new_rank)
+  }
+}
+
+proof fn shared_ranks_fit<K: Key + Copy>(
+  shared: [SharedItem<K>],
+  old_ranking: Ranking<K>,
+  new_ranking: Ranking<K>,
+) {
+  require are_in_both(shared, old_ranking, new_ranking) and has_shared_ranks(shared)
+  claim every item in shared { item.old_shared_rank <= old_ranking.ranks.size } by {
+    better_rank_has_fewer_ahead(shared, item, item.old_rank + 1)
+    pigeonhole_in_range(shared, other => other.old_index, 0, old_ranking.ranks.size)
   }
 }
 

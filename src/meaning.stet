@@ -5,7 +5,7 @@ import ./cuts
 import ./items { SharedItem, UnsharedItem }
 import ./overlap
 import ./pairs
-import ./ranking { Ranking }
+import ./ranking { Gap, Ranking }
 
 // A caller's list, as the key and the rank of each item.
 pub spec data Listing<K: Key + Copy> { keys: List<K>, ranks: List<Int> }
@@ -24,6 +24,47 @@ pub spec fn rank_at<S: Ordered>(scores: [S], index: Int) -> Int {
   1 + scores[..index].count(score => score != own)
 }
 
+pub spec fn chained<K: Key + Copy, S: Float + Number>(
+  keys: [K],
+  scores: [S],
+  gap: Gap,
+) -> Listing<K> {
+  ranks = range_list(0, scores.size).map(index => ranking.chained_rank(scores, gap, index))
+  Listing { keys, ranks }
+}
+
+pub spec fn shared_indexes<K: Key + Copy>(keys: [K], other_keys: [K]) -> [Int] {
+  range_list(0, keys.size).filter(index => other_keys.has(keys[index]))
+}
+
+// What a list would be without the items that the other list lacks.
+pub spec fn shared_part<K: Key + Copy, S: Float + Number>(
+  keys: [K],
+  scores: [S],
+  gap: Gap,
+  other_keys: [K],
+) -> Listing<K> {
+  require keys.size == scores.size
+
+  kept = shared_indexes(keys, other_keys)
+  chained(kept.map(index => keys[index]), kept.map(index => scores[index]), gap)
+}
+
+pub spec fn Listing.has_rank(self, key: K, rank: Int) -> Bool {
+  any index in 0..@keys.size { @has_item(key, index, rank) }
+}
+
+pub spec fn has_shared_ranks_of<K: Key + Copy>(
+  shared: [SharedItem<K>],
+  old_part: Listing<K>,
+  new_part: Listing<K>,
+) -> Bool {
+  every item in shared {
+    old_part.has_rank(item.key, item.old_shared_rank)
+      and new_part.has_rank(item.key, item.new_shared_rank)
+  }
+}
+
 pub spec fn Listing.has_item(self, key: K, index: Int, rank: Int) -> Bool {
   0 <= index < @keys.size and index < @ranks.size and @keys[index] == key and @ranks[index] == rank
 }
@@ -33,9 +74,18 @@ pub spec fn describes<K: Key + Copy>(
   old_list: Listing<K>,
   new_list: Listing<K>,
 ) -> Bool {
-  are_in_both(change.shared, old_list, new_list)
+  describes_given_shared_ranks(change, old_list, new_list)
     and items.has_shared_ranks(change.shared)
     and items.ranks_agree(change.shared)
+}
+
+// With gaps, the shared ranks don't follow from the ranks, so they're claimed separately.
+pub spec fn describes_given_shared_ranks<K: Key + Copy>(
+  change: Comparison<K>,
+  old_list: Listing<K>,
+  new_list: Listing<K>,
+) -> Bool {
+  are_in_both(change.shared, old_list, new_list)
     and are_only_in(change.entrants, new_list, old_list)
     and are_only_in(change.dropouts, old_list, new_list)
     and pairs.are_counts_of(change.pairs, pairs.ranks_of(change.shared))
@@ -116,4 +166,60 @@ pub proof fn items_are_listed<K: Key + Copy>(
   claim are_in_both(change.shared, old_list, new_list)
   claim are_only_in(change.entrants, new_list, old_list)
   claim are_only_in(change.dropouts, old_list, new_list)
+}
+
+pub proof fn shared_ranks_are_listed<K: Key + Copy, S: Float + Number>(
+  shared: [SharedItem<K>],
+  old_keys: [K],
+  new_keys: [K],
+  old_scores: [S],
+  new_scores: [S],
+  old_gap: Gap,
+  new_gap: Gap,
+) {
+  require old_keys.size == old_scores.size and new_keys.size == new_scores.size
+  require ranking.are_distinct(old_keys) and ranking.are_distinct(new_keys)
+  require are_in_both(
+    shared,
+    chained(old_keys, old_scores, old_gap),
+    chained(new_keys, new_scores, new_gap),
+  )
+
+  spec old_ranks = shared.map(item => item.old_shared_rank)
+  spec old_indexes = shared.map(item => item.old_index)
+  spec new_ranks = shared.map(item => item.new_shared_rank)
+  spec new_indexes = shared.map(item => item.new_index)
+
+  require ranking.are_ranks_among(old_ranks, old_indexes, old_scores, old_gap)
+  require ranking.are_ranks_among(new_ranks, new_indexes, new_scores, new_gap)
+
+  claim has_shared_ranks_of(
+    shared,
+    shared_part(old_keys, old_scores, old_gap, new_keys),
+    shared_part(new_keys, new_scores, new_gap, old_keys),
+  )
+
+  ranks_are_of_the_part(old_ranks, old_indexes, old_keys, old_scores, old_gap, new_keys)
+  ranks_are_of_the_part(new_ranks, new_indexes, new_keys, new_scores, new_gap, old_keys)
+}
+
+proof fn ranks_are_of_the_part<K: Key + Copy, S: Float + Number>(
+  ranks: [Size],
+  indexes: [Size],
+  keys: [K],
+  scores: [S],
+  gap: Gap,
+  other_keys: [K],
+) {
+  require keys.size == scores.size and ranking.are_ranks_among(ranks, indexes, scores, gap)
+  require every index, key in keys { indexes.has(index) == other_keys.has(key) }
+  claim every at, index in indexes {
+    shared_part(keys, scores, gap, other_keys).has_rank(keys[index], ranks[at])
+  }
+
+  filter_same(
+    range_list(0, keys.size),
+    index => indexes.has(index),
+    index => other_keys.has(keys[index]),
+  )
 }

@@ -95,6 +95,38 @@ pub spec fn are_ranks_of<S: Ordered>(ranks: [Size], scores: [S]) -> Bool {
   }
 }
 
+pub spec fn are_near<S: Float + Number>(a: S, b: S, gap: Gap) -> Bool {
+  a == b or F64(a - b).abs() <= gap
+}
+
+// An item has the rank of the one before it if their scores are near, and otherwise its own place.
+pub spec fn chained_rank<S: Float + Number>(scores: [S], gap: Gap, index: Int) -> Int {
+  if 0 < index < scores.size and are_near(scores[index - 1], scores[index], gap) {
+    chained_rank(scores, gap, index - 1)
+  } else {
+    index + 1
+  }
+}
+
+pub spec fn are_chained<S: Float + Number>(ranks: [Size], scores: [S], gap: Gap) -> Bool {
+  ranks.size == scores.size and every at, rank in ranks { rank == chained_rank(scores, gap, at) }
+}
+
+// Each index has the rank that it would get if its list had only the items at `indexes`.
+pub spec fn are_ranks_among<S: Float + Number>(
+  ranks: [Size],
+  indexes: [Size],
+  scores: [S],
+  gap: Gap,
+) -> Bool {
+  kept = range_list(0, scores.size).filter(index => indexes.has(index))
+  ranks.size == indexes.size and every at, index in indexes {
+    any place in 0..kept.size {
+      kept[place] == index and ranks[at] == chained_rank(kept.map(one => scores[one]), gap, place)
+    }
+  }
+}
+
 // Ranks count from 1, and never get better down a list.
 pub spec fn are_ranks(ranks: [Size]) -> Bool {
   every j in 0..ranks.size {
@@ -139,10 +171,17 @@ pub fn tied_within_gap<K: Key + Copy, S: Float + Number>(
   gap: Gap,
 ) -> Ranking<K> fails DuplicateKey | UnsortedScores {
   require keys.size == scores.size
+  claim succeeds == (are_distinct(keys) and are_sorted(scores))
+  claim if succeeds {
+    result.has_keys(keys) and are_chained(result.ranks, scores, gap)
+  }
+
+  claim if fails DuplicateKey(e) { e.side == side and is_first_repeat(keys, e) }
+  claim if fails UnsortedScores(e) { e.side == side and is_first_unsorted(scores, e.index) }
 
   distinct = distinct_keys(side, keys)
   check_sorted(side, scores)
-  Ranking { keys: distinct, ranks: ranks_of_ties(ties_within_gap(scores, gap)) }
+  Ranking { keys: distinct, ranks: chain(scores, gap) }
 }
 
 // Ranks the items at `indexes` as if their list had no others, so that no other can link two of
@@ -150,20 +189,82 @@ pub fn tied_within_gap<K: Key + Copy, S: Float + Number>(
 pub fn ranks_among<S: Float + Number>(indexes: [Size], scores: [S], gap: Gap) -> List<Size> {
   proved require every index in indexes { index < scores.size }
   claim result.size == indexes.size
+  claim are_ranks_among(result, indexes, scores, gap)
+  claim every i, a in indexes {
+    result[i] <= scores.size and every j, b in indexes {
+      if a < b { result[i] <= result[j] }
+    }
+  }
 
-  in_order = indexes.sorted()
-  ranks = ranks_of_ties(ties_within_gap(in_order.map(index => scores[index]), gap))
-  var by_index = List.filled(scores.size, Size(0))
-  for at, index in in_order { by_index[index] = ranks[at] }
+  in_order = sorted_indexes(indexes, scores.size)
+  ranks = chain(in_order.map(index => scores[index]), gap)
+  spec kept = range_list(0, scores.size).filter(index => indexes.has(index))
+  prove every index in indexes {
+    range_list(0, scores.size)[index] == index and kept.has(index)
+  }
+
+  prove every index in indexes { in_order.has(index) }
+  prove identical(in_order.map(index => scores[index]), kept.map(one => scores[one]))
+  look_up(indexes, in_order, ranks, scores.size)
+}
+
+// This and `look_up` aren't generic, so that a user's release needn't prove their guards again.
+fn sorted_indexes(indexes: [Size], size: Size) -> List<Size> {
+  proved require size <= Size.max_items() and every index in indexes { index < size }
+  claim result.all(index => index < size)
+  claim result.map(index => Int(index)) == range_list(0, size).filter(index => indexes.has(index))
+
+  var is_listed = List.filled(size, false)
+  for at, index in indexes {
+    invariant every other, listed in is_listed { listed == indexes[..at].has(other) }
+
+    is_listed[index] = true
+  }
+
+  var in_order = List<Size>()
+  for index, listed in is_listed {
+    invariant in_order.all(earlier => earlier < index)
+    invariant in_order.map(one => Int(one)) == range_list(0, index).filter(one => indexes.has(one))
+
+    if listed { in_order.push(index) }
+  }
+
+  in_order
+}
+
+// Returns the rank of each of `indexes`, given the `ranks` of the same ones `in_order`.
+fn look_up(indexes: [Size], in_order: [Size], ranks: [Size], size: Size) -> List<Size> {
+  proved require size <= Size.max_items() and ranks.size == in_order.size
+  proved require every index in in_order { index < size }
+  proved require every index in indexes { in_order.has(index) }
+  claim result.size == indexes.size
+  claim every at, index in indexes {
+    any place in 0..ranks.size { in_order[place] == index and result[at] == ranks[place] }
+  }
+
+  var by_index = List.filled(size, Size(0))
+  for place, index in in_order {
+    invariant every one in in_order[..place] {
+      any done in 0..place { in_order[done] == one and by_index[one] == ranks[done] }
+    }
+
+    by_index[index] = ranks[place]
+  }
 
   indexes.map(index => by_index[index])
 }
 
-fn ties_within_gap<S: Float + Number>(scores: [S], gap: Gap) -> List<Bool> {
+fn chain<S: Float + Number>(scores: [S], gap: Gap) -> List<Size> {
+  claim result.size == scores.size
+  claim are_ranks(result)
+  claim are_chained(result, scores, gap)
+
   // Equal infinities tie, though their difference is a NaN.
-  List.filled_by(scores.size, at => {
+  ties = List.filled_by(scores.size, at => {
     at > 0 and (scores[at] == scores[at - 1] or F64(scores[at - 1] - scores[at]).abs() <= gap)
   })
+
+  ranks_of_ties(ties)
 }
 
 // The scores may rise or fall, but not both. Otherwise an arrival could land between two equal
