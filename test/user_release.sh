@@ -39,6 +39,10 @@ fn main() {
 
   jumps = lines.jumps()
   Console.print("{jumps.jumpers.map(jumper => jumper.item.key)} {skus.jumps().held.size}")
+
+  near = rankdiff.compare_with_gaps([1, 2], [2, 1], noisy_key, n => F64(n), 1.0, 0.5)
+  narrow = rankdiff.compare_with_gaps([1, 2], [2, 1], n => "{n}", n => F32(n), 0.5, 1.0)
+  Console.print("{near.pairs.tied_in_old_only} {narrow.pairs.tied_in_new_only}")
 }
 END
 
@@ -50,4 +54,5 @@ diff - printed.txt <<'END'
 2 1 0.25
 [1, 2, 2] 1
 ["b"] 1
+1 1
 END

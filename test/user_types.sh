@@ -30,6 +30,9 @@ fn check<K: Key + Copy, S: Ordered>(key: fn(Int) -> K, score: fn(Int) -> S) {
   ranks = change.shared.map(item => (item.old_rank, item.new_rank))
   if ranks != [(1, 1), (1, 1), (3, 3)] { panic("wrong ranks") }
   if change.jumps().held.size != 3 { panic("wrong jumps") }
+
+  near = rankdiff.compare_with_gaps([0, 1, 3], [1, 0, 3], key, n => F64(n / 3 * 9), 1.0, 9.0)
+  if near.pairs.tied_in_new_only != 2 { panic("wrong ties with gaps") }
 }
 
 fn main() {
