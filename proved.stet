@@ -1,9 +1,9 @@
 // Laws that relate one comparison to another, or to the lists that a caller passed in. This file is
 // only here for its proofs, and the package's users can't import it.
 
-part proofs/arrivals, proofs/displacement, proofs/swapping
+part proofs/arrivals, proofs/displacement, proofs/gaps, proofs/swapping
 
-import ./rankdiff { Comparison, Jumps, SharedItem, UnsharedItem }
+import ./rankdiff { Comparison, Gap, Jumps, SharedItem, UnsharedItem }
 import ./src/cuts
 import ./src/items
 import ./src/jumps
@@ -13,7 +13,7 @@ import ./src/ranking
 
 pub data Row { id: Int, score: Int }
 
-// Each law holds for both of the package's calls. `compare` doesn't look at the scores.
+// The laws on rows hold for both calls that take no gap. `compare` doesn't look at the scores.
 pub type Call = compare | compare_with_ties
 
 spec fn is_accepted(call: Call, rows: [Row]) -> Bool {
@@ -290,4 +290,188 @@ pub fn nobody_jumps_needlessly(
   found = change.jumps()
   proof jumps.as_many_as_can_be_are_held(found, change.shared)
   (change, found)
+}
+
+// The laws from here on are for `compare_with_gaps`.
+pub data Hit { id: Int, score: F64 }
+
+spec fn ids_of(hits: [Hit]) -> [Int] { hits.map(hit => hit.id) }
+
+spec fn scores_of(hits: [Hit]) -> [F64] { hits.map(hit => hit.score) }
+
+spec fn are_accepted(hits: [Hit]) -> Bool {
+  ranking.are_distinct(ids_of(hits)) and ranking.are_sorted(scores_of(hits))
+}
+
+spec fn chained(hits: [Hit], gap: Gap) -> Listing<Int> {
+  meaning.chained(ids_of(hits), scores_of(hits), gap)
+}
+
+spec fn shared_part(hits: [Hit], gap: Gap, others: [Hit]) -> Listing<Int> {
+  meaning.shared_part(ids_of(hits), scores_of(hits), gap, ids_of(others))
+}
+
+spec fn is_comparison_of(
+  change: Comparison<Int>,
+  old_hits: [Hit],
+  new_hits: [Hit],
+  old_gap: Gap,
+  new_gap: Gap,
+) -> Bool {
+  meaning.describes_given_shared_ranks(
+    change,
+    chained(old_hits, old_gap),
+    chained(new_hits, new_gap),
+  )
+    and meaning.has_shared_ranks_of(
+      change.shared,
+      shared_part(old_hits, old_gap, new_hits),
+      shared_part(new_hits, new_gap, old_hits),
+    )
+}
+
+fn compare_hits(old_hits: [Hit], new_hits: [Hit], old_gap: Gap, new_gap: Gap) -> Comparison<Int> {
+  claim succeeds == (are_accepted(old_hits) and are_accepted(new_hits))
+  claim if succeeds {
+    is_comparison_of(result, old_hits, new_hits, old_gap, new_gap)
+  }
+
+  rankdiff.compare_with_gaps(old_hits, new_hits, hit => hit.id, hit => hit.score, old_gap, new_gap)
+}
+
+// The hit at `i` comes before the one at `j`, and their scores differ by no more than the gap.
+spec fn are_within(hits: [Hit], gap: Gap, i: Int, j: Int) -> Bool {
+  0 <= i < j < hits.size
+    and (hits[i].score == hits[j].score or (hits[i].score - hits[j].score).abs() <= gap)
+}
+
+spec fn ties_near_hits(ranks: [Int], hits: [Hit], gap: Gap) -> Bool {
+  ranks.size == hits.size and every j in 0..hits.size {
+    every i in 0..j {
+      if are_within(hits, gap, i, j) { ranks[i] == ranks[j] }
+    }
+  }
+}
+
+// Two items that are within their list's gap have the same rank there, however far apart they're
+// listed. If both are shared, they have the same shared rank too.
+pub fn near_scores_always_tie(
+  old_hits: [Hit],
+  new_hits: [Hit],
+  old_gap: Gap,
+  new_gap: Gap,
+) -> Comparison<Int> {
+  claim succeeds == (are_accepted(old_hits) and are_accepted(new_hits))
+  claim if succeeds {
+    is_comparison_of(result, old_hits, new_hits, old_gap, new_gap)
+      and ties_near_hits(chained(old_hits, old_gap).ranks, old_hits, old_gap)
+      and ties_near_hits(chained(new_hits, new_gap).ranks, new_hits, new_gap)
+  }
+
+  claim if succeeds {
+    every a in result.shared {
+      every b in result.shared {
+        (if are_within(old_hits, old_gap, a.old_index, b.old_index) {
+          a.old_shared_rank == b.old_shared_rank
+        })
+          and if are_within(new_hits, new_gap, a.new_index, b.new_index) {
+            a.new_shared_rank == b.new_shared_rank
+          }
+      }
+    }
+  }
+
+  change = compare_hits(old_hits, new_hits, old_gap, new_gap)
+  proof near_hits_tie(old_hits, old_gap)
+  proof near_hits_tie(new_hits, new_gap)
+  prove every a in change.shared {
+    every b in change.shared {
+      (if are_within(old_hits, old_gap, a.old_index, b.old_index) {
+        a.old_shared_rank == b.old_shared_rank
+      })
+        and if are_within(new_hits, new_gap, a.new_index, b.new_index) {
+          a.new_shared_rank == b.new_shared_rank
+        }
+    }
+  } by {
+    near_shared_hits_tie(
+      old_hits, old_gap, new_hits, a.old_index, b.old_index, a.old_shared_rank, b.old_shared_rank,
+    )
+    near_shared_hits_tie(
+      new_hits, new_gap, old_hits, a.new_index, b.new_index, a.new_shared_rank, b.new_shared_rank,
+    )
+  }
+
+  change
+}
+
+// Swapping the lists, and their gaps, swaps entrants with dropouts and negates every movement.
+pub fn swapping_mirrors_with_gaps(
+  a: [Hit],
+  b: [Hit],
+  gap_a: Gap,
+  gap_b: Gap,
+) -> (Comparison<Int>, Comparison<Int>) {
+  claim succeeds == (are_accepted(a) and are_accepted(b))
+  claim if succeeds { is_mirror_image(result.0, result.1) }
+
+  forward = compare_hits(a, b, gap_a, gap_b)
+  backward = compare_hits(b, a, gap_b, gap_a)
+  proof unshared_are_unique(
+    forward.entrants,
+    backward.dropouts,
+    chained(b, gap_b),
+    chained(a, gap_a),
+  )
+  proof unshared_are_unique(
+    forward.dropouts,
+    backward.entrants,
+    chained(a, gap_a),
+    chained(b, gap_b),
+  )
+  proof parts_negate_movements(forward, backward, a, b, gap_a, gap_b)
+  proof parts_negate_movements(backward, forward, b, a, gap_b, gap_a)
+  (forward, backward)
+}
+
+spec fn shared_hits(hits: [Hit], others: [Hit]) -> [Hit] {
+  hits.filter(hit => ids_of(others).has(hit.id))
+}
+
+// If two comparisons differ only in their entrants and dropouts, they have the same movements, pair
+// counts, cuts and jumps, even where one of those links two shared items.
+pub fn arrivals_change_nothing_with_gaps(
+  old_a: [Hit],
+  new_a: [Hit],
+  old_b: [Hit],
+  new_b: [Hit],
+  old_gap: Gap,
+  new_gap: Gap,
+) -> (Comparison<Int>, Comparison<Int>, Jumps<Int>, Jumps<Int>) {
+  proved require identical(shared_hits(old_a, new_a), shared_hits(old_b, new_b))
+  proved require identical(shared_hits(new_a, old_a), shared_hits(new_b, old_b))
+  claim succeeds
+    == (are_accepted(old_a) and are_accepted(new_a) and are_accepted(old_b) and are_accepted(new_b))
+  claim if succeeds {
+    result.0.shared.map(item => (item.key, item.movement()))
+      == result.1.shared.map(item => (item.key, item.movement()))
+  }
+
+  claim if succeeds {
+    result.0.pairs == result.1.pairs and result.0.cuts == result.1.cuts
+  }
+
+  claim if succeeds { jumps.are_jumps_of(result.2, result.0.shared) }
+  claim if succeeds {
+    jumps.are_repeated_in(result.2, result.3) and jumps.are_repeated_in(result.3, result.2)
+  }
+
+  a = compare_hits(old_a, new_a, old_gap, new_gap)
+  b = compare_hits(old_b, new_b, old_gap, new_gap)
+  proof same_hits_same_ranks(a, b, old_a, new_a, old_b, new_b, old_gap, new_gap)
+  proof same_ranks_same_pairs(a, b)
+  proof same_ranks_same_cuts(a, b)
+  proof jumps.same_ranks_same_jumps(a.shared, b.shared)
+  proof jumps.same_ranks_same_jumps(b.shared, a.shared)
+  (a, b, a.jumps(), b.jumps())
 }
