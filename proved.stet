@@ -1,7 +1,7 @@
 // Laws that relate one comparison to another, or to the lists that a caller passed in. This file is
 // only here for its proofs, and the package's users can't import it.
 
-part proofs/arrivals, proofs/displacement, proofs/gaps, proofs/swapping
+part proofs/arrivals, proofs/displacement, proofs/gaps, proofs/swapping, proofs/zero_gaps
 
 import ./rankdiff { Comparison, Gap, Jumps, SharedItem, UnsharedItem }
 import ./src/cuts
@@ -474,4 +474,26 @@ pub fn arrivals_change_nothing_with_gaps(
   proof jumps.same_ranks_same_jumps(a.shared, b.shared)
   proof jumps.same_ranks_same_jumps(b.shared, a.shared)
   (a, b, a.jumps(), b.jumps())
+}
+
+// With both gaps 0, the comparison is the one that `compare_with_ties` gives, and so are its jumps.
+pub fn zero_gaps_change_nothing(
+  old_hits: [Hit],
+  new_hits: [Hit],
+) -> (Comparison<Int>, Comparison<Int>) {
+  claim succeeds == (are_accepted(old_hits) and are_accepted(new_hits))
+  claim if succeeds { result.0 == result.1 }
+
+  with_gaps = compare_hits(old_hits, new_hits, 0.0, 0.0)
+  with_ties = rankdiff.compare_with_ties(old_hits, new_hits, hit => hit.id, hit => hit.score)
+  proof zero_gap_ties_equal_scores(old_hits)
+  proof zero_gap_ties_equal_scores(new_hits)
+  proof zero_gaps_give_shared_ranks(with_gaps, old_hits, new_hits)
+  proof descriptions_are_unique(
+    with_gaps,
+    with_ties,
+    chained(old_hits, 0.0),
+    chained(new_hits, 0.0),
+  )
+  (with_gaps, with_ties)
 }

@@ -1,0 +1,208 @@
+// The lemmas for the law on gaps of 0.
+
+part of proved
+
+proof fn zero_gap_counts_other_scores(scores: [F64], index: Int) {
+  require is_monotone(scores) and 0 <= index < scores.size
+  claim ranking.chained_rank(scores, 0.0, index) == meaning.rank_at(scores, index)
+
+  if index > 0 {
+    prove ranking.are_near(scores[index - 1], scores[index], 0.0)
+      == (scores[index - 1] == scores[index])
+    if scores[index - 1] == scores[index] {
+      zero_gap_counts_other_scores(scores, index - 1)
+      spec (before, own) = (scores[index - 1], scores[index])
+      counts_match(scores[..index - 1], scores[..index - 1], x => x != own, x => x != before)
+    } else {
+      prove every score in scores[..index] { score != scores[index] }
+    }
+  }
+}
+
+proof fn zero_gap_ties_equal_scores(hits: [Hit]) {
+  require are_accepted(hits)
+  claim chained(hits, 0.0) == meaning.tied(ids_of(hits), scores_of(hits))
+
+  spec scores = scores_of(hits)
+  sorted_is_monotone(scores)
+  prove every index in 0..scores.size {
+    ranking.chained_rank(scores, 0.0, index) == meaning.rank_at(scores, index)
+  } by {
+    zero_gap_counts_other_scores(scores, index)
+  }
+}
+
+proof fn rank_is_at_most_its_place(scores: [F64], index: Int) {
+  require 0 <= index < scores.size
+  claim ranking.chained_rank(scores, 0.0, index) <= index + 1
+}
+
+proof fn zero_gap_ranks_follow_scores(scores: [F64], i: Int, j: Int) {
+  require is_monotone(scores) and 0 <= i < j < scores.size
+
+  spec earlier = ranking.chained_rank(scores, 0.0, i)
+  spec later = ranking.chained_rank(scores, 0.0, j)
+  claim if scores[i] == scores[j] { earlier == later } else { earlier < later }
+
+  prove ranking.are_near(scores[j - 1], scores[j], 0.0) == (scores[j - 1] == scores[j])
+  rank_is_at_most_its_place(scores, i)
+  if i < j - 1 { zero_gap_ranks_follow_scores(scores, i, j - 1) }
+}
+
+// `indexes` are those of the shared hits, in any order.
+proof fn zero_gap_rank_counts_those_ahead(
+  hits: [Hit],
+  others: [Hit],
+  indexes: [Int],
+  index: Int,
+  rank: Int,
+) {
+  require are_accepted(hits) and 0 <= index < hits.size
+  require shared_part(hits, 0.0, others).has_rank(hits[index].id, rank)
+  require lists_the_shared(indexes, hits, others)
+
+  spec scores = scores_of(hits)
+  spec own = ranking.chained_rank(scores, 0.0, index)
+  claim rank == 1 + indexes.count(i => ranking.chained_rank(scores, 0.0, i) < own)
+
+  spec kept = kept_indexes(hits, others)
+  spec place = place_in_part(hits, 0.0, others, index, rank)
+  sorted_is_monotone(scores)
+  kept_scores_are_monotone(hits, others)
+  zero_gap_counts_other_scores(kept_scores(hits, others), place)
+  prove every i in 0..hits.size {
+    (ranking.chained_rank(scores, 0.0, i) < own) == (i < index and scores[i] != scores[index])
+  } by {
+    if i < index { zero_gap_ranks_follow_scores(scores, i, index) }
+    if i > index { zero_gap_ranks_follow_scores(scores, index, i) }
+  }
+
+  spec own_score = kept_scores(hits, others)[place]
+  counts_match(
+    kept_scores(hits, others)[..place],
+    kept[..place],
+    score => score != own_score,
+    i => ranking.chained_rank(scores, 0.0, i) < own,
+  )
+  prove kept[place..].count(i => ranking.chained_rank(scores, 0.0, i) < own) == 0
+  prove rank == 1 + kept.count(i => ranking.chained_rank(scores, 0.0, i) < own)
+  same_members_count_alike(indexes, kept, i => ranking.chained_rank(scores, 0.0, i) < own)
+}
+
+spec fn lists_the_shared(indexes: [Int], hits: [Hit], others: [Hit]) -> Bool {
+  kept = kept_indexes(hits, others)
+  indexes.all_distinct(i => i)
+    and (every i in indexes { kept.has(i) })
+    and every i in kept { indexes.has(i) }
+}
+
+proof fn same_members_count_alike(a: [Int], b: [Int], f: fn(Int) -> Bool) {
+  require a.all_distinct(i => i) and b.all_distinct(i => i)
+  require (every i in a { b.has(i) }) and every i in b { a.has(i) }
+  claim a.count(f) == b.count(f)
+
+  pigeonhole(a.filter(f), i => i, b.filter(f))
+  pigeonhole(b.filter(f), i => i, a.filter(f))
+}
+
+proof fn indexes_list_the_shared(shared: [SharedItem<Int>], old_hits: [Hit], new_hits: [Hit]) {
+  require are_accepted(old_hits) and are_accepted(new_hits)
+  require meaning.are_in_both(shared, chained(old_hits, 0.0), chained(new_hits, 0.0))
+  claim lists_the_shared(shared.map(item => Int(item.old_index)), old_hits, new_hits)
+  claim lists_the_shared(shared.map(item => Int(item.new_index)), new_hits, old_hits)
+
+  prove every item in shared {
+    range_list(0, old_hits.size)[item.old_index] == item.old_index
+      and range_list(0, new_hits.size)[item.new_index] == item.new_index
+  }
+
+  prove every index in kept_indexes(old_hits, new_hits) {
+    any item in shared { item.old_index == index }
+  }
+
+  prove every index in kept_indexes(new_hits, old_hits) {
+    any item in shared { item.new_index == index }
+  }
+}
+
+proof fn zero_gaps_give_shared_ranks(change: Comparison<Int>, old_hits: [Hit], new_hits: [Hit]) {
+  require are_accepted(old_hits) and are_accepted(new_hits)
+  require is_comparison_of(change, old_hits, new_hits, 0.0, 0.0)
+  claim items.has_shared_ranks(change.shared)
+
+  indexes_list_the_shared(change.shared, old_hits, new_hits)
+  spec old_indexes = change.shared.map(item => Int(item.old_index))
+  spec new_indexes = change.shared.map(item => Int(item.new_index))
+  prove every item in change.shared {
+    item.old_shared_rank == 1 + items.count_ahead_in_old(change.shared, item.old_rank)
+  } by {
+    zero_gap_rank_counts_those_ahead(
+      old_hits, new_hits, old_indexes, item.old_index, item.old_shared_rank,
+    )
+    counts_match(
+      old_indexes,
+      change.shared,
+      i => ranking.chained_rank(scores_of(old_hits), 0.0, i)
+        < ranking.chained_rank(scores_of(old_hits), 0.0, item.old_index),
+      other => other.old_rank < item.old_rank,
+    )
+  }
+
+  prove every item in change.shared {
+    item.new_shared_rank == 1 + items.count_ahead_in_new(change.shared, item.new_rank)
+  } by {
+    zero_gap_rank_counts_those_ahead(
+      new_hits, old_hits, new_indexes, item.new_index, item.new_shared_rank,
+    )
+    counts_match(
+      new_indexes,
+      change.shared,
+      i => ranking.chained_rank(scores_of(new_hits), 0.0, i)
+        < ranking.chained_rank(scores_of(new_hits), 0.0, item.new_index),
+      other => other.new_rank < item.new_rank,
+    )
+  }
+}
+
+proof fn shared_are_unique(
+  a: [SharedItem<Int>],
+  b: [SharedItem<Int>],
+  old_list: Listing<Int>,
+  new_list: Listing<Int>,
+) {
+  require ranking.are_distinct(old_list.keys) and ranking.are_distinct(new_list.keys)
+  require meaning.are_in_both(a, old_list, new_list) and items.has_shared_ranks(a)
+  require meaning.are_in_both(b, old_list, new_list) and items.has_shared_ranks(b)
+  claim a == b
+
+  same_members_sorted(a.map(item => item.new_index), b.map(item => item.new_index), (i, j) => i < j)
+  prove a.size == b.size and every i in 0..a.size { a[i].new_index == b[i].new_index }
+  prove every i in 0..a.size {
+    a[i].key == b[i].key
+      and a[i].old_index == b[i].old_index
+      and a[i].old_rank == b[i].old_rank
+      and a[i].new_rank == b[i].new_rank
+  }
+
+  same_order_same_movements(a, b)
+}
+
+proof fn descriptions_are_unique(
+  a: Comparison<Int>,
+  b: Comparison<Int>,
+  old_list: Listing<Int>,
+  new_list: Listing<Int>,
+) {
+  require ranking.are_distinct(old_list.keys) and ranking.are_distinct(new_list.keys)
+  require meaning.describes_given_shared_ranks(a, old_list, new_list)
+    and items.has_shared_ranks(a.shared)
+  require meaning.describes(b, old_list, new_list)
+  claim a == b
+
+  shared_are_unique(a.shared, b.shared, old_list, new_list)
+  unshared_are_unique(a.entrants, b.entrants, new_list, old_list)
+  unshared_are_unique(a.dropouts, b.dropouts, old_list, new_list)
+  same_ranks_same_pairs(a, b)
+  same_ranks_same_cuts(a, b)
+  prove a.overlaps == b.overlaps
+}
