@@ -383,7 +383,7 @@ pub fn near_scores_always_tie(
 
   change = compare_hits(old_hits, new_hits, old_gap, new_gap)
   proof near_hits_tie(old_hits, old_gap)
-  proof near_hits_tie(new_hits, new_gap)
+  proof near_hits_tie(new_hits, new_gap)  // Likewise for the new list.
   prove every a in change.shared {
     every b in change.shared {
       (if are_within(old_hits, old_gap, a.old_index, b.old_index) {
@@ -487,7 +487,7 @@ pub fn zero_gaps_change_nothing(
   with_gaps = compare_hits(old_hits, new_hits, 0.0, 0.0)
   with_ties = rankdiff.compare_with_ties(old_hits, new_hits, hit => hit.id, hit => hit.score)
   proof zero_gap_ties_equal_scores(old_hits)
-  proof zero_gap_ties_equal_scores(new_hits)
+  proof zero_gap_ties_equal_scores(new_hits)  // Likewise for the new list.
   proof zero_gaps_give_shared_ranks(with_gaps, old_hits, new_hits)
   proof descriptions_are_unique(
     with_gaps,

@@ -200,10 +200,13 @@ proof fn same_hits_same_ranks(
   claim a.shared.map(item => item.key) == b.shared.map(item => item.key)
   claim have_same_shared_ranks(a.shared, b.shared)
 
+  // Both comparisons have the same old part, and the same new part.
   part_is_of_the_shared_hits(old_a, old_gap, new_a)
   part_is_of_the_shared_hits(old_b, old_gap, new_b)
   part_is_of_the_shared_hits(new_a, new_gap, old_a)
   part_is_of_the_shared_hits(new_b, new_gap, old_b)
+
+  // So they list the same keys, each of which has one rank in each part.
   part_has_distinct_keys(old_a, old_gap, new_a)
   part_has_distinct_keys(new_a, new_gap, old_a)
   keys_are_the_new_part(a.shared, old_a, new_a, old_gap, new_gap)
@@ -227,6 +230,4 @@ proof fn same_parts_same_ranks(
   require meaning.has_shared_ranks_of(a, old_part, new_part)
   require meaning.has_shared_ranks_of(b, old_part, new_part)
   claim have_same_shared_ranks(a, b)
-
-  prove a.size == b.size and every i in 0..a.size { a[i].key == b[i].key }
 }

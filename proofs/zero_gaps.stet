@@ -7,15 +7,7 @@ proof fn zero_gap_counts_other_scores(scores: [F64], index: Int) {
   claim ranking.chained_rank(scores, 0.0, index) == meaning.rank_at(scores, index)
 
   if index > 0 {
-    prove ranking.are_near(scores[index - 1], scores[index], 0.0)
-      == (scores[index - 1] == scores[index])
-    if scores[index - 1] == scores[index] {
-      zero_gap_counts_other_scores(scores, index - 1)
-      spec (before, own) = (scores[index - 1], scores[index])
-      counts_match(scores[..index - 1], scores[..index - 1], x => x != own, x => x != before)
-    } else {
-      prove every score in scores[..index] { score != scores[index] }
-    }
+    if scores[index - 1] == scores[index] { zero_gap_counts_other_scores(scores, index - 1) }
   }
 }
 
@@ -44,7 +36,6 @@ proof fn zero_gap_ranks_follow_scores(scores: [F64], i: Int, j: Int) {
   spec later = ranking.chained_rank(scores, 0.0, j)
   claim if scores[i] == scores[j] { earlier == later } else { earlier < later }
 
-  prove ranking.are_near(scores[j - 1], scores[j], 0.0) == (scores[j - 1] == scores[j])
   rank_is_at_most_its_place(scores, i)
   if i < j - 1 { zero_gap_ranks_follow_scores(scores, i, j - 1) }
 }
@@ -67,14 +58,12 @@ proof fn zero_gap_rank_counts_those_ahead(
 
   spec kept = kept_indexes(hits, others)
   spec place = place_in_part(hits, 0.0, others, index, rank)
-  sorted_is_monotone(scores)
   kept_scores_are_monotone(hits, others)
   zero_gap_counts_other_scores(kept_scores(hits, others), place)
   prove every i in 0..hits.size {
     (ranking.chained_rank(scores, 0.0, i) < own) == (i < index and scores[i] != scores[index])
   } by {
     if i < index { zero_gap_ranks_follow_scores(scores, i, index) }
-    if i > index { zero_gap_ranks_follow_scores(scores, index, i) }
   }
 
   spec own_score = kept_scores(hits, others)[place]
@@ -85,7 +74,6 @@ proof fn zero_gap_rank_counts_those_ahead(
     i => ranking.chained_rank(scores, 0.0, i) < own,
   )
   prove kept[place..].count(i => ranking.chained_rank(scores, 0.0, i) < own) == 0
-  prove rank == 1 + kept.count(i => ranking.chained_rank(scores, 0.0, i) < own)
   same_members_count_alike(indexes, kept, i => ranking.chained_rank(scores, 0.0, i) < own)
 }
 
@@ -176,7 +164,6 @@ proof fn shared_are_unique(
   claim a == b
 
   same_members_sorted(a.map(item => item.new_index), b.map(item => item.new_index), (i, j) => i < j)
-  prove a.size == b.size and every i in 0..a.size { a[i].new_index == b[i].new_index }
   prove every i in 0..a.size {
     a[i].key == b[i].key
       and a[i].old_index == b[i].old_index
@@ -202,7 +189,8 @@ proof fn descriptions_are_unique(
   shared_are_unique(a.shared, b.shared, old_list, new_list)
   unshared_are_unique(a.entrants, b.entrants, new_list, old_list)
   unshared_are_unique(a.dropouts, b.dropouts, old_list, new_list)
+
+  // The rest follows from the shared items.
   same_ranks_same_pairs(a, b)
   same_ranks_same_cuts(a, b)
-  prove a.overlaps == b.overlaps
 }

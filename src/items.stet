@@ -211,18 +211,6 @@ fn list_matches<K: Key + Copy>(
 proof fn shared_ranks_agree<K: Key + Copy>(shared: [SharedItem<K>]) {
   require has_shared_ranks(shared)
   claim ranks_agree(shared)
-
-  prove every a in shared {
-    every b in shared {
-      (a.old_shared_rank < b.old_shared_rank) == (a.old_rank < b.old_rank)
-        and (a.new_shared_rank < b.new_shared_rank) == (a.new_rank < b.new_rank)
-    }
-  } by {
-    better_rank_has_fewer_ahead(shared, a, b.old_rank)
-    better_rank_has_fewer_ahead(shared, b, a.old_rank)
-    better_rank_has_fewer_ahead(shared, a, b.new_rank)
-    better_rank_has_fewer_ahead(shared, b, a.new_rank)
-  }
 }
 
 proof fn shared_ranks_fit<K: Key + Copy>(
@@ -232,28 +220,7 @@ proof fn shared_ranks_fit<K: Key + Copy>(
 ) {
   require are_in_both(shared, old_ranking, new_ranking) and has_shared_ranks(shared)
   claim every item in shared { item.old_shared_rank <= old_ranking.ranks.size } by {
-    better_rank_has_fewer_ahead(shared, item, item.old_rank + 1)
     pigeonhole_in_range(shared, other => other.old_index, 0, old_ranking.ranks.size)
-  }
-}
-
-proof fn better_rank_has_fewer_ahead<K: Key + Copy>(
-  shared: [SharedItem<K>],
-  item: SharedItem<K>,
-  rank: Int,
-) {
-  claim if item.old_rank < rank {
-    count_ahead_in_old(shared, item.old_rank) + Int(shared.has(item))
-      <= count_ahead_in_old(shared, rank)
-  }
-
-  claim if item.new_rank < rank {
-    count_ahead_in_new(shared, item.new_rank) + Int(shared.has(item))
-      <= count_ahead_in_new(shared, rank)
-  }
-
-  if shared.size > 0 {
-    better_rank_has_fewer_ahead(shared[..shared.size - 1], item, rank)
   }
 }
 

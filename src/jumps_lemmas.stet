@@ -42,8 +42,6 @@ proof fn sets_are_chains<K: Key + Copy>(
   claim can_be_held(set, shared) == lists.is_chain(indexes)
   claim every at, item in shared { set.has(item) == indexes.has(at) }
   claim total_movement(set) == chains.total_movement(lists, indexes)
-
-  untying_keeps_the_meaning(lists, shared)
 }
 
 spec fn indexes_of<K: Key + Copy>(set: [SharedItem<K>], shared: [SharedItem<K>]) -> [Int] {
@@ -75,7 +73,6 @@ proof fn held_is_chosen<K: Key + Copy>(
   sets_are_chains(found.lists, shared, set, held)
   sets_are_chains(found.lists, shared, other, indexes)
   chains.held_is_best(found, held, indexes)
-  untying_keeps_the_meaning(found.lists, shared)
 }
 
 proof fn could_hold_is_exact<K: Key + Copy>(
