@@ -29,8 +29,9 @@ demo/main.stet is a longer program, with ties and jumps.
 |-|-|
 | `compare(old_items, new_items, key)` | There are none. |
 | `compare_with_ties(old_items, new_items, key, score)` | Items of one list tie if their scores are equal. |
+| `compare_with_gaps(old_items, new_items, key, score, old_gap, new_gap)` | Neighbors also tie if their floating-point scores are within their list's gap. See [Near scores](#near-scores). |
 
-Each list has its best item first. Both calls fail with `DuplicateKey` if a list has a key twice. The second fails with `UnsortedScores` unless each list's scores only fall or only rise. Indexes count from 0 and ranks from 1, and tied items share a rank, as in 1, 2, 2, 4.
+Each list has its best item first. Every call fails with `DuplicateKey` if a list has a key twice. Those with scores fail with `UnsortedScores` unless each list's scores only fall or only rise. Indexes count from 0 and ranks from 1, and tied items share a rank, as in 1, 2, 2, 4.
 
 A comparison takes O(n log n) time and O(n) memory.
 
@@ -73,11 +74,36 @@ Two shared items *stand as they stood* if their pair is agreeing, or tied in bot
 
 `jumps()` never fails. Each call takes O(n log n) time and O(n) memory, so keep its result. A comparison does none of that work until you ask.
 
+## Near scores
+Adding the same terms in another order can change a score's last digit. To keep that from counting as change, give each list a *gap*, on the scale of its own scores.
+
+```stet
+old_hits = [("rye", 0.6000000000000001), ("pita", 0.6), ("naan", 0.2)]
+new_hits = [("pita", 0.6000000000000001), ("rye", 0.6), ("naan", 0.2)]
+change = rankdiff.compare_with_gaps(
+  old_hits, new_hits, hit => hit.0, hit => hit.1, old_gap: 1e-9, new_gap: 1e-9,
+)
+
+Console.print("{change.shared.map(item => item.new_rank)}")  // [1, 1, 3]
+Console.print("{change.jumps().jumpers.size}")  // 0
+```
+
+- Two neighbors tie if their scores are equal, or differ by no more than the gap. Scores are F64s or F32s, and are subtracted in their own type. That rounds, so leave some room: 1.1 and 1.0 differ by a little more than 0.1.
+- A gap is 0 or more, and may be infinite. One that's negative or NaN panics. To check one that comes from outside, use `rankdiff.Gap.of(number)`.
+- The scores must still be sorted exactly, whatever the gap.
+
+**Ties chain, so a wide gap can turn a whole list into one tie.** With a gap of 0.5, the scores 10, 9.5 and 9 are one tie, though its ends differ by 1. With gaps of 1, a million items scored 1, 2, 3 and so on are one tie, and reversing them moves nobody. Choose a gap that's just above your noise.
+
+**An entrant or a dropout that links two shared items still moves nobody.** Ranks and overlaps follow the chains of the whole list. Shared ranks, movements, pairs, cuts and jumps follow the chains that the shared items form by themselves. From `a 10, b 9` to `a 10, x 9.5, b 9` with gaps of 0.5, all three have the new rank 1. But a is still ahead of b among the shared items, so their pair agrees, nobody moves or jumps, and b is displaced by +1. Where the convention for jumps goes by rank, it means the shared rank.
+
+A jumper is a shared item, so it can link two held items into a tie. If you take it out and compare again, they may no longer tie.
+
 ## What's proved
-These hold for both calls.
+These hold for all three calls.
 
 - A list is refused exactly when it has a key twice, or its scores aren't sorted. The failure names a list that has that fault, and the first place where it does.
-- Every item is reported once, as shared, an entrant or a dropout, with its index and rank. With scores, items share a rank exactly when their scores are equal. A shared rank is one more than the number of shared items ahead.
+- Every item is reported once, as shared, an entrant or a dropout, with its index and rank. In `compare_with_ties`, items share a rank exactly when their scores are equal. Without gaps, a shared rank is one more than the number of shared items ahead, and so orders them as their ranks do.
+- With gaps, an item has the rank of the one before it if they're near, and otherwise its own place. Its shared rank is the rank that it would have in a list of just the shared items. The pairs, cuts and jumps below go by shared ranks.
 - Each of the five pair counts is what visiting every pair would give. They add up to `total()`, which is all the pairs of shared items, and `tied()` is those that neither agree nor are reversed.
 - The three counts of the overlap are right at every depth.
 - The cuts are exactly the points that nothing crossed.
@@ -87,7 +113,7 @@ These hold for both calls.
 - A jumper is certain exactly when no largest set holds it. Each length, and each count of climbers and fallers, is what visiting every pair would give.
 - No index, sum or other check inside the package can panic, and every call ends.
 
-Those proofs are checked for Int and Text keys, and Int and F64 scores. The ones below are for Int keys and scores, and all but the second are in proved.stet.
+Those proofs are checked for Int and Text keys, and Int and F64 scores. With gaps, they're checked for Int keys and F64 scores. The ones below are for the two calls without gaps, with Int keys and scores, and all but the second are in proved.stet.
 
 - A movement is how many fewer shared items are ahead of the item than before. A displacement is the dropouts that were ahead of it, less the entrants that are.
 - `moved()` is exactly the items whose shared rank changed, and `displaced()` is the others whose rank changed.
@@ -96,16 +122,26 @@ Those proofs are checked for Int and Text keys, and Int and F64 scores. The ones
 - Nor does that change which items are held, or any length, certainty or count of passes.
 - If the shared items kept their order and their ties, every movement is 0, and nobody jumps. In this law and the two above, the scores themselves may change, and may run either way in each list.
 
+These are for `compare_with_gaps`, with Int keys and F64 scores, and are in proved.stet too.
+
+- With both gaps 0, it accepts the same lists as `compare_with_ties`, and gives the same comparison.
+- Two items whose scores are within their list's gap have the same rank, whether or not they're neighbors. If both are shared, they have the same shared rank too.
+- Swapping the lists and their gaps swaps entrants with dropouts, and negates every movement.
+- Adding or removing entrants and dropouts changes no movement, pair count, cut or jump, if the shared items keep their scores and their order.
+
 The proofs don't cover your key and score functions, or running out of memory. A program that says `must not panic` itself can't call the package, since Stet doesn't carry these proofs over to it. Use `must only panic explicitly` there.
 
 ## What's checked at run time
-- A decay is from 0 to 1.
+- A decay is from 0 to 1, and a gap is 0 or more.
 - A `PairCounts` that you build has no negative count, and its total fits in an Int. An `Overlap` that you build isn't checked, and impossible counts give a meaningless fraction.
 
 ## What's only tested
 - The values of tau, the fractions and the mean, beyond what's said above. They're compared with a slow model that uses other formulas, to within 1e-12.
 - That pairs are counted without visiting each one, on lists of a million items, with limits of 60 s and 1 GiB.
 - That jumps are found within the same limits, in six orders of a million items.
+- That a million items with gaps are compared within the same limits.
+- Gaps with F32 scores.
+- That when the lists have several faults, `compare_with_gaps` names the same one as `compare_with_ties`.
 - That swapping the lists keeps the number of jumpers, and which are certain.
 - The wording of the failures.
 - That a program with other key and score types, such as tuples, lists and records, can add the package and be released.

@@ -13,7 +13,8 @@ pub data SharedItem<K: Key + Copy> {
   new_index: Size,
   old_rank: Size,
   new_rank: Size,
-  // Its ranks if the dropouts and the entrants are left out.
+  // Its ranks if the dropouts and the entrants are left out. With a gap, that can break a chain, so
+  // two items may have the same rank but different shared ranks.
   old_shared_rank: Size,
   new_shared_rank: Size,
 }
