@@ -99,37 +99,41 @@ Console.print("{change.jumps().jumpers.size}")  // 0
 A jumper is a shared item, so it can link two held items into a tie. If you take it out and compare again, they may no longer tie.
 
 ## What's proved
-These hold for all three calls.
-
+### For all three calls
 - A list is refused exactly when it has a key twice, or its scores aren't sorted. The failure names a list that has that fault, and the first place where it does.
-- Every item is reported once, as shared, an entrant or a dropout, with its index and rank. In `compare_with_ties`, items share a rank exactly when their scores are equal. Without gaps, a shared rank is one more than the number of shared items ahead, and so orders them as their ranks do.
-- With gaps, an item has the rank of the one before it if they're near, and otherwise its own place. Its shared rank is the rank that it would have in a list of just the shared items. The pairs, cuts and jumps below go by shared ranks.
-- Each of the five pair counts is what visiting every pair would give. They add up to `total()`, which is all the pairs of shared items, and `tied()` is those that neither agree nor are reversed.
-- The three counts of the overlap are right at every depth.
+- Every item is reported once, as shared, an entrant or a dropout, with its index and rank.
+- `moved()` is exactly the items whose shared rank changed. `displaced()` is the other shared items whose rank changed.
+- Each of the five pair counts is what visiting every pair would give. They add up to `total()`, which is all the pairs of shared items. `tied()` is the pairs that neither agree nor are reversed.
+- Tau is none exactly when fewer than two items are shared, or one list ties them all. Otherwise it's from -1 to 1, to within 1e-14.
 - The cuts are exactly the points that nothing crossed.
-- Each fraction is from 0 to 1. It's 0 just when the tops have nothing in common, and 1 if they have the same items. The mean is from 0 to 1. It's 1 if the tops have the same items at every depth, and 0 if the lists share no item and aren't both empty.
-- Tau is none exactly when one list ties all the shared items. Otherwise it's from -1 to 1, to within 1e-14.
-- Every shared item is either held or a jumper, once, and both lists are in the order given above. Every two held items stand as they stood, and no larger set does. Of the largest sets, the held one is the one that the convention chooses.
+- The three counts of the overlap are right at every depth.
+- Each overlap's fraction is from 0 to 1. It's 0 exactly when the two tops have nothing in common, and 1 if they have the same items.
+- The mean overlap is from 0 to 1. It's 1 if the tops have the same items at every depth. It's 0 if the lists share no item and aren't both empty.
+- Every shared item is listed once, as held or as a jumper, in the order that [Jumps](#jumps) gives.
+- The held items are a largest set of which every two stand as they stood. If there are several, it's the one that the convention chooses.
 - A jumper is certain exactly when no largest set holds it. Each length, and each count of climbers and fallers, is what visiting every pair would give.
+- Swapping the lists, along with any gaps, swaps entrants with dropouts and negates every movement.
 - No index, sum or other check inside the package can panic, and every call ends.
 
-Those proofs are checked for Int and Text keys, and Int and F64 scores. With gaps, they're checked for Int keys and F64 scores. The ones below are for the two calls without gaps, with Int keys and scores, and all but the second are in proved.stet.
+### Without gaps
+- In `compare_with_ties`, two items of a list share a rank exactly when their scores are equal.
+- A shared rank is one more than the number of shared items ahead. So two shared items have the same order, or tie, by either kind of rank.
+- A movement is how many fewer shared items are ahead of the item than before. A displacement is the dropouts that were ahead of it, less the entrants that now are.
+- Adding or removing entrants and dropouts changes no movement, pair count, cut or jump. The shared items' scores may change too, if they keep their order and their ties.
+- If the shared items have the same order and ties in both lists, nobody moves or jumps, whatever their scores.
 
-- A movement is how many fewer shared items are ahead of the item than before. A displacement is the dropouts that were ahead of it, less the entrants that are.
-- `moved()` is exactly the items whose shared rank changed, and `displaced()` is the others whose rank changed.
-- Swapping the lists swaps entrants with dropouts, and negates every movement.
-- Adding or removing entrants and dropouts changes no movement, pair count or cut, however much the shared items moved.
-- Nor does that change which items are held, or any length, certainty or count of passes.
-- If the shared items kept their order and their ties, every movement is 0, and nobody jumps. In this law and the two above, the scores themselves may change, and may run either way in each list.
-
-These are for `compare_with_gaps`, with Int keys and F64 scores, and are in proved.stet too.
-
-- With both gaps 0, it accepts the same lists as `compare_with_ties`, and gives the same comparison.
+### With gaps
+- An item has the rank of the one before it if their scores are equal or within the gap. Otherwise its rank is its place in the list.
+- A shared rank is the rank that the item would have in a list of just the shared items.
 - Two items whose scores are within their list's gap have the same rank, whether or not they're neighbors. If both are shared, they have the same shared rank too.
-- Swapping the lists and their gaps swaps entrants with dropouts, and negates every movement.
 - Adding or removing entrants and dropouts changes no movement, pair count, cut or jump, if the shared items keep their scores and their order.
+- With both gaps 0, `compare_with_gaps` accepts the same lists as `compare_with_ties`, and gives the same comparison.
 
-The proofs don't cover your key and score functions, or running out of memory. A program that says `must not panic` itself can't call the package, since Stet doesn't carry these proofs over to it. Use `must only panic explicitly` there.
+### Where the proofs stop
+- What's proved about movements, pairs, tau, cuts and jumps goes by shared ranks. With gaps, those can part two items that have the same rank. So if an entrant or a dropout links two items, they can have rank 1 in both lists and still count as reversed.
+- The proofs are checked for Int keys, with Int scores or, for gaps, F64 scores. Without gaps, a single comparison's ranks, pairs, overlaps, cuts and jumps are also proved for Text keys and F64 scores. Other types run the same code.
+- They don't cover your key and score functions, a comparison whose fields you've changed, or running out of memory.
+- A program that says `must not panic` itself can't call the package, since Stet doesn't carry these proofs over to it. Use `must only panic explicitly` there.
 
 ## What's checked at run time
 - A decay is from 0 to 1, and a gap is 0 or more.
@@ -141,6 +145,7 @@ The proofs don't cover your key and score functions, or running out of memory. A
 - That jumps are found within the same limits, in six orders of a million items.
 - That a million items with gaps are compared within the same limits.
 - Gaps with F32 scores.
+- With gaps, the values that `movement()` and `displacement()` work out from the proved ranks, beyond what's said above.
 - That when the lists have several faults, `compare_with_gaps` names the same one as `compare_with_ties`.
 - That swapping the lists keeps the number of jumpers, and which are certain.
 - The wording of the failures.
