@@ -334,6 +334,17 @@ fn compare_scored(old_list: Str, new_list: Str, old_gap: Gap, new_gap: Gap) -> C
   )
 }
 
+fn compare_f32(old_list: Str, new_list: Str, old_gap: Gap, new_gap: Gap) -> Comparison<Char> {
+  rankdiff.compare_with_gaps(
+    scored(old_list),
+    scored(new_list),
+    item => item.0,
+    item => F32(item.1),
+    old_gap,
+    new_gap,
+  )
+}
+
 fn ranks_with_gap<S: Float + Number>(scores: [S], gap: Gap) -> List<Size> {
   indexes = List.filled_by(scores.size, index => index)
   change = rankdiff.compare_with_gaps(indexes, indexes, at => at, at => scores[at], gap, gap)
@@ -444,6 +455,46 @@ test "a difference is rounded as the scores' own type rounds it" {
   expect ranks_with_gap([5e-324, 0.0, -0.0], each(0.0, -0.0)) == [1, 2, 2]
 }
 
+test "F32 scores that are one gap apart tie" {
+  change = compare_f32("a 0.2, b 0.1", "b 0.2, a 0.1", 0.1, 0.1)
+  expect both_ranks(change) == ([1, 1], [1, 1])
+  expect change.pairs == PairCounts { tied_in_both: 1 }
+  expect change.moved().is_empty() and change.jumps().jumpers.is_empty()
+  expect change.pairs.kendall_tau() is none and change.mean_overlap() == 1.0
+}
+
+test "F32 scores that are one gap apart tie among the shared items too" {
+  change = compare_f32("a 0.2, b 0.1", "a 0.2, x 0.15, b 0.1", 0.1, 0.1)
+  expect both_ranks(change) == ([1, 1], [1, 1]) and change.entrants[0].rank == 1
+  expect change.shared.map(item => (item.old_shared_rank, item.new_shared_rank)) == [(1, 1), (1, 1)]
+  expect change.pairs == PairCounts { tied_in_both: 1 } and change.cuts.is_empty()
+  expect change.moved().is_empty() and change.jumps().jumpers.is_empty()
+  expect change.displaced().is_empty()
+}
+
+test "F32 scores that differ by the next number above the gap don't tie" {
+  for change in [
+    compare_f32("a 0.1, b 0", "a 0.10000001, b 0", 0.1, 0.1),
+    compare_f32("a 0, b 0.3", "a 0.70000005, b 0", 0.3, 0.7),
+  ] {
+    expect both_ranks(change) == ([1, 1], [1, 2])
+    expect movements(change) == [('b', -1)]
+  }
+}
+
+test "a gap that's too large for an F32 is infinite, and one that's too small is 0" {
+  expect both_ranks(compare_f32("a inf, b 5", "a 1e-45, b 0", 1e300, 1e-60)) == ([1, 1], [1, 2])
+
+  // These two are just beyond the largest F32 and the smallest, and round to them.
+  expect both_ranks(compare_f32("a inf, b 5", "a 1e-45, b 0", 3.4028235e38, 1e-45))
+    == ([1, 2], [1, 1])
+}
+
+test "with F64 scores, a gap keeps all its digits" {
+  change = compare_scored("a 0.1, b 0", "a 0.1000000001, b 0", 0.1, 0.1)
+  expect both_ranks(change) == ([1, 1], [1, 2])
+}
+
 test "a gap excuses no unsorted score, and no repeated key" {
   gap = each(0.0, 1.0, F64.infinity())
   expect compare_scored("a 5, b 4, c 4.25", "a 5, b 4, c 3", gap, gap) fails UnsortedScores {
@@ -478,4 +529,12 @@ test "a negative gap, or one that isn't a number, panics as a bad decay does" {
     reason: :panic,
     ..,
   }
+}
+
+test "a negative gap panics even if it's too small for an F32" {
+  (old_gap, new_gap) = each((-1e-60, 1.0), (1.0, -1e-60))
+  sim.allow_panics(1)
+  expect tasks.isolated(f: () => {
+    compare_f32("a 5", "a 5", old_gap, new_gap).cuts
+  }) fails tasks.StopReport { reason: :panic, .. }
 }
