@@ -429,22 +429,28 @@ fn without_ranks(jumps: Jumps<Int>) -> (List<(Int, Int, Bool)>, List<(Int, Size,
   )
 }
 
-data Hit { id: Int, score: F64 }
+data Hit<S: Float + Number> { id: Int, score: S }
 
-fn compare_hits(old_hits: [Hit], new_hits: [Hit], old_gap: Gap, new_gap: Gap) -> Comparison<Int> {
+fn compare_hits<S: Float + Number>(
+  old_hits: [Hit<S>],
+  new_hits: [Hit<S>],
+  old_gap: Gap,
+  new_gap: Gap,
+) -> Comparison<Int> {
   rankdiff.compare_with_gaps(old_hits, new_hits, hit => hit.id, hit => hit.score, old_gap, new_gap)
 }
 
-fn hits_of(rows: [Row], unit: F64) -> List<Hit> {
-  rows.map(row => Hit { id: row.id, score: F64(row.score) * unit })
+fn hits_of<S: Float + Number>(rows: [Row], unit: S) -> List<Hit<S>> {
+  rows.map(row => Hit { id: row.id, score: S(row.score) * unit })
 }
 
-fn are_near(a: Hit, b: Hit, gap: Gap) -> Bool {
-  a.score == b.score or (a.score - b.score).abs() <= gap
+// The caller's own check, with the gap written as a score.
+fn are_near<S: Float + Number>(a: Hit<S>, b: Hit<S>, gap: Gap) -> Bool {
+  a.score == b.score or (a.score - b.score).abs() <= S(gap)
 }
 
 // Gives each tie a whole score of its own. It joins any two near hits, and not only neighbors.
-fn chained(hits: [Hit], gap: Gap) -> List<Row> {
+fn chained<S: Float + Number>(hits: [Hit<S>], gap: Gap) -> List<Row> {
   var rows = List.filled_by(hits.size, at => Row { id: hits[at].id, score: -at })
   for j, later in hits {
     for i, earlier in hits[..j] {
@@ -455,12 +461,17 @@ fn chained(hits: [Hit], gap: Gap) -> List<Row> {
   rows
 }
 
-fn shared_hits(hits: [Hit], others: [Hit]) -> List<Hit> {
+fn shared_hits<S: Float + Number>(hits: [Hit<S>], others: [Hit<S>]) -> List<Hit<S>> {
   hits.filter(hit => others.any(other => other.id == hit.id))
 }
 
 // What concerns only the shared items is what the model says of the lists without the others.
-fn expect_gaps_as_model(old_hits: [Hit], new_hits: [Hit], old_gap: Gap, new_gap: Gap) {
+fn expect_gaps_as_model<S: Float + Number>(
+  old_hits: [Hit<S>],
+  new_hits: [Hit<S>],
+  old_gap: Gap,
+  new_gap: Gap,
+) {
   old_shared = chained(shared_hits(old_hits, new_hits), old_gap)
   new_shared = chained(shared_hits(new_hits, old_hits), new_gap)
   var expected = model(chained(old_hits, old_gap), chained(new_hits, new_gap))
@@ -482,6 +493,12 @@ test "generated lists with gaps agree with the model" (all_scores: FewScores) {
   for old_gap in [0.0, 0.1, 0.25, F64.infinity()] {
     for new_gap in [0.0, 1.0, 2.0] {
       expect_gaps_as_model(hits_of(old_rows, 0.1), hits_of(new_rows, -1.0), old_gap, new_gap)
+      expect_gaps_as_model(
+        hits_of(old_rows, F32(0.1)),
+        hits_of(new_rows, F32(-1.0)),
+        old_gap,
+        new_gap,
+      )
     }
   }
 }
@@ -490,7 +507,7 @@ test "generated lists with gaps agree with the model" (all_scores: FewScores) {
 test "shuffled lists with gaps agree with the model, and mirror when swapped" {
   var rng = random.new(each(1, 2, 3)), linked = 0
   for _ in 0..200 {
-    var old_hits = List<Hit>(), new_hits = List<Hit>()
+    var old_hits = List<Hit<F64>>(), new_hits = List<Hit<F64>>()
     for id in 0..12 {
       if rng.below(4) > 0 { old_hits.push(Hit { id, score: F64(rng.below(14)) }) }
       if rng.below(4) > 0 { new_hits.push(Hit { id, score: rng.float() }) }
@@ -529,6 +546,14 @@ test "with gaps, entrants and dropouts change no movement, pair count, cut or ju
 }
 
 test "two items within the gap tie, whatever the floats" (scores: List<F64>, gap: Gap) {
+  expect_near_scores_to_tie(scores, gap)
+}
+
+test "two items within the gap tie, whatever the F32s" (scores: List<F32>, gap: Gap) {
+  expect_near_scores_to_tie(scores, gap)
+}
+
+fn expect_near_scores_to_tie<S: Float + Number>(scores: [S], gap: Gap) {
   var sorted = scores.filter(score => not score.is_nan()).sorted()
   if each(false, true) { sorted.reverse() }
 
@@ -542,9 +567,47 @@ test "two items within the gap tie, whatever the floats" (scores: List<F64>, gap
   }
 }
 
+// Checks both kinds of rank in both lists. `own_gap` is what the caller's own check uses.
+fn expect_tie_by_own_check<S: Float + Number>(a: S, b: S, own_gap: S, gap: Gap) {
+  hits = [Hit { id: 0, score: a }, Hit { id: 1, score: b }]
+  [second, first] =
+    compare_hits(hits, hits.reversed(), gap, gap).shared else panic("two are shared")
+  behind = if a == b or (a - b).abs() <= own_gap { 1 } else { 2 }
+  expect second.old_rank == behind and second.old_shared_rank == behind
+  expect first.new_rank == behind and first.new_shared_rank == behind
+}
+
+// Each number is read from its digits, so this doesn't rest on converting one float to another.
+test "two-decimal scores that are about a gap apart tie exactly when the caller's check says so" {
+  wide = List.filled_by(101, n => "{n}e-2".to_float() else panic("it's a number"))
+  narrow = List.filled_by(101, n => "{n}e-2".to_f32() else panic("it's a number"))
+  for high in 1..100 {
+    for low in 0..high {
+      for gap in high - low - 1..=high - low + 1 {
+        expect_tie_by_own_check(wide[high], wide[low], wide[gap], wide[gap])
+        expect_tie_by_own_check(narrow[high], narrow[low], narrow[gap], wide[gap])
+      }
+    }
+  }
+}
+
+// A generated gap is hardly ever this close to a difference.
+test "a gap between two F32s of any size means the nearer one" {
+  var rng = random.new(1)
+  for _ in 0..1000 {
+    low = F32.from_bits(u32(rng.below(F32.max_value().bits())))
+    high = low.nextafter(F32.infinity())
+    almost_half = 0.499 * F64(high - low)
+    for score in [low, high] {
+      expect_tie_by_own_check(score, 0.0, low, F64(low) + almost_half)
+      expect_tie_by_own_check(score, 0.0, high, F64(high) - almost_half)
+    }
+  }
+}
+
 type Outcome = compared(Comparison<Int>) | repeated(DuplicateKey) | unsorted(UnsortedScores)
 
-fn outcome(old_hits: [Hit], new_hits: [Hit], gap: Gap?) -> Outcome {
+fn outcome<S: Float + Number>(old_hits: [Hit<S>], new_hits: [Hit<S>], gap: Gap?) -> Outcome {
   Outcome.compared(match gap {
     some(both) => compare_hits(old_hits, new_hits, both, both)
     none => rankdiff.compare_with_ties(old_hits, new_hits, hit => hit.id, hit => hit.score)
@@ -557,7 +620,12 @@ fn outcome(old_hits: [Hit], new_hits: [Hit], gap: Gap?) -> Outcome {
 }
 
 test "gaps of 0 change no answer, and no gap changes a refusal" {
-  scores = [0.0, -0.0, 5e-324, 1.0, 1.5, F64.infinity(), -F64.infinity(), 0.0 / 0.0]
+  expect_outcomes_as_with_ties(5e-324)
+  expect_outcomes_as_with_ties(F32(1e-45))
+}
+
+fn expect_outcomes_as_with_ties<S: Float + Number>(smallest: S) {
+  scores: List<S> = [0.0, -0.0, smallest, 1.0, 1.5, S.infinity(), -S.infinity(), S.nan()]
   var rng = random.new(1), refused = 0
   for _ in 0..3000 {
     old_hits =
