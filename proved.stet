@@ -293,28 +293,28 @@ pub fn nobody_jumps_needlessly(
 }
 
 // The laws from here on are for `compare_with_gaps`.
-pub data Hit { id: Int, score: F64 }
+pub data Hit<S: Float + Number> { id: Int, score: S }
 
-spec fn ids_of(hits: [Hit]) -> [Int] { hits.map(hit => hit.id) }
+spec fn ids_of<S: Float + Number>(hits: [Hit<S>]) -> [Int] { hits.map(hit => hit.id) }
 
-spec fn scores_of(hits: [Hit]) -> [F64] { hits.map(hit => hit.score) }
+spec fn scores_of<S: Float + Number>(hits: [Hit<S>]) -> [S] { hits.map(hit => hit.score) }
 
-spec fn are_accepted(hits: [Hit]) -> Bool {
+spec fn are_accepted<S: Float + Number>(hits: [Hit<S>]) -> Bool {
   ranking.are_distinct(ids_of(hits)) and ranking.are_sorted(scores_of(hits))
 }
 
-spec fn chained(hits: [Hit], gap: Gap) -> Listing<Int> {
+spec fn chained<S: Float + Number>(hits: [Hit<S>], gap: Gap) -> Listing<Int> {
   meaning.chained(ids_of(hits), scores_of(hits), gap)
 }
 
-spec fn shared_part(hits: [Hit], gap: Gap, others: [Hit]) -> Listing<Int> {
+spec fn shared_part<S: Float + Number>(hits: [Hit<S>], gap: Gap, others: [Hit<S>]) -> Listing<Int> {
   meaning.shared_part(ids_of(hits), scores_of(hits), gap, ids_of(others))
 }
 
-spec fn is_comparison_of(
+spec fn is_comparison_of<S: Float + Number>(
   change: Comparison<Int>,
-  old_hits: [Hit],
-  new_hits: [Hit],
+  old_hits: [Hit<S>],
+  new_hits: [Hit<S>],
   old_gap: Gap,
   new_gap: Gap,
 ) -> Bool {
@@ -330,7 +330,12 @@ spec fn is_comparison_of(
     )
 }
 
-fn compare_hits(old_hits: [Hit], new_hits: [Hit], old_gap: Gap, new_gap: Gap) -> Comparison<Int> {
+fn compare_hits<S: Float + Number>(
+  old_hits: [Hit<S>],
+  new_hits: [Hit<S>],
+  old_gap: Gap,
+  new_gap: Gap,
+) -> Comparison<Int> {
   claim succeeds == (are_accepted(old_hits) and are_accepted(new_hits))
   claim if succeeds {
     is_comparison_of(result, old_hits, new_hits, old_gap, new_gap)
@@ -340,12 +345,12 @@ fn compare_hits(old_hits: [Hit], new_hits: [Hit], old_gap: Gap, new_gap: Gap) ->
 }
 
 // The hit at `i` comes before the one at `j`, and their scores differ by no more than the gap.
-spec fn are_within(hits: [Hit], gap: Gap, i: Int, j: Int) -> Bool {
+spec fn are_within<S: Float + Number>(hits: [Hit<S>], gap: Gap, i: Int, j: Int) -> Bool {
   0 <= i < j < hits.size
-    and (hits[i].score == hits[j].score or (hits[i].score - hits[j].score).abs() <= gap)
+    and (hits[i].score == hits[j].score or (hits[i].score - hits[j].score).abs() <= S(gap))
 }
 
-spec fn ties_near_hits(ranks: [Int], hits: [Hit], gap: Gap) -> Bool {
+spec fn ties_near_hits<S: Float + Number>(ranks: [Int], hits: [Hit<S>], gap: Gap) -> Bool {
   ranks.size == hits.size and every j in 0..hits.size {
     every i in 0..j {
       if are_within(hits, gap, i, j) { ranks[i] == ranks[j] }
@@ -355,9 +360,9 @@ spec fn ties_near_hits(ranks: [Int], hits: [Hit], gap: Gap) -> Bool {
 
 // Two items that are within their list's gap have the same rank there, however far apart they're
 // listed. If both are shared, they have the same shared rank too.
-pub fn near_scores_always_tie(
-  old_hits: [Hit],
-  new_hits: [Hit],
+pub fn near_scores_always_tie<S: Float + Number>(
+  old_hits: [Hit<S>],
+  new_hits: [Hit<S>],
   old_gap: Gap,
   new_gap: Gap,
 ) -> Comparison<Int> {
@@ -406,9 +411,9 @@ pub fn near_scores_always_tie(
 }
 
 // Swapping the lists, and their gaps, swaps entrants with dropouts and negates every movement.
-pub fn swapping_mirrors_with_gaps(
-  a: [Hit],
-  b: [Hit],
+pub fn swapping_mirrors_with_gaps<S: Float + Number>(
+  a: [Hit<S>],
+  b: [Hit<S>],
   gap_a: Gap,
   gap_b: Gap,
 ) -> (Comparison<Int>, Comparison<Int>) {
@@ -434,17 +439,17 @@ pub fn swapping_mirrors_with_gaps(
   (forward, backward)
 }
 
-spec fn shared_hits(hits: [Hit], others: [Hit]) -> [Hit] {
+spec fn shared_hits<S: Float + Number>(hits: [Hit<S>], others: [Hit<S>]) -> [Hit<S>] {
   hits.filter(hit => ids_of(others).has(hit.id))
 }
 
 // If two comparisons differ only in their entrants and dropouts, they have the same movements, pair
 // counts, cuts and jumps, even where one of those links two shared items.
-pub fn arrivals_change_nothing_with_gaps(
-  old_a: [Hit],
-  new_a: [Hit],
-  old_b: [Hit],
-  new_b: [Hit],
+pub fn arrivals_change_nothing_with_gaps<S: Float + Number>(
+  old_a: [Hit<S>],
+  new_a: [Hit<S>],
+  old_b: [Hit<S>],
+  new_b: [Hit<S>],
   old_gap: Gap,
   new_gap: Gap,
 ) -> (Comparison<Int>, Comparison<Int>, Jumps<Int>, Jumps<Int>) {
@@ -477,9 +482,9 @@ pub fn arrivals_change_nothing_with_gaps(
 }
 
 // With both gaps 0, the comparison is the one that `compare_with_ties` gives, and so are its jumps.
-pub fn zero_gaps_change_nothing(
-  old_hits: [Hit],
-  new_hits: [Hit],
+pub fn zero_gaps_change_nothing<S: Float + Number>(
+  old_hits: [Hit<S>],
+  new_hits: [Hit<S>],
 ) -> (Comparison<Int>, Comparison<Int>) {
   claim succeeds == (are_accepted(old_hits) and are_accepted(new_hits))
   claim if succeeds { result.0 == result.1 }
@@ -496,4 +501,18 @@ pub fn zero_gaps_change_nothing(
     chained(new_hits, 0.0),
   )
   (with_gaps, with_ties)
+}
+
+// A generic law is proved for each type that it's called with, and then for all arguments. These
+// calls have the laws on gaps proved for both widths of score.
+pub fn laws_on_gaps_hold_for_both_widths(wide: [Hit<F64>], narrow: [Hit<F32>], gap: Gap) {
+  call_each_law_on_gaps(wide, gap)
+  call_each_law_on_gaps(narrow, gap)
+}
+
+fn call_each_law_on_gaps<S: Float + Number>(hits: [Hit<S>], gap: Gap) {
+  _ = near_scores_always_tie(hits, hits, gap, gap)
+  _ = swapping_mirrors_with_gaps(hits, hits, gap, gap)
+  _ = arrivals_change_nothing_with_gaps(hits, hits, hits, hits, gap, gap)
+  _ = zero_gaps_change_nothing(hits, hits)
 }

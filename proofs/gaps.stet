@@ -2,7 +2,7 @@
 
 part of proved
 
-spec fn is_monotone(scores: [F64]) -> Bool {
+spec fn is_monotone<S: Float + Number>(scores: [S]) -> Bool {
   (every j in 0..scores.size {
     every i in 0..j { scores[i] <= scores[j] }
   })
@@ -11,18 +11,18 @@ spec fn is_monotone(scores: [F64]) -> Bool {
     }
 }
 
-proof fn sorted_is_monotone(scores: [F64]) {
+proof fn sorted_is_monotone<S: Float + Number>(scores: [S]) {
   require ranking.are_sorted(scores)
   claim is_monotone(scores)
 }
 
 // Rounding never makes the difference between two scores more than that between two around them.
-proof fn between_is_near(a: F64, b: F64, c: F64, gap: Gap) {
+proof fn between_is_near<S: Float + Number>(a: S, b: S, c: S, gap: Gap) {
   require (a <= b <= c or a >= b >= c) and ranking.are_near(a, c, gap)
   claim ranking.are_near(a, b, gap) and ranking.are_near(b, c, gap)
 }
 
-proof fn near_scores_chain(scores: [F64], gap: Gap, i: Int, j: Int) {
+proof fn near_scores_chain<S: Float + Number>(scores: [S], gap: Gap, i: Int, j: Int) {
   require is_monotone(scores) and 0 <= i < j < scores.size
   require ranking.are_near(scores[i], scores[j], gap)
   claim ranking.chained_rank(scores, gap, i) == ranking.chained_rank(scores, gap, j)
@@ -33,7 +33,7 @@ proof fn near_scores_chain(scores: [F64], gap: Gap, i: Int, j: Int) {
   }
 }
 
-proof fn near_hits_tie(hits: [Hit], gap: Gap) {
+proof fn near_hits_tie<S: Float + Number>(hits: [Hit<S>], gap: Gap) {
   require are_accepted(hits)
   claim ties_near_hits(chained(hits, gap).ranks, hits, gap)
 
@@ -50,7 +50,7 @@ proof fn near_hits_tie(hits: [Hit], gap: Gap) {
   }
 }
 
-spec fn kept_indexes(hits: [Hit], others: [Hit]) -> [Int] {
+spec fn kept_indexes<S: Float + Number>(hits: [Hit<S>], others: [Hit<S>]) -> [Int] {
   claim every index in result { 0 <= index < hits.size }
   claim every j in 0..result.size {
     every i in 0..j { result[i] < result[j] }
@@ -59,11 +59,11 @@ spec fn kept_indexes(hits: [Hit], others: [Hit]) -> [Int] {
   meaning.shared_indexes(ids_of(hits), ids_of(others))
 }
 
-spec fn kept_scores(hits: [Hit], others: [Hit]) -> [F64] {
+spec fn kept_scores<S: Float + Number>(hits: [Hit<S>], others: [Hit<S>]) -> [S] {
   kept_indexes(hits, others).map(index => scores_of(hits)[index])
 }
 
-proof fn kept_scores_are_monotone(hits: [Hit], others: [Hit]) {
+proof fn kept_scores_are_monotone<S: Float + Number>(hits: [Hit<S>], others: [Hit<S>]) {
   require are_accepted(hits)
   claim is_monotone(kept_scores(hits, others))
 
@@ -71,7 +71,13 @@ proof fn kept_scores_are_monotone(hits: [Hit], others: [Hit]) {
 }
 
 // Returns where the hit at `index` is among the shared hits.
-spec fn place_in_part(hits: [Hit], gap: Gap, others: [Hit], index: Int, rank: Int) -> Int {
+spec fn place_in_part<S: Float + Number>(
+  hits: [Hit<S>],
+  gap: Gap,
+  others: [Hit<S>],
+  index: Int,
+  rank: Int,
+) -> Int {
   require are_accepted(hits) and 0 <= index < hits.size
   require shared_part(hits, gap, others).has_rank(hits[index].id, rank)
   claim 0 <= result < kept_indexes(hits, others).size
@@ -86,10 +92,10 @@ spec fn place_in_part(hits: [Hit], gap: Gap, others: [Hit], index: Int, rank: In
   kept.find(index) else 0
 }
 
-proof fn near_shared_hits_tie(
-  hits: [Hit],
+proof fn near_shared_hits_tie<S: Float + Number>(
+  hits: [Hit<S>],
   gap: Gap,
-  others: [Hit],
+  others: [Hit<S>],
   i: Int,
   j: Int,
   rank_i: Int,
@@ -108,7 +114,7 @@ proof fn near_shared_hits_tie(
   }
 }
 
-proof fn part_has_distinct_keys(hits: [Hit], gap: Gap, others: [Hit]) {
+proof fn part_has_distinct_keys<S: Float + Number>(hits: [Hit<S>], gap: Gap, others: [Hit<S>]) {
   require are_accepted(hits)
   claim ranking.are_distinct(shared_part(hits, gap, others).keys)
 
@@ -116,11 +122,11 @@ proof fn part_has_distinct_keys(hits: [Hit], gap: Gap, others: [Hit]) {
     == kept_indexes(hits, others).map(index => hits[index].id)
 }
 
-proof fn parts_negate_movements(
+proof fn parts_negate_movements<S: Float + Number>(
   forward: Comparison<Int>,
   backward: Comparison<Int>,
-  a: [Hit],
-  b: [Hit],
+  a: [Hit<S>],
+  b: [Hit<S>],
   gap_a: Gap,
   gap_b: Gap,
 ) {
@@ -134,7 +140,7 @@ proof fn parts_negate_movements(
   part_has_distinct_keys(b, gap_b, a)
 }
 
-proof fn kept_are_the_shared_hits(hits: [Hit], others: [Hit], end: Int) {
+proof fn kept_are_the_shared_hits<S: Float + Number>(hits: [Hit<S>], others: [Hit<S>], end: Int) {
   require 0 <= end <= hits.size
   claim identical(
     range_list(0, end)
@@ -146,7 +152,7 @@ proof fn kept_are_the_shared_hits(hits: [Hit], others: [Hit], end: Int) {
   if end > 0 { kept_are_the_shared_hits(hits, others, end - 1) }
 }
 
-proof fn part_is_of_the_shared_hits(hits: [Hit], gap: Gap, others: [Hit]) {
+proof fn part_is_of_the_shared_hits<S: Float + Number>(hits: [Hit<S>], gap: Gap, others: [Hit<S>]) {
   claim shared_part(hits, gap, others) == chained(shared_hits(hits, others), gap)
 
   kept_are_the_shared_hits(hits, others, hits.size)
@@ -156,10 +162,10 @@ proof fn part_is_of_the_shared_hits(hits: [Hit], gap: Gap, others: [Hit]) {
   prove kept.map(index => ids_of(hits)[index]) == ids_of(shared_hits(hits, others))
 }
 
-proof fn keys_are_the_new_part(
+proof fn keys_are_the_new_part<S: Float + Number>(
   shared: [SharedItem<Int>],
-  old_hits: [Hit],
-  new_hits: [Hit],
+  old_hits: [Hit<S>],
+  new_hits: [Hit<S>],
   old_gap: Gap,
   new_gap: Gap,
 ) {
@@ -179,13 +185,13 @@ proof fn keys_are_the_new_part(
   same_members_sorted(shared.map(item => Int(item.new_index)), kept, (i, j) => i < j)
 }
 
-proof fn same_hits_same_ranks(
+proof fn same_hits_same_ranks<S: Float + Number>(
   a: Comparison<Int>,
   b: Comparison<Int>,
-  old_a: [Hit],
-  new_a: [Hit],
-  old_b: [Hit],
-  new_b: [Hit],
+  old_a: [Hit<S>],
+  new_a: [Hit<S>],
+  old_b: [Hit<S>],
+  new_b: [Hit<S>],
   old_gap: Gap,
   new_gap: Gap,
 ) {

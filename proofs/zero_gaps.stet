@@ -2,7 +2,7 @@
 
 part of proved
 
-proof fn zero_gap_counts_other_scores(scores: [F64], index: Int) {
+proof fn zero_gap_counts_other_scores<S: Float + Number>(scores: [S], index: Int) {
   require is_monotone(scores) and 0 <= index < scores.size
   claim ranking.chained_rank(scores, 0.0, index) == meaning.rank_at(scores, index)
 
@@ -11,7 +11,7 @@ proof fn zero_gap_counts_other_scores(scores: [F64], index: Int) {
   }
 }
 
-proof fn zero_gap_ties_equal_scores(hits: [Hit]) {
+proof fn zero_gap_ties_equal_scores<S: Float + Number>(hits: [Hit<S>]) {
   require are_accepted(hits)
   claim chained(hits, 0.0) == meaning.tied(ids_of(hits), scores_of(hits))
 
@@ -24,12 +24,12 @@ proof fn zero_gap_ties_equal_scores(hits: [Hit]) {
   }
 }
 
-proof fn rank_is_at_most_its_place(scores: [F64], index: Int) {
+proof fn rank_is_at_most_its_place<S: Float + Number>(scores: [S], index: Int) {
   require 0 <= index < scores.size
   claim ranking.chained_rank(scores, 0.0, index) <= index + 1
 }
 
-proof fn zero_gap_ranks_follow_scores(scores: [F64], i: Int, j: Int) {
+proof fn zero_gap_ranks_follow_scores<S: Float + Number>(scores: [S], i: Int, j: Int) {
   require is_monotone(scores) and 0 <= i < j < scores.size
 
   spec earlier = ranking.chained_rank(scores, 0.0, i)
@@ -41,9 +41,9 @@ proof fn zero_gap_ranks_follow_scores(scores: [F64], i: Int, j: Int) {
 }
 
 // `indexes` are those of the shared hits, in any order.
-proof fn zero_gap_rank_counts_those_ahead(
-  hits: [Hit],
-  others: [Hit],
+proof fn zero_gap_rank_counts_those_ahead<S: Float + Number>(
+  hits: [Hit<S>],
+  others: [Hit<S>],
   indexes: [Int],
   index: Int,
   rank: Int,
@@ -77,7 +77,11 @@ proof fn zero_gap_rank_counts_those_ahead(
   same_members_count_alike(indexes, kept, i => ranking.chained_rank(scores, 0.0, i) < own)
 }
 
-spec fn lists_the_shared(indexes: [Int], hits: [Hit], others: [Hit]) -> Bool {
+spec fn lists_the_shared<S: Float + Number>(
+  indexes: [Int],
+  hits: [Hit<S>],
+  others: [Hit<S>],
+) -> Bool {
   kept = kept_indexes(hits, others)
   indexes.all_distinct(i => i)
     and (every i in indexes { kept.has(i) })
@@ -93,7 +97,11 @@ proof fn same_members_count_alike(a: [Int], b: [Int], f: fn(Int) -> Bool) {
   pigeonhole(b.filter(f), i => i, a.filter(f))
 }
 
-proof fn indexes_list_the_shared(shared: [SharedItem<Int>], old_hits: [Hit], new_hits: [Hit]) {
+proof fn indexes_list_the_shared<S: Float + Number>(
+  shared: [SharedItem<Int>],
+  old_hits: [Hit<S>],
+  new_hits: [Hit<S>],
+) {
   require are_accepted(old_hits) and are_accepted(new_hits)
   require meaning.are_in_both(shared, chained(old_hits, 0.0), chained(new_hits, 0.0))
   claim lists_the_shared(shared.map(item => Int(item.old_index)), old_hits, new_hits)
@@ -113,7 +121,11 @@ proof fn indexes_list_the_shared(shared: [SharedItem<Int>], old_hits: [Hit], new
   }
 }
 
-proof fn zero_gaps_give_shared_ranks(change: Comparison<Int>, old_hits: [Hit], new_hits: [Hit]) {
+proof fn zero_gaps_give_shared_ranks<S: Float + Number>(
+  change: Comparison<Int>,
+  old_hits: [Hit<S>],
+  new_hits: [Hit<S>],
+) {
   require are_accepted(old_hits) and are_accepted(new_hits)
   require is_comparison_of(change, old_hits, new_hits, 0.0, 0.0)
   claim items.has_shared_ranks(change.shared)

@@ -95,8 +95,9 @@ pub spec fn are_ranks_of<S: Ordered>(ranks: [Size], scores: [S]) -> Bool {
   }
 }
 
+// The caller's own check, in the scores' type, with the gap as the nearest number of that type.
 pub spec fn are_near<S: Float + Number>(a: S, b: S, gap: Gap) -> Bool {
-  a == b or F64(a - b).abs() <= gap
+  a == b or (a - b).abs() <= S(gap)
 }
 
 // An item has the rank of the one before it if their scores are near, and otherwise its own place.
