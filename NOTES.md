@@ -16,12 +16,14 @@
 10. An arrival or a departure alone never makes an item a jumper, or changes a jump.
 11. With both gaps 0, every answer is what comparing with ties gives.
 12. Two items of one list whose scores differ by no more than its gap always tie.
+13. Two neighbors tie exactly when their scores are equal, or my own check in the scores' type says that they differ by no more than the gap. That goes for both widths of score, in the whole list and among the shared items.
 
 ## Other rules
 - Without a gap, scores tie only if they're exactly equal.
-- A caller with floating-point scores may give each list a gap. Two neighbors tie if their scores are equal, or differ by no more than the gap, and ties chain. The difference is rounded as the scores' own type rounds it.
+- A caller with floating-point scores may give each list a gap, and ties chain. A gap means the nearest number of the scores' type, so one that's too large for it counts as infinite, and one that's too small as 0.
+- A gap is rounded from the F64 that's passed. For a rare decimal whose F64 is exactly halfway between two F32s, such as 7.038531e-26, that can give the neighbor of the F32 with those digits. A gap that's passed as an F32 is kept exactly.
 - Ranks and overlaps follow the chains of the whole list. Shared ranks, movements, pairs, cuts and jumps follow the chains of the shared items alone.
-- A gap is 0 or more, and may be infinite. Any other panics, as a decay outside 0 to 1 does. A gap never changes whether a list is refused, or how.
+- A gap is 0 or more, and may be infinite. Any other panics, however small, as a decay outside 0 to 1 does. A gap never changes whether a list is refused, or how.
 - A NaN score is refused as unsorted, unless it's the list's only item. A NaN inside a tuple or a list is refused only where the order depends on it.
 - One list's scores may rise while the other's fall. Scores are never compared across lists.
 - Two empty lists have no depths, and a mean overlap of 1.

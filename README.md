@@ -89,7 +89,8 @@ Console.print("{change.jumps().jumpers.size}")  // 0
 ```
 
 - Two neighbors tie if their scores are equal, or differ by no more than the gap. Scores are F64s or F32s, and are subtracted in their own type. That rounds, so leave some room: 1.1 and 1.0 differ by a little more than 0.1.
-- A gap is 0 or more, and may be infinite. One that's negative or NaN panics. To check one that comes from outside, use `rankdiff.Gap.of(number)`.
+- A gap is passed as an F64, and means the nearest number of the scores' type. So the F32 scores 0.2 and 0.1 tie with a gap of 0.1, just as your own `a - b <= 0.1` says. A gap that's too large for that type counts as infinite, and one that's too small as 0.
+- A gap is 0 or more, and may be infinite. A NaN panics, and so does a negative gap, however small. To check one that comes from outside, use `rankdiff.Gap.of(number)`.
 - The scores must still be sorted exactly, whatever the gap.
 
 **Ties chain, so a wide gap can turn a whole list into one tie.** With a gap of 0.5, the scores 10, 9.5 and 9 are one tie, though its ends differ by 1. With gaps of 1, a million items scored 1, 2, 3 and so on are one tie, and reversing them moves nobody. Choose a gap that's just above your noise.
@@ -123,7 +124,7 @@ A jumper is a shared item, so it can link two held items into a tie. If you take
 - If the shared items have the same order and ties in both lists, nobody moves or jumps, whatever their scores.
 
 ### With gaps
-- An item has the rank of the one before it if their scores are equal or within the gap. Otherwise its rank is its place in the list.
+- An item has the rank of the one before it if their scores are equal or within the gap, with both the difference and the gap rounded to the scores' type. Otherwise its rank is its place in the list.
 - A shared rank is the rank that the item would have in a list of just the shared items.
 - Two items whose scores are within their list's gap have the same rank, whether or not they're neighbors. If both are shared, they have the same shared rank too.
 - Adding or removing entrants and dropouts changes no movement, pair count, cut or jump, if the shared items keep their scores and their order.
@@ -131,7 +132,7 @@ A jumper is a shared item, so it can link two held items into a tie. If you take
 
 ### Where the proofs stop
 - What's proved about movements, pairs, tau, cuts and jumps goes by shared ranks. With gaps, those can part two items that have the same rank. So if an entrant or a dropout links two items, they can have rank 1 in both lists and still count as reversed.
-- The proofs are checked for Int keys, with Int scores or, for gaps, F64 scores. Without gaps, a single comparison's ranks, pairs, overlaps, cuts and jumps are also proved for Text keys and F64 scores. Other types run the same code.
+- The proofs are checked for Int keys, with Int scores or, for gaps, both F64 and F32 scores. Without gaps, a single comparison's ranks, pairs, overlaps, cuts and jumps are also proved for Text keys and F64 scores. Other types run the same code.
 - They don't cover your key and score functions, a comparison whose fields you've changed, or running out of memory.
 - A program that says `must not panic` itself can't call the package, since Stet doesn't carry these proofs over to it. Use `must only panic explicitly` there.
 
@@ -144,7 +145,6 @@ A jumper is a shared item, so it can link two held items into a tie. If you take
 - That pairs are counted without visiting each one, on lists of a million items, with limits of 60 s and 1 GiB.
 - That jumps are found within the same limits, in six orders of a million items.
 - That a million items with gaps are compared within the same limits.
-- Gaps with F32 scores.
 - With gaps, the values that `movement()` and `displacement()` work out from the proved ranks, beyond what's said above.
 - That when the lists have several faults, `compare_with_gaps` names the same one as `compare_with_ties`.
 - That swapping the lists keeps the number of jumpers, and which are certain.

@@ -130,8 +130,9 @@ pub fn compare_with_ties<T, K: Key + Copy, S: Ordered>(
 }
 
 // Compares as `compare_with_ties` does, but two neighbors also tie if their scores, which are F64s
-// or F32s, differ by no more than their list's gap. Ties chain, so a wide gap can tie a whole list.
-// Shared ranks, pairs, cuts and jumps go by the chains that the shared items form by themselves.
+// or F32s, differ by no more than their list's gap. A gap means the nearest number of the scores'
+// type. Ties chain, so a wide gap can tie a whole list. Shared ranks, pairs, cuts and jumps go by
+// the chains that the shared items form by themselves.
 pub fn compare_with_gaps<T, K: Key + Copy, S: Float + Number>(
   old_items: [T],
   new_items: [T],

@@ -3,6 +3,8 @@
 pub type Side = old_list | new_list
 
 // The most that the scores of two neighbors may differ by, and still tie. It may be infinite.
+// It's an F64 whatever the scores are, so that a tiny negative one is refused before it rounds
+// to 0.
 pub type Gap = F64 where it >= 0.0
 
 // Two items of one list have the same key, so it isn't clear where that key ranks.
@@ -262,7 +264,7 @@ fn chain<S: Float + Number>(scores: [S], gap: Gap) -> List<Size> {
 
   // Equal infinities tie, though their difference is a NaN.
   ties = List.filled_by(scores.size, at => {
-    at > 0 and (scores[at] == scores[at - 1] or F64(scores[at - 1] - scores[at]).abs() <= gap)
+    at > 0 and (scores[at] == scores[at - 1] or (scores[at - 1] - scores[at]).abs() <= S(gap))
   })
 
   ranks_of_ties(ties)
