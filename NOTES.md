@@ -1,7 +1,6 @@
 # Notes
 ## Open questions about the spec
-- **May an entrant or a dropout chain two shared items into a tie?** The ticket on gaps says that ties chain, but that would break rules 5 and 10. From `a 10, b 9` to `a 10, x 9.5, b 9` with gaps of 0.5, the arrival of x alone would move b, and make a jumper. Here those rules win. All three have the new rank 1, as rule 12 needs, but the shared items are chained without x. So a is still ahead of b among them, and b is only displaced. The alternative is to give up rules 5 and 10 when there's a gap.
-- **With a gap, does rule 8 chain the ties again once the jumpers are out?** Here it doesn't, and the items that remain keep the ties that they had among all the shared items. The ticket's case 3 needs that: it names b and c, though with b alone taken out, the lists would compare as unchanged. So if a jumper was the link between two held items, comparing again without it can part them.
+None.
 
 ## Rules that must always hold
 1. Every item that I pass in is reported exactly once: as shared, as an entrant or as a dropout.
@@ -17,6 +16,8 @@
 11. With both gaps 0, every answer is what comparing with ties gives.
 12. Two items of one list whose scores differ by no more than its gap always tie.
 13. Two neighbors tie exactly when their scores are equal, or my own check in the scores' type says that they differ by no more than the gap. That goes for both widths of score, in the whole list and among the shared items.
+14. An entrant or a dropout links shared items for ranks and overlaps alone. It never moves anybody, even though two items with the same rank in both lists can then count as reversed.
+15. When the jumpers are taken out, as in rule 8, the items that remain keep the ties that they had among all the shared items. They aren't chained again.
 
 ## Other rules
 - Without a gap, scores tie only if they're exactly equal.

@@ -426,8 +426,10 @@ test "an entrant or a dropout that links two shared items only displaces one" {
 test "an entrant or a dropout that links two shared items doesn't hide their reversal" {
   change = compare_scored("a 10, y 9.5, b 9", "b 10, x 9.5, a 9", 0.5, 0.5)
   expect both_ranks(change) == ([1, 1], [1, 1])
+  expect change.dropouts[0].rank == 1 and change.entrants[0].rank == 1
   expect movements(change) == [('b', 1), ('a', -1)]
   expect change.pairs == PairCounts { reversed: 1 }
+  expect jumps_text(change) == "b +1? | a 1/0"
 }
 
 test "held items keep a tie that a jumper linked" {
