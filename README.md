@@ -33,6 +33,8 @@ demo/main.stet is a longer program, with ties and jumps.
 
 Each list has its best item first. Every call fails with `DuplicateKey` if a list has a key twice. Those with scores fail with `UnsortedScores` unless each list's scores only fall or only rise. Indexes count from 0 and ranks from 1, and tied items share a rank, as in 1, 2, 2, 4.
 
+**A list's order is its ranking, and scores only say what ties.** So a list that's sorted the wrong way round is accepted. From `a 3, b 2, c 1` to `c 1, b 2, a 3`, tau is -1, though no score changed.
+
 A comparison takes O(n log n) time and O(n) memory.
 
 ## The result
@@ -49,6 +51,10 @@ A comparison takes O(n log n) time and O(n) memory.
 | `mean_overlap(decay)` | The mean of those fractions, from 0 to 1. Each depth weighs `decay` times the one above. The default of 1 weighs all alike, and 0.9 puts about two thirds of a long list's weight on the top ten. A decay outside 0 to 1 panics. |
 | `cuts` | Each n for which all of `shared[..n]` are ahead of all of `shared[n..]` in both lists. The two ends are left out. |
 | `jumps()` | The fewest jumps that explain the change. See below. |
+
+**If one list was merely cut short, cut both to one length.** Depths run to the end of the longer list. So a saved top ten, compared with the same ranking's top thousand, has a mean overlap of 0.09.
+
+**"Displaced" speaks only of an item's net change of rank, so a jumper can be displaced too.** From `a 1, b 1, c 1` to `x 3, a 2, b 1, c 1`, a jumps out of its tie. But it's still first among the shared items, so `displaced()` lists it.
 
 ## Jumps
 When one item goes from tenth to first, all ten have a movement, but only one *jumped*. A movement is the net change in an item's rank among all the shared items, so being overtaken gives it one. A jump is measured only against the items that held their order, and those have no jump at all. An item can also jump with a movement of 0, as when it leaves a tie to take the lead.
@@ -98,6 +104,8 @@ Console.print("{change.jumps().jumpers.size}")  // 0
 **An entrant or a dropout that links two shared items still moves nobody.** Ranks and overlaps follow the chains of the whole list. Shared ranks, movements, pairs, cuts and jumps follow the chains that the shared items form by themselves. From `a 10, b 9` to `a 10, x 9.5, b 9` with gaps of 0.5, all three have the new rank 1. But a is still ahead of b among the shared items, so their pair agrees, nobody moves or jumps, and b is displaced by +1. Where the convention for jumps goes by rank, it means the shared rank.
 
 A jumper is a shared item, so it can link two held items into a tie. If you take it out and compare again, they may no longer tie.
+
+**An item whose score didn't change can be a certain jumper, because another item left its chain.** From `a 10, b 9.5, c 9, d 8.5, e 8` to `b 20, a 10, c 9, d 8.5, e 8` with gaps of 0.5, only b's score changed. But b was a's link to the rest, so both jump by +3.
 
 ## What's proved
 ### For all three calls

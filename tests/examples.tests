@@ -76,6 +76,12 @@ test "one list's scores may rise while the other's fall" {
   expect rankdiff.compare_with_ties(places, points, item => item.0, item => item.1) == same
 }
 
+test "a list that's sorted the wrong way round is accepted, and counts as reversed" {
+  items = [('a', 3), ('b', 2), ('c', 1)]
+  change = rankdiff.compare_with_ties(items, items.reversed(), item => item.0, item => item.1)
+  expect change.pairs.kendall_tau() == -1.0
+}
+
 test "scores tie only if they're exactly equal" {
   expect ranks_of([0.1 + 0.2, 0.3]) == [1, 2]
   expect ranks_of([0.0, 1e-300]) == [1, 2]
@@ -218,6 +224,12 @@ test "a swap at the very bottom of a long list lowers the mean" {
   expect (change.mean_overlap() - (1.0 - 1.0 / 1999.0 / 2000.0)).abs() < 1e-12
 }
 
+test "a list that was only cut short has a low mean overlap, until the other is cut to match" {
+  ids = List.filled_by(1000, id => id)
+  expect rankdiff.compare(ids[..10], ids, id => id).mean_overlap().to_fixed(2) == "0.09"
+  expect rankdiff.compare(ids[..10], ids[..10], id => id).mean_overlap() == 1.0
+}
+
 test "lists with nothing in common have no overlap, unless both are empty" {
   expect compare_words("a b", "x y").mean_overlap() == 0.0
   expect compare_words("", "x").mean_overlap() == 0.0
@@ -285,6 +297,13 @@ test "leaving a tie is a jump, even with no movement" {
   change = compare_tiers("abcd", "d abc")
   expect jumps_text(change) == "d +3 | a 1/0, b 1/0, c 1/0"
   expect change.jumps().jumpers[0].item.movement() == 0
+}
+
+test "a jumper can be displaced too" {
+  change = compare_tiers("abc", "x a bc")
+  expect jumps_text(change) == "a +2 | b 1/0, c 1/0"
+  expect change.displaced().map(item => (item.key, item.displacement())) == [('a', -1)]
+  expect movements(change) == [('b', -1), ('c', -1)]
 }
 
 test "a tie weighs as much as its items" {
@@ -435,6 +454,11 @@ test "an entrant or a dropout that links two shared items doesn't hide their rev
 test "held items keep a tie that a jumper linked" {
   change = compare_scored("a 10, b 9.5, c 9", "a 5, c 5, b 1", 0.5, 0.5)
   expect jumps_text(change) == "b -2 | a 0/1, c 0/1"
+}
+
+test "an item that kept its score is a certain jumper if its link to a tie leaves" {
+  change = compare_scored("a 10, b 9.5, c 9, d 8.5, e 8", "b 20, a 10, c 9, d 8.5, e 8", 0.5, 0.5)
+  expect jumps_text(change) == "b +3, a +3 | c 2/0, d 2/0, e 2/0"
 }
 
 test "equal infinities tie, whatever the gap" {
