@@ -157,6 +157,6 @@ A jumper is a shared item, so it can link two held items into a tie. If you take
 - That when the lists have several faults, `compare_with_gaps` names the same one as `compare_with_ties`.
 - That swapping the lists keeps the number of jumpers, and which are certain.
 - The wording of the failures.
-- That a program with other key and score types, such as tuples, lists and records, can add the package and be released.
+- That a program with other key and score types, such as tuples, lists and records, can add the package and be released. `sh slow/user_types.sh` tries many more types. It takes over a minute, so `stet test --scripts` doesn't run it.
 
 The tests also compare whole results with that model.
