@@ -97,7 +97,7 @@ Console.print("{change.jumps().jumpers.size}")  // 0
 - Two neighbors tie if their scores are equal, or differ by no more than the gap. Scores are F64s or F32s, and are subtracted in their own type. That rounds, so leave some room: 1.1 and 1.0 differ by a little more than 0.1.
 - A gap is passed as an F64, and means the nearest number of the scores' type. So the F32 scores 0.2 and 0.1 tie with a gap of 0.1, just as your own `a - b <= 0.1` says. A gap that's too large for that type counts as infinite, and one that's too small as 0.
 - A gap is 0 or more, and may be infinite. A NaN panics, and so does a negative gap, however small. To check one that comes from outside, use `rankdiff.Gap.of(number)`.
-- The scores must still be sorted exactly, whatever the gap.
+- The scores must still be sorted exactly. A gap never changes whether a list is refused, or how.
 
 **Ties chain, so a wide gap can turn a whole list into one tie.** With a gap of 0.5, the scores 10, 9.5 and 9 are one tie, though its ends differ by 1. With gaps of 1, a million items scored 1, 2, 3 and so on are one tie, and reversing them moves nobody. Choose a gap that's just above your noise.
 
