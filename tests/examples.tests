@@ -1,33 +1,11 @@
 // Cases that were worked out by hand.
 
-import rankdiff { Comparison, DuplicateKey, Gap, Overlap, PairCounts, UnsharedItem, UnsortedScores }
+import rankdiff { DuplicateKey, Overlap, PairCounts, UnsharedItem, UnsortedScores }
 import sim
 import tasks
-
-// Compares two lists of words, such as "a b c".
-fn compare_words(old_words: Str, new_words: Str) -> Comparison<Text> {
-  rankdiff.compare(old_words.words().list(), new_words.words().list(), word => Text(word))
-}
-
-// Compares two lists in which each letter is an item, and those of one word tie, as in "a bc d".
-fn compare_tiers(old_tiers: Str, new_tiers: Str) -> Comparison<Char> {
-  rankdiff.compare_with_ties(letters(old_tiers), letters(new_tiers), item => item.0, item => item.1)
-}
-
-fn letters(tiers: Str) -> List<(Char, Int)> {
-  var items = List<(Char, Int)>()
-  for tier, word in tiers.words().list() {
-    for letter in word.chars { items.push((letter, tier)) }
-  }
-
-  items
-}
-
-// Returns the ranks that a new list with these scores gets.
-fn ranks_of(scores: [F64]) -> List<Size> {
-  indexes = List.filled_by(scores.size, index => index)
-  change = rankdiff.compare_with_ties(indexes[..0], indexes, index => index, index => scores[index])
-  change.entrants.map(item => item.rank)
+import ./helpers/written {
+  both_ranks, compare_scored, compare_tiers, compare_words, jumps_text, movements, ranks_of,
+  ranks_with_gap,
 }
 
 test "each item is shared, an entrant or a dropout" {
@@ -254,19 +232,6 @@ test "a key may be borrowed text" {
   expect change.pairs.reversed == 1 and change.entrants[0].key == "c"
 }
 
-// Writes each jumper as "a +2", with a question mark if it isn't certain, and then each held item
-// as "b 1/0", with the jumpers that passed it climbing and falling.
-fn jumps_text(change: Comparison<Char>) -> Text {
-  jumps = change.jumps()
-  jumpers = jumps.jumpers.map(jumper => {
-    sign = if jumper.length > 0 { "+" } else { "" }
-    "{jumper.item.key} {sign}{jumper.length}{if jumper.is_certain { "" } else { "?" }}"
-  })
-
-  held = jumps.held.map(one => "{one.item.key} {one.passed_by_climbers}/{one.passed_by_fallers}")
-  "{jumpers.join(", ")} | {held.join(", ")}"
-}
-
 test "an item that goes from tenth to first is the only jumper" {
   change = compare_tiers("a b c d e f g h i j", "j a b c d e f g h i")
   expect jumps_text(change)
@@ -333,60 +298,11 @@ test "asking never fails, even of a comparison whose ranks a caller has changed"
   expect jumps.held.size == 200
 }
 
-// Reads a list such as "a inf, b 9.5", in which each letter is an item.
-fn scored(list: Str) -> List<(Char, F64)> {
-  list.split(',').map(entry => {
-    [name, text] = entry.words().list() else panic("an entry is a letter and a score")
-    score = text.to_float() else text.to_inf_or_nan() else panic("a score is a number")
-    (name.char_list()[0], score)
-  })
-}
-
-fn compare_scored(old_list: Str, new_list: Str, old_gap: Gap, new_gap: Gap) -> Comparison<Char> {
-  rankdiff.compare_with_gaps(
-    scored(old_list),
-    scored(new_list),
-    item => item.0,
-    item => item.1,
-    old_gap,
-    new_gap,
-  )
-}
-
-fn compare_f32(old_list: Str, new_list: Str, old_gap: Gap, new_gap: Gap) -> Comparison<Char> {
-  rankdiff.compare_with_gaps(
-    scored(old_list),
-    scored(new_list),
-    item => item.0,
-    item => F32(item.1),
-    old_gap,
-    new_gap,
-  )
-}
-
-fn ranks_with_gap<S: Float + Number>(scores: [S], gap: Gap) -> List<Size> {
-  indexes = List.filled_by(scores.size, index => index)
-  change = rankdiff.compare_with_gaps(indexes, indexes, at => at, at => scores[at], gap, gap)
-  change.shared.map(item => item.new_rank)
-}
-
-fn movements(change: Comparison<Char>) -> List<(Char, Int)> {
-  change.moved().map(item => (item.key, item.movement()))
-}
-
-// Returns the ranks down the old list and down the new, of the shared items.
-fn both_ranks(change: Comparison<Char>) -> (List<Size>, List<Size>) {
-  (
-    change.shared.sorted_by(item => item.old_index).map(item => item.old_rank),
-    change.shared.map(item => item.new_rank),
-  )
-}
-
 const noisy_old = "a 0.6000000000000001, b 0.6, c 0.2"
 const noisy_new = "b 0.6000000000000001, a 0.6, c 0.2"
 
 test "rounding noise within the gap is no change" {
-  change = compare_scored(noisy_old, noisy_new, 1e-9, 1e-9)
+  change = compare_scored<F64>(noisy_old, noisy_new, 1e-9, 1e-9)
   expect both_ranks(change) == ([1, 1, 3], [1, 1, 3])
   expect change.moved().is_empty() and change.jumps().jumpers.is_empty()
   expect change.pairs == PairCounts { agreeing: 2, tied_in_both: 1 }
@@ -394,14 +310,14 @@ test "rounding noise within the gap is no change" {
 }
 
 test "with gaps of 0, rounding noise is a change" {
-  change = compare_scored(noisy_old, noisy_new, 0.0, 0.0)
+  change = compare_scored<F64>(noisy_old, noisy_new, 0.0, 0.0)
   expect movements(change) == [('b', 1), ('a', -1)]
   expect change.pairs == PairCounts { agreeing: 2, reversed: 1 }
   expect jumps_text(change) == "b +1? | a 1/0, c 0/0"
 }
 
 test "ties chain" {
-  change = compare_scored("a 10, b 9.5, c 9, d 8.25", "a 10, b 9, c 8, d 7", 0.5, 0.5)
+  change = compare_scored<F64>("a 10, b 9.5, c 9, d 8.25", "a 10, b 9, c 8, d 7", 0.5, 0.5)
   expect both_ranks(change) == ([1, 1, 1, 4], [1, 2, 3, 4])
   expect movements(change) == [('b', -1), ('c', -2)]
   expect change.pairs == PairCounts { agreeing: 3, tied_in_old_only: 3 }
@@ -410,7 +326,7 @@ test "ties chain" {
 }
 
 test "each list has its own gap, and its own direction" {
-  change = compare_scored("a 90, b 88, c 70, d 50", "b 1, a 1.25, d 2, c 3", 2.0, 0.25)
+  change = compare_scored<F64>("a 90, b 88, c 70, d 50", "b 1, a 1.25, d 2, c 3", 2.0, 0.25)
   expect both_ranks(change) == ([1, 1, 3, 4], [1, 1, 3, 4])
   expect movements(change) == [('d', 1), ('c', -1)]
   expect change.pairs == PairCounts { agreeing: 4, reversed: 1, tied_in_both: 1 }
@@ -418,7 +334,7 @@ test "each list has its own gap, and its own direction" {
 }
 
 test "an entrant or a dropout ties with a shared item that's near it" {
-  change = compare_scored("a 9, b 7, y 6.75, c 3", "x 9.25, a 9, b 7, c 3", 0.5, 0.5)
+  change = compare_scored<F64>("a 9, b 7, y 6.75, c 3", "x 9.25, a 9, b 7, c 3", 0.5, 0.5)
   expect change.entrants == [UnsharedItem { key: 'x', index: 0, rank: 1 }]
   expect change.dropouts == [UnsharedItem { key: 'y', index: 2, rank: 2 }]
   expect change.moved().is_empty() and change.jumps().jumpers.is_empty()
@@ -427,12 +343,12 @@ test "an entrant or a dropout ties with a shared item that's near it" {
 }
 
 test "an entrant or a dropout that links two shared items only displaces one" {
-  arrival = compare_scored("a 10, b 9", "a 10, x 9.5, b 9", 0.5, 0.5)
+  arrival = compare_scored<F64>("a 10, b 9", "a 10, x 9.5, b 9", 0.5, 0.5)
   expect both_ranks(arrival) == ([1, 2], [1, 1]) and arrival.entrants[0].rank == 1
   expect arrival.displaced().map(item => (item.key, item.displacement())) == [('b', 1)]
   expect arrival.overlaps[0] == Overlap { depth: 1, in_old: 1, in_new: 3, in_both: 1 }
 
-  departure = compare_scored("a 10, y 9.5, b 9", "a 10, b 9", 0.5, 0.5)
+  departure = compare_scored<F64>("a 10, y 9.5, b 9", "a 10, b 9", 0.5, 0.5)
   expect both_ranks(departure) == ([1, 1], [1, 2]) and departure.dropouts[0].rank == 1
   expect departure.displaced().map(item => (item.key, item.displacement())) == [('b', -1)]
 
@@ -443,7 +359,7 @@ test "an entrant or a dropout that links two shared items only displaces one" {
 }
 
 test "an entrant or a dropout that links two shared items doesn't hide their reversal" {
-  change = compare_scored("a 10, y 9.5, b 9", "b 10, x 9.5, a 9", 0.5, 0.5)
+  change = compare_scored<F64>("a 10, y 9.5, b 9", "b 10, x 9.5, a 9", 0.5, 0.5)
   expect both_ranks(change) == ([1, 1], [1, 1])
   expect change.dropouts[0].rank == 1 and change.entrants[0].rank == 1
   expect movements(change) == [('b', 1), ('a', -1)]
@@ -452,17 +368,18 @@ test "an entrant or a dropout that links two shared items doesn't hide their rev
 }
 
 test "held items keep a tie that a jumper linked" {
-  change = compare_scored("a 10, b 9.5, c 9", "a 5, c 5, b 1", 0.5, 0.5)
+  change = compare_scored<F64>("a 10, b 9.5, c 9", "a 5, c 5, b 1", 0.5, 0.5)
   expect jumps_text(change) == "b -2 | a 0/1, c 0/1"
 }
 
 test "an item that kept its score is a certain jumper if its link to a tie leaves" {
-  change = compare_scored("a 10, b 9.5, c 9, d 8.5, e 8", "b 20, a 10, c 9, d 8.5, e 8", 0.5, 0.5)
+  change =
+    compare_scored<F64>("a 10, b 9.5, c 9, d 8.5, e 8", "b 20, a 10, c 9, d 8.5, e 8", 0.5, 0.5)
   expect jumps_text(change) == "b +3, a +3 | c 2/0, d 2/0, e 2/0"
 }
 
 test "equal infinities tie, whatever the gap" {
-  change = compare_scored("a inf, b inf, c 5, d 4.5", "b inf, a inf, c 5, d 2", 1.0, 1.0)
+  change = compare_scored<F64>("a inf, b inf, c 5, d 4.5", "b inf, a inf, c 5, d 2", 1.0, 1.0)
   expect both_ranks(change) == ([1, 1, 3, 3], [1, 1, 3, 4])
   expect movements(change) == [('d', -1)]
 }
@@ -482,7 +399,7 @@ test "a difference is rounded as the scores' own type rounds it" {
 }
 
 test "F32 scores that are one gap apart tie" {
-  change = compare_f32("a 0.2, b 0.1", "b 0.2, a 0.1", 0.1, 0.1)
+  change = compare_scored<F32>("a 0.2, b 0.1", "b 0.2, a 0.1", 0.1, 0.1)
   expect both_ranks(change) == ([1, 1], [1, 1])
   expect change.pairs == PairCounts { tied_in_both: 1 }
   expect change.moved().is_empty() and change.jumps().jumpers.is_empty()
@@ -490,7 +407,7 @@ test "F32 scores that are one gap apart tie" {
 }
 
 test "F32 scores that are one gap apart tie among the shared items too" {
-  change = compare_f32("a 0.2, b 0.1", "a 0.2, x 0.15, b 0.1", 0.1, 0.1)
+  change = compare_scored<F32>("a 0.2, b 0.1", "a 0.2, x 0.15, b 0.1", 0.1, 0.1)
   expect both_ranks(change) == ([1, 1], [1, 1]) and change.entrants[0].rank == 1
   expect change.shared.map(item => (item.old_shared_rank, item.new_shared_rank)) == [(1, 1), (1, 1)]
   expect change.pairs == PairCounts { tied_in_both: 1 } and change.cuts.is_empty()
@@ -500,8 +417,8 @@ test "F32 scores that are one gap apart tie among the shared items too" {
 
 test "F32 scores that differ by the next number above the gap don't tie" {
   for change in [
-    compare_f32("a 0.1, b 0", "a 0.10000001, b 0", 0.1, 0.1),
-    compare_f32("a 0, b 0.3", "a 0.70000005, b 0", 0.3, 0.7),
+    compare_scored<F32>("a 0.1, b 0", "a 0.10000001, b 0", 0.1, 0.1),
+    compare_scored<F32>("a 0, b 0.3", "a 0.70000005, b 0", 0.3, 0.7),
   ] {
     expect both_ranks(change) == ([1, 1], [1, 2])
     expect movements(change) == [('b', -1)]
@@ -509,31 +426,32 @@ test "F32 scores that differ by the next number above the gap don't tie" {
 }
 
 test "a gap that's too large for an F32 is infinite, and one that's too small is 0" {
-  expect both_ranks(compare_f32("a inf, b 5", "a 1e-45, b 0", 1e300, 1e-60)) == ([1, 1], [1, 2])
+  expect both_ranks(compare_scored<F32>("a inf, b 5", "a 1e-45, b 0", 1e300, 1e-60))
+    == ([1, 1], [1, 2])
 
   // These two are just beyond the largest F32 and the smallest, and round to them.
-  expect both_ranks(compare_f32("a inf, b 5", "a 1e-45, b 0", 3.4028235e38, 1e-45))
+  expect both_ranks(compare_scored<F32>("a inf, b 5", "a 1e-45, b 0", 3.4028235e38, 1e-45))
     == ([1, 2], [1, 1])
 }
 
 test "with F64 scores, a gap keeps all its digits" {
-  change = compare_scored("a 0.1, b 0", "a 0.1000000001, b 0", 0.1, 0.1)
+  change = compare_scored<F64>("a 0.1, b 0", "a 0.1000000001, b 0", 0.1, 0.1)
   expect both_ranks(change) == ([1, 1], [1, 2])
 }
 
 test "a gap excuses no unsorted score, and no repeated key" {
   gap = each(0.0, 1.0, F64.infinity())
-  expect compare_scored("a 5, b 4, c 4.25", "a 5, b 4, c 3", gap, gap) fails UnsortedScores {
+  expect compare_scored<F64>("a 5, b 4, c 4.25", "a 5, b 4, c 3", gap, gap) fails UnsortedScores {
     side: :old_list,
     index: 2,
   }
 
-  expect compare_scored("a 5", "a 5, b nan", gap, gap) fails UnsortedScores {
+  expect compare_scored<F64>("a 5", "a 5, b nan", gap, gap) fails UnsortedScores {
     side: :new_list,
     index: 1,
   }
 
-  expect compare_scored("a 5, a 4", "a 5", gap, gap) fails DuplicateKey { side: :old_list, .. }
+  expect compare_scored<F64>("a 5, a 4", "a 5", gap, gap) fails DuplicateKey { side: :old_list, .. }
   expect ranks_with_gap([0.0 / 0.0], gap) == [1]
 }
 
@@ -541,15 +459,13 @@ test "a negative gap, or one that isn't a number, panics as a bad decay does" {
   bad = each(-1.0, -5e-324, -F64.infinity(), 0.0 / 0.0)
   list = "a 5, b 4, c 3"
   sim.allow_panics(3)
-  expect tasks.isolated(f: () => compare_scored(list, list, bad, 1.0).cuts) fails tasks.StopReport {
-    reason: :panic,
-    ..,
-  }
+  expect tasks.isolated(
+    f: () => compare_scored<F64>(list, list, bad, 1.0).cuts
+  ) fails tasks.StopReport { reason: :panic, .. }
 
-  expect tasks.isolated(f: () => compare_scored(list, list, 1.0, bad).cuts) fails tasks.StopReport {
-    reason: :panic,
-    ..,
-  }
+  expect tasks.isolated(
+    f: () => compare_scored<F64>(list, list, 1.0, bad).cuts
+  ) fails tasks.StopReport { reason: :panic, .. }
 
   expect tasks.isolated(f: () => compare_words("a", "a").mean_overlap(bad)) fails tasks.StopReport {
     reason: :panic,
@@ -561,6 +477,6 @@ test "a negative gap panics even if it's too small for an F32" {
   (old_gap, new_gap) = each((-1e-60, 1.0), (1.0, -1e-60))
   sim.allow_panics(1)
   expect tasks.isolated(f: () => {
-    compare_f32("a 5", "a 5", old_gap, new_gap).cuts
+    compare_scored<F32>("a 5", "a 5", old_gap, new_gap).cuts
   }) fails tasks.StopReport { reason: :panic, .. }
 }
