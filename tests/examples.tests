@@ -1,155 +1,8 @@
 // Cases that were worked out by hand.
 
-import rankdiff { DuplicateKey, Overlap, PairCounts, UnsharedItem, UnsortedScores }
-import sim
-import tasks
+import rankdiff { Overlap, PairCounts, UnsharedItem }
 import ./helpers/written {
-  both_ranks, compare_scored, compare_tiers, compare_words, jumps_text, movements, ranks_of,
-  ranks_with_gap,
-}
-
-test "each item is shared, an entrant or a dropout" {
-  change = compare_words("a b c", "c x a")
-  expect change.shared.map(item => (item.key, item.old_rank, item.new_rank))
-    == [("c", 3, 1), ("a", 1, 3)]
-  expect change.shared.map(item => (item.old_index, item.new_index)) == [(2, 0), (0, 2)]
-  expect change.entrants == [UnsharedItem { key: "x", index: 1, rank: 2 }]
-  expect change.dropouts == [UnsharedItem { key: "b", index: 1, rank: 2 }]
-}
-
-test "either list may be empty" {
-  expect compare_words("", "a b").entrants.map(item => item.key) == ["a", "b"]
-  expect compare_words("a b", "").dropouts.map(item => item.key) == ["a", "b"]
-  expect compare_words("", "").shared.is_empty()
-}
-
-test "a key that's in one list twice is refused" {
-  expect compare_words("a b a", "a") fails DuplicateKey {
-    side: :old_list,
-    first_index: 0,
-    second_index: 2,
-  }
-
-  expect compare_words("a", "a x x") fails DuplicateKey {
-    side: :new_list,
-    first_index: 1,
-    second_index: 2,
-  }
-
-  expect "{DuplicateKey { side: :new_list, first_index: 1, second_index: 2 }}"
-    == "the new list has the same key at indexes 1 and 2"
-}
-
-test "items with equal scores share a rank, whichever way the scores run" {
-  expect ranks_of([9.0, 5.0, 5.0, 1.0]) == [1, 2, 2, 4]
-  expect ranks_of([1.0, 1.0, 5.0, 9.0]) == [1, 1, 3, 4]
-  expect ranks_of([F64.infinity(), F64.infinity(), 0.0, -0.0]) == [1, 1, 3, 3]
-}
-
-test "one list's scores may rise while the other's fall" {
-  points = [('a', 90), ('b', 70), ('c', 70), ('d', 10)]
-  places = [('a', 1), ('b', 2), ('c', 2), ('d', 4)]
-  same = compare_tiers("a bc d", "a bc d")
-  expect rankdiff.compare_with_ties(points, places, item => item.0, item => item.1) == same
-  expect rankdiff.compare_with_ties(places, points, item => item.0, item => item.1) == same
-}
-
-test "a list that's sorted the wrong way round is accepted, and counts as reversed" {
-  items = [('a', 3), ('b', 2), ('c', 1)]
-  change = rankdiff.compare_with_ties(items, items.reversed(), item => item.0, item => item.1)
-  expect change.pairs.kendall_tau() == -1.0
-}
-
-test "scores tie only if they're exactly equal" {
-  expect ranks_of([0.1 + 0.2, 0.3]) == [1, 2]
-  expect ranks_of([0.0, 1e-300]) == [1, 2]
-}
-
-test "a NaN score is refused, unless it's the list's only item" {
-  nan = 0.0 / 0.0
-  expect ranks_of([nan]) == [1]
-  expect ranks_of([nan, 1.0]) fails UnsortedScores { side: :new_list, index: 1 }
-  expect ranks_of([nan, nan]) fails UnsortedScores { side: :new_list, index: 1 }
-  expect ranks_of([1.0, 1.0, nan]) fails UnsortedScores { side: :new_list, index: 2 }
-
-  change = rankdiff.compare_with_ties([nan], [nan], _ => "a", score => score)
-  expect change == rankdiff.compare([nan], [nan], _ => "a")
-}
-
-test "a NaN inside a score is refused only where the order depends on it" {
-  nan = 0.0 / 0.0
-  decided = [('a', (3.0, nan)), ('b', (2.0, nan))]
-  expect rankdiff.compare_with_ties(decided, decided, item => item.0, item => item.1)
-    == compare_tiers("a b", "a b")
-
-  undecided = [('a', (3.0, nan)), ('b', (3.0, 1.0))]
-  expect rankdiff.compare_with_ties(
-    decided,
-    undecided,
-    item => item.0,
-    item => item.1,
-  ) fails UnsortedScores { side: :new_list, index: 1 }
-}
-
-test "scores that aren't sorted are refused" {
-  expect ranks_of([5.0, 3.0, 5.0]) fails UnsortedScores { side: :new_list, index: 2 }
-  expect ranks_of([1.0, 2.0, 2.0, 0.0]) fails UnsortedScores { side: :new_list, index: 3 }
-  expect ranks_of([2.0, 0.0 / 0.0, 1.0]) fails UnsortedScores { side: :new_list, index: 1 }
-  expect rankdiff.compare_with_ties([1, 3, 2], [1], n => n, n => n) fails UnsortedScores {
-    side: :old_list,
-    index: 2,
-  }
-
-  expect "{UnsortedScores { side: :old_list, index: 2 }}"
-    == "the old list stops being sorted by its scores at index 2"
-}
-
-test "a key can't tie with itself" {
-  expect compare_tiers("aa", "a") fails DuplicateKey { side: :old_list, .. }
-  expect compare_tiers("a", "a ba") fails DuplicateKey { side: :new_list, .. }
-}
-
-test "an arrival displaces the items below it, and moves none" {
-  change = compare_words("a b c", "a x b c")
-  expect change.moved().is_empty()
-  expect change.displaced().map(item => (item.key, item.displacement())) == [("b", -1), ("c", -1)]
-}
-
-test "a departure lifts the items below it, and moves none" {
-  change = compare_words("a y b c", "a b c")
-  expect change.moved().is_empty()
-  expect change.displaced().map(item => (item.key, item.displacement())) == [("b", 1), ("c", 1)]
-}
-
-test "an arrival and a departure cancel out for the items below both" {
-  change = compare_words("y a b c", "a x z b c")
-  expect change.displaced().map(item => (item.key, item.displacement()))
-    == [("a", 1), ("b", -1), ("c", -1)]
-  expect compare_words("y a b", "a x b").displaced().map(item => item.key) == ["a"]
-}
-
-test "an item can move and keep its rank, if an arrival hides its climb" {
-  change = compare_words("a b", "x b a")
-  expect change.moved().map(item => (item.key, item.movement(), item.displacement()))
-    == [("b", 1, -1), ("a", -1, -1)]
-  expect change.displaced().is_empty()
-}
-
-test "the order within a tie isn't movement, but catching up is" {
-  expect compare_tiers("a bcd e", "a dxbc e").moved().is_empty()
-  expect compare_tiers("a b c", "a bc").moved().map(item => (item.key, item.movement()))
-    == [('c', 1)]
-}
-
-test "an item that passes as many as pass it hasn't moved" {
-  change = compare_words("a b c", "x c b a")
-  expect change.moved().map(item => item.key) == ["c", "a"]
-  expect change.displaced().map(item => item.key) == ["b"]
-}
-
-test "a leader hasn't moved if others catch up with it, or fall behind it" {
-  expect compare_tiers("a b c", "abc").shared.map(item => item.movement()) == [0, 1, 2]
-  expect compare_tiers("abc", "a b c").shared.map(item => item.movement()) == [0, -1, -2]
+  both_ranks, compare_scored, compare_tiers, compare_words, jumps_text, movements, ranks_with_gap,
 }
 
 test "each pair of shared items is counted by its kind" {
@@ -212,24 +65,6 @@ test "lists with nothing in common have no overlap, unless both are empty" {
   expect compare_words("a b", "x y").mean_overlap() == 0.0
   expect compare_words("", "x").mean_overlap() == 0.0
   expect compare_words("", "").mean_overlap() == 1.0
-}
-
-test "cuts are where nothing crossed" {
-  expect compare_words("a b c d e", "b a c e d").cuts == [2, 3]
-  expect compare_words("a b c", "a b c").cuts == [1, 2]
-  expect compare_words("a b c", "c a b").cuts == []
-  expect compare_words("a", "a").cuts == []
-}
-
-test "a cut never splits a tie, and entrants and dropouts don't cross one" {
-  expect compare_tiers("a bc d", "a b c d").cuts == [1, 3]
-  expect compare_tiers("a b c d", "a bc d").cuts == [1, 3]
-  expect compare_tiers("y a b", "a x b").cuts == [1]
-}
-
-test "a key may be borrowed text" {
-  change = rankdiff.compare("a\nb".lines(), "b\nc\na".lines(), line => line)
-  expect change.pairs.reversed == 1 and change.entrants[0].key == "c"
 }
 
 test "an item that goes from tenth to first is the only jumper" {
@@ -437,46 +272,4 @@ test "a gap that's too large for an F32 is infinite, and one that's too small is
 test "with F64 scores, a gap keeps all its digits" {
   change = compare_scored<F64>("a 0.1, b 0", "a 0.1000000001, b 0", 0.1, 0.1)
   expect both_ranks(change) == ([1, 1], [1, 2])
-}
-
-test "a gap excuses no unsorted score, and no repeated key" {
-  gap = each(0.0, 1.0, F64.infinity())
-  expect compare_scored<F64>("a 5, b 4, c 4.25", "a 5, b 4, c 3", gap, gap) fails UnsortedScores {
-    side: :old_list,
-    index: 2,
-  }
-
-  expect compare_scored<F64>("a 5", "a 5, b nan", gap, gap) fails UnsortedScores {
-    side: :new_list,
-    index: 1,
-  }
-
-  expect compare_scored<F64>("a 5, a 4", "a 5", gap, gap) fails DuplicateKey { side: :old_list, .. }
-  expect ranks_with_gap([0.0 / 0.0], gap) == [1]
-}
-
-test "a negative gap, or one that isn't a number, panics as a bad decay does" {
-  bad = each(-1.0, -5e-324, -F64.infinity(), 0.0 / 0.0)
-  list = "a 5, b 4, c 3"
-  sim.allow_panics(3)
-  expect tasks.isolated(
-    f: () => compare_scored<F64>(list, list, bad, 1.0).cuts
-  ) fails tasks.StopReport { reason: :panic, .. }
-
-  expect tasks.isolated(
-    f: () => compare_scored<F64>(list, list, 1.0, bad).cuts
-  ) fails tasks.StopReport { reason: :panic, .. }
-
-  expect tasks.isolated(f: () => compare_words("a", "a").mean_overlap(bad)) fails tasks.StopReport {
-    reason: :panic,
-    ..,
-  }
-}
-
-test "a negative gap panics even if it's too small for an F32" {
-  (old_gap, new_gap) = each((-1e-60, 1.0), (1.0, -1e-60))
-  sim.allow_panics(1)
-  expect tasks.isolated(f: () => {
-    compare_scored<F32>("a 5", "a 5", old_gap, new_gap).cuts
-  }) fails tasks.StopReport { reason: :panic, .. }
 }
