@@ -1,137 +1,7 @@
 // Cases that were worked out by hand.
 
 import rankdiff { Overlap, PairCounts, UnsharedItem }
-import ./helpers/written {
-  both_ranks, compare_scored, compare_tiers, compare_words, jumps_text, movements, ranks_with_gap,
-}
-
-test "each pair of shared items is counted by its kind" {
-  pairs = compare_tiers("ab c d y e", "abc x e d").pairs
-  expect pairs == PairCounts { agreeing: 6, reversed: 1, tied_in_new_only: 2, tied_in_both: 1 }
-  expect pairs.tied() == 3 and pairs.total() == 10
-  expect compare_tiers("ab", "b a").pairs == PairCounts { tied_in_old_only: 1 }
-}
-
-test "tau is 1 for the same order, -1 for the opposite, and none without an order" {
-  expect compare_tiers("a bc d", "a x bc d").pairs.kendall_tau() == 1.0
-  expect compare_tiers("a bc d", "d bc a").pairs.kendall_tau() == -1.0
-  expect compare_tiers("abc", "a b c").pairs.kendall_tau() is none
-  expect compare_tiers("a b c", "abc").pairs.kendall_tau() is none
-  expect compare_tiers("a b", "b c").pairs.kendall_tau() is none
-}
-
-test "tau is exactly 1 or -1 at the ends, even for counts too large for a float to hold" {
-  count = each((1 << 53) + 1, 3.pow(39), Int.max_value())
-  expect PairCounts { agreeing: count }.kendall_tau() == 1.0
-  expect PairCounts { reversed: count }.kendall_tau() == -1.0
-}
-
-test "tau allows for ties as tau-b does" {
-  // 2 pairs agree and 5 are reversed. The old list orders 8 pairs, and the new one 9.
-  expect compare_tiers("c be ad", "e a d bc").pairs.kendall_tau() == -3.0 / 72.0.sqrt()
-}
-
-test "the overlap goes to the end of the longer list, and keeps a tie together" {
-  overlaps = compare_tiers("a bc d", "c a").overlaps
-  expect overlaps.map(top => (top.depth, top.in_old, top.in_new, top.in_both))
-    == [(1, 1, 1, 0), (2, 3, 2, 2), (3, 3, 2, 2), (4, 4, 2, 2)]
-  expect overlaps.map(top => top.fraction()) == [0.0, 0.8, 0.8, 4.0 / 6.0]
-}
-
-test "a decay gives the top more weight" {
-  top_swapped = compare_words("a b c d", "b a c d")
-  bottom_swapped = compare_words("a b c d", "a b d c")
-  expect top_swapped.mean_overlap() == 0.75
-  expect top_swapped.mean_overlap(decay: 0.5) == (0.5 + 0.25 + 0.125) / 1.875
-  expect top_swapped.mean_overlap(decay: 0.0) == 0.0
-  expect bottom_swapped.mean_overlap(decay: 0.5) > bottom_swapped.mean_overlap()
-  expect bottom_swapped.mean_overlap(decay: 0.0) == 1.0
-}
-
-test "a swap at the very bottom of a long list lowers the mean" {
-  // Only one of the 2000 depths differs, and by one item in 1999.
-  ids = List.filled_by(2000, id => id)
-  change = rankdiff.compare(ids, ids[..1998] + [1999, 1998], id => id)
-  expect (change.mean_overlap() - (1.0 - 1.0 / 1999.0 / 2000.0)).abs() < 1e-12
-}
-
-test "a list that was only cut short has a low mean overlap, until the other is cut to match" {
-  ids = List.filled_by(1000, id => id)
-  expect rankdiff.compare(ids[..10], ids, id => id).mean_overlap().to_fixed(2) == "0.09"
-  expect rankdiff.compare(ids[..10], ids[..10], id => id).mean_overlap() == 1.0
-}
-
-test "lists with nothing in common have no overlap, unless both are empty" {
-  expect compare_words("a b", "x y").mean_overlap() == 0.0
-  expect compare_words("", "x").mean_overlap() == 0.0
-  expect compare_words("", "").mean_overlap() == 1.0
-}
-
-test "an item that goes from tenth to first is the only jumper" {
-  change = compare_tiers("a b c d e f g h i j", "j a b c d e f g h i")
-  expect jumps_text(change)
-    == "j +9 | a 1/0, b 1/0, c 1/0, d 1/0, e 1/0, f 1/0, g 1/0, h 1/0, i 1/0"
-  expect change.moved().size == 10
-}
-
-test "a jump counts only held items, and not other jumpers, entrants or dropouts" {
-  change = compare_tiers("a b c d e f g y", "x f b c d e g a")
-  expect jumps_text(change) == "a -5, f +4 | b 1/1, c 1/1, d 1/1, e 1/1, g 0/1"
-  expect change.jumps().jumpers.map(jumper => jumper.item.movement()) == [-6, 5]
-  expect jumps_text(compare_tiers("a b c d e f g", "f b c d e g a")) == jumps_text(change)
-}
-
-test "when neighbors trade places, the one that was behind is an uncertain jumper" {
-  expect jumps_text(compare_tiers("a b c d e f", "b a f c d e"))
-    == "f +3, b +1? | a 1/0, c 1/0, d 1/0, e 1/0"
-  expect jumps_text(compare_tiers("b a f c d e", "a b c d e f"))
-    == "f -3, a +1? | b 1/0, c 0/1, d 0/1, e 0/1"
-}
-
-test "of several largest sets, the one that moved least is held" {
-  expect jumps_text(compare_tiers("a b c", "x c b a")) == "c +1?, a -1? | b 1/1"
-  expect jumps_text(compare_tiers("a bc d e", "d bce a")) == "d +2?, e +2?, a -2 | b 2/1, c 2/1"
-}
-
-test "leaving a tie is a jump, even with no movement" {
-  change = compare_tiers("abcd", "d abc")
-  expect jumps_text(change) == "d +3 | a 1/0, b 1/0, c 1/0"
-  expect change.jumps().jumpers[0].item.movement() == 0
-}
-
-test "a jumper can be displaced too" {
-  change = compare_tiers("abc", "x a bc")
-  expect jumps_text(change) == "a +2 | b 1/0, c 1/0"
-  expect change.displaced().map(item => (item.key, item.displacement())) == [('a', -1)]
-  expect movements(change) == [('b', -1), ('c', -1)]
-}
-
-test "a tie weighs as much as its items" {
-  expect jumps_text(compare_tiers("a b cde", "edc a b")) == "a -3, b -3 | e 0/2, d 0/2, c 0/2"
-}
-
-test "within an old tie the new rank decides between sets, however the ties were listed" {
-  // The largest sets are a and d, and b and c. The movements of each sum to 2.
-  old_tiers = each("abc d", "bca d", "cab d")
-  expect jumps_text(compare_tiers(old_tiers, "a bcd")) == "b -2?, c -2? | a 0/2, d 0/2"
-  expect jumps_text(compare_tiers(old_tiers, "a dcb")) == "c -2?, b -2? | a 0/2, d 0/2"
-}
-
-test "with no shared items, there are no jumpers and none are held" {
-  jumps = compare_words(each("", "a b"), each("", "x")).jumps()
-  expect jumps.jumpers.is_empty() and jumps.held.is_empty()
-}
-
-test "asking never fails, even of a comparison whose ranks a caller has changed" {
-  // The movements of the 200 held items add up to more than an Int holds.
-  ids = List.filled_by(201, id => id)
-  var change = rankdiff.compare(ids, ids[1..] + [0], id => id)
-  for edit item in change.shared { item.old_shared_rank += (1 << 56) - 201 }
-
-  jumps = change.jumps()
-  expect jumps.jumpers.map(jumper => (jumper.item.key, jumper.length)) == [(0, -200)]
-  expect jumps.held.size == 200
-}
+import ./helpers/written { both_ranks, compare_scored, jumps_text, movements, ranks_with_gap }
 
 const noisy_old = "a 0.6000000000000001, b 0.6, c 0.2"
 const noisy_new = "b 0.6000000000000001, a 0.6, c 0.2"

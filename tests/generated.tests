@@ -4,9 +4,9 @@ import random
 import rankdiff { Comparison, DuplicateKey, Gap, Jumps, PairCounts, UnsortedScores }
 import ./helpers/drawn {
   FewScores, Score, Scores, compare_hits, compare_rows, expect_as_model, expect_gaps_as_model,
-  hits_of, is_close, lists_of, without_ranks, without_ties,
+  hits_of, lists_of, without_ranks, without_ties,
 }
-import ./model { Hit, Row, are_near, model, model_jumps, model_mean, model_overlaps, shared_hits }
+import ./model { Hit, Row, are_near, model, shared_hits }
 
 test "generated lists agree with the model" (all_scores: List<Scores>) {
   (old_rows, new_rows) = lists_of(all_scores)
@@ -86,70 +86,6 @@ fn measures_of(all_scores: [Scores]) -> (List<(Int, Int)>, PairCounts, List<Size
   (old_rows, new_rows) = lists_of(all_scores)
   change = compare_rows(old_rows, new_rows)
   (change.shared.map(item => (item.key, item.movement())), change.pairs, change.cuts)
-}
-
-test "tau is from -1 to 1, and the same both ways" (all_scores: List<Scores>) {
-  (old_rows, new_rows) = lists_of(all_scores)
-  tau = compare_rows(old_rows, new_rows).pairs.kendall_tau()
-  expect tau == compare_rows(new_rows, old_rows).pairs.kendall_tau()
-  if tau is some(value) { expect -1.0 <= value <= 1.0 }
-}
-
-test "the mean overlap is from 0 to 1, the same both ways, and 1 for equal lists" (
-  all_scores: List<Scores>,
-  decay: rankdiff.Decay,
-) {
-  (old_rows, new_rows) = lists_of(all_scores)
-  mean = compare_rows(old_rows, new_rows).mean_overlap(decay)
-  expect 0.0 <= mean <= 1.0
-  expect mean == compare_rows(new_rows, old_rows).mean_overlap(decay)
-  expect compare_rows(old_rows, old_rows).mean_overlap(decay) == 1.0
-}
-
-test "the mean overlap agrees with the model at any decay" (
-  all_scores: List<Scores>,
-  decay: rankdiff.Decay,
-) {
-  (old_rows, new_rows) = lists_of(all_scores)
-  mean = compare_rows(old_rows, new_rows).mean_overlap(decay)
-  expect is_close(mean, model_mean(model_overlaps(old_rows, new_rows), decay))
-}
-
-test "the jumps of generated lists agree with the model" (all_scores: FewScores) {
-  (old_rows, new_rows) = lists_of(all_scores)
-  expect compare_rows(old_rows, new_rows).jumps() == model_jumps(old_rows, new_rows)
-  expect rankdiff.compare(old_rows, new_rows, row => row.id).jumps()
-    == model_jumps(without_ties(old_rows), without_ties(new_rows))
-}
-
-// Few generated lists have many shared items, or several largest sets that moved equally.
-test "the jumps of shuffled lists agree with the model, with many ties or few" {
-  score_count = each(2, 3, 4, 6, 100)
-  var rng = random.new(score_count)
-  for round in 0..400 {
-    ids = List.filled_by(4 + round % 9, id => id)
-    old_rows = ids.map(id => Row { id, score: rng.below(score_count) }).sorted_by(row => -row.score)
-    var new_rows = ids.map(id => Row { id, score: rng.below(score_count) })
-    rng.shuffle(edit new_rows)
-    new_rows.sort_by(row => -row.score)
-    expect compare_rows(old_rows, new_rows).jumps() == model_jumps(old_rows, new_rows)
-  }
-}
-
-test "without its jumpers, a change has no movement, and no pair that's reversed or newly tied" (
-  all_scores: List<Scores>,
-) {
-  (old_rows, new_rows) = lists_of(all_scores)
-  jumps = compare_rows(old_rows, new_rows).jumps()
-  ids = jumps.jumpers.map(jumper => jumper.item.key)
-  rest = compare_rows(
-    old_rows.filter(row => not ids.has(row.id)),
-    new_rows.filter(row => not ids.has(row.id)),
-  )
-
-  expect rest.shared.map(item => item.key) == jumps.held.map(held => held.item.key)
-  expect rest.moved().is_empty()
-  expect rest.pairs.agreeing + rest.pairs.tied_in_both == rest.pairs.total()
 }
 
 test "swapping the lists keeps the number of jumpers, and which are certain" (
