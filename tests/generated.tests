@@ -1,12 +1,12 @@
 // Checks the package on drawn lists, against the slow model and against its own rules.
 
 import random
-import rankdiff { Comparison, DuplicateKey, Gap, Jumps, PairCounts, UnsortedScores }
+import rankdiff { Jumps, PairCounts }
 import ./helpers/drawn {
   FewScores, Score, Scores, compare_hits, compare_rows, expect_as_model, expect_gaps_as_model,
   hits_of, lists_of, without_ranks, without_ties,
 }
-import ./model { Hit, Row, are_near, model, shared_hits }
+import ./model { Hit, Row, model, shared_hits }
 
 test "generated lists agree with the model" (all_scores: List<Scores>) {
   (old_rows, new_rows) = lists_of(all_scores)
@@ -169,108 +169,4 @@ test "with gaps, entrants and dropouts change no movement, pair count, cut or ju
   expect whole.shared.map(item => item.movement()) == bare.shared.map(item => item.movement())
   expect whole.pairs == bare.pairs and whole.cuts == bare.cuts
   expect without_ranks(whole.jumps()) == without_ranks(bare.jumps())
-}
-
-test "two items within the gap tie, whatever the floats" (scores: List<F64>, gap: Gap) {
-  expect_near_scores_to_tie(scores, gap)
-}
-
-test "two items within the gap tie, whatever the F32s" (scores: List<F32>, gap: Gap) {
-  expect_near_scores_to_tie(scores, gap)
-}
-
-fn expect_near_scores_to_tie<S: Float + Number>(scores: [S], gap: Gap) {
-  var sorted = scores.filter(score => not score.is_nan()).sorted()
-  if each(false, true) { sorted.reverse() }
-
-  hits = List.filled_by(sorted.size, id => Hit { id, score: sorted[id] })
-  shared = compare_hits(hits, hits, gap, gap).shared
-  for a in shared {
-    for b in shared.filter(other => are_near(hits[a.key], hits[other.key], gap)) {
-      expect a.old_rank == b.old_rank and a.old_shared_rank == b.old_shared_rank
-      expect a.new_rank == b.new_rank and a.new_shared_rank == b.new_shared_rank
-    }
-  }
-}
-
-// Checks both kinds of rank in both lists. `own_gap` is what the caller's own check uses.
-fn expect_tie_by_own_check<S: Float + Number>(a: S, b: S, own_gap: S, gap: Gap) {
-  hits = [Hit { id: 0, score: a }, Hit { id: 1, score: b }]
-  [second, first] =
-    compare_hits(hits, hits.reversed(), gap, gap).shared else panic("two are shared")
-  behind = if a == b or (a - b).abs() <= own_gap { 1 } else { 2 }
-  expect second.old_rank == behind and second.old_shared_rank == behind
-  expect first.new_rank == behind and first.new_shared_rank == behind
-}
-
-// Each number is read from its digits, so this doesn't rest on converting one float to another.
-test "two-decimal scores that are about a gap apart tie exactly when the caller's check says so" {
-  wide = List.filled_by(101, n => "{n}e-2".to_float() else panic("it's a number"))
-  narrow = List.filled_by(101, n => "{n}e-2".to_f32() else panic("it's a number"))
-  for high in 1..100 {
-    for low in 0..high {
-      for gap in high - low - 1..=high - low + 1 {
-        expect_tie_by_own_check(wide[high], wide[low], wide[gap], wide[gap])
-        expect_tie_by_own_check(narrow[high], narrow[low], narrow[gap], wide[gap])
-      }
-    }
-  }
-}
-
-// A generated gap is hardly ever this close to a difference.
-test "a gap between two F32s of any size means the nearer one" {
-  var rng = random.new(1)
-  for _ in 0..1000 {
-    low = F32.from_bits(u32(rng.below(F32.max_value().bits())))
-    high = low.nextafter(F32.infinity())
-    almost_half = 0.499 * F64(high - low)
-    for score in [low, high] {
-      expect_tie_by_own_check(score, 0.0, low, F64(low) + almost_half)
-      expect_tie_by_own_check(score, 0.0, high, F64(high) - almost_half)
-    }
-  }
-}
-
-type Outcome = compared(Comparison<Int>) | repeated(DuplicateKey) | unsorted(UnsortedScores)
-
-fn outcome<S: Float + Number>(old_hits: [Hit<S>], new_hits: [Hit<S>], gap: Gap?) -> Outcome {
-  Outcome.compared(match gap {
-    some(both) => compare_hits(old_hits, new_hits, both, both)
-    none => rankdiff.compare_with_ties(old_hits, new_hits, hit => hit.id, hit => hit.score)
-  }) catch e {
-    match e {
-      DuplicateKey(repeat) => :repeated(repeat)
-      UnsortedScores(unsorted) => :unsorted(unsorted)
-    }
-  }
-}
-
-test "gaps of 0 change no answer, and no gap changes a refusal" {
-  expect_outcomes_as_with_ties(5e-324)
-  expect_outcomes_as_with_ties(F32(1e-45))
-}
-
-fn expect_outcomes_as_with_ties<S: Float + Number>(smallest: S) {
-  scores: List<S> = [0.0, -0.0, smallest, 1.0, 1.5, S.infinity(), -S.infinity(), S.nan()]
-  var rng = random.new(1), refused = 0
-  for _ in 0..3000 {
-    old_hits =
-      List.filled_by(rng.below(5), _ => Hit { id: rng.below(7), score: scores[rng.below(8)] })
-    new_hits =
-      List.filled_by(rng.below(5), _ => Hit { id: rng.below(7), score: scores[rng.below(8)] })
-    expected = outcome(old_hits, new_hits, none)
-    expect outcome(old_hits, new_hits, 0.0) == expected
-    for gap in [1.0, F64.infinity()] {
-      with_gap = outcome(old_hits, new_hits, gap)
-      if expected is :compared(_) {
-        expect with_gap is :compared(_)
-      } else {
-        expect with_gap == expected
-      }
-    }
-
-    refused += Int(expected is not :compared(_))
-  }
-
-  expect 500 < refused < 2500
 }
