@@ -1,33 +1,28 @@
 // Swapping the lists mirrors the result.
 
 import random
-import rankdiff { Jumps }
+import rankdiff { Comparison, Jumps }
 import ./helpers/drawn { Scores, compare_hits, compare_rows, expect_gaps_as_model, lists_of }
 import ./model { Hit }
+
+// The choice among uncertain jumpers may change, so only their number is compared.
+fn expect_mirrored(forward: Comparison<Int>, backward: Comparison<Int>) {
+  expect forward.entrants == backward.dropouts and forward.dropouts == backward.entrants
+  expect Map.of(forward.shared, item => (item.key, item.movement()))
+    == Map.of(backward.shared, item => (item.key, -item.movement()))
+  expect forward.jumps().jumpers.size == backward.jumps().jumpers.size
+  expect certain_ids(forward.jumps()) == certain_ids(backward.jumps())
+}
 
 fn certain_ids(jumps: Jumps<Int>) -> Set<Int> {
   Set.of(jumps.jumpers.filter(jumper => jumper.is_certain).map(jumper => jumper.item.key))
 }
 
-test "swapping the lists swaps entrants with dropouts, and negates movements" (
+test "swapping the lists mirrors the items, the movements and the jumpers" (
   all_scores: List<Scores>,
 ) {
   (old_rows, new_rows) = lists_of(all_scores)
-  forward = compare_rows(old_rows, new_rows)
-  backward = compare_rows(new_rows, old_rows)
-  expect forward.entrants == backward.dropouts and forward.dropouts == backward.entrants
-  expect Map.of(forward.shared, item => (item.key, item.movement()))
-    == Map.of(backward.shared, item => (item.key, -item.movement()))
-}
-
-test "swapping the lists keeps the number of jumpers, and which are certain" (
-  all_scores: List<Scores>,
-) {
-  (old_rows, new_rows) = lists_of(all_scores)
-  forward = compare_rows(old_rows, new_rows).jumps()
-  backward = compare_rows(new_rows, old_rows).jumps()
-  expect forward.jumpers.size == backward.jumpers.size
-  expect certain_ids(forward) == certain_ids(backward)
+  expect_mirrored(compare_rows(old_rows, new_rows), compare_rows(new_rows, old_rows))
 }
 
 // Generated lists seldom have an entrant or a dropout that links two shared items.
@@ -45,12 +40,7 @@ test "shuffled lists with gaps agree with the model, and mirror when swapped" {
     expect_gaps_as_model(old_hits, new_hits, 1.0, 0.1)
 
     forward = compare_hits(old_hits, new_hits, 1.0, 0.1)
-    backward = compare_hits(new_hits, old_hits, 0.1, 1.0)
-    expect forward.entrants == backward.dropouts and forward.dropouts == backward.entrants
-    expect Map.of(forward.shared, item => (item.key, item.movement()))
-      == Map.of(backward.shared, item => (item.key, -item.movement()))
-    expect forward.jumps().jumpers.size == backward.jumps().jumpers.size
-    expect certain_ids(forward.jumps()) == certain_ids(backward.jumps())
+    expect_mirrored(forward, compare_hits(new_hits, old_hits, 0.1, 1.0))
 
     linked += Int(forward.shared.any(a => forward.shared.any(b => {
       a.old_rank == b.old_rank and a.old_shared_rank != b.old_shared_rank
