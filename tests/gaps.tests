@@ -47,6 +47,43 @@ test "an entrant or a dropout ties with a shared item that's near it" {
   expect change.overlaps[0] == Overlap { depth: 1, in_old: 1, in_new: 2, in_both: 1 }
 }
 
+test "lists with nothing in common still get ranks by their gaps" {
+  change = compare_scored<F64>("a 2, b 1.75", "x 9, y 5, z 4.75", 0.5, 0.5)
+  expect change.shared.is_empty()
+  expect change.dropouts.map(item => item.rank) == [1, 1]
+  expect change.entrants.map(item => item.rank) == [1, 2, 2]
+  expect change.pairs == PairCounts {} and change.cuts.is_empty()
+  expect change.jumps().jumpers.is_empty() and change.jumps().held.is_empty()
+  expect change.pairs.kendall_tau() is none and change.mean_overlap() == 0.0
+}
+
+test "one list's gap may be infinite while the other's is 0" {
+  change = compare_scored<F64>("a 9, b 5, c 1", "c 3, b 2, a 2", F64.infinity(), 0.0)
+  expect both_ranks(change) == ([1, 1, 1], [1, 2, 2])
+  expect change.pairs == PairCounts { tied_in_old_only: 2, tied_in_both: 1 }
+  expect jumps_text(change) == "c +2 | b 1/0, a 1/0"
+  expect change.shared.map(item => (item.key, item.movement())) == [('c', 0), ('b', -1), ('a', -1)]
+}
+
+test "each list's shared items chain by themselves, in that list's order and with its gap" {
+  change = compare_scored<F64>(
+    "a 10, y 9.5, b 9, c 5, d 4.75, e 1",
+    "e 1, a 2, x 2.25, b 2.5, d 4, c 4.25",
+    0.5,
+    0.25,
+  )
+
+  expect change.shared.map(item => item.key) == ['e', 'a', 'b', 'd', 'c']
+  expect both_ranks(change) == ([1, 1, 4, 4, 6], [1, 2, 2, 5, 5])
+  expect change.dropouts == [UnsharedItem { key: 'y', index: 1, rank: 1 }]
+  expect change.entrants == [UnsharedItem { key: 'x', index: 2, rank: 2 }]
+  expect change.shared.map(item => item.old_shared_rank) == [5, 1, 2, 3, 3]
+  expect change.shared.map(item => item.new_shared_rank) == [1, 2, 3, 4, 4]
+  expect change.pairs == PairCounts { agreeing: 5, reversed: 4, tied_in_both: 1 }
+  expect change.cuts.is_empty()
+  expect jumps_text(change) == "e +4 | a 1/0, b 1/0, d 1/0, c 1/0"
+}
+
 test "held items keep a tie that a jumper linked" {
   change = compare_scored<F64>("a 10, b 9.5, c 9", "a 5, c 5, b 1", 0.5, 0.5)
   expect jumps_text(change) == "b -2 | a 0/1, c 0/1"

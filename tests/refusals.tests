@@ -1,9 +1,17 @@
 // The lists that are refused, and the arguments that panic.
 
-import rankdiff { DuplicateKey, UnsortedScores }
+import rankdiff { Comparison, DuplicateKey, Gap, PairCounts, UnsortedScores }
 import sim
 import tasks
-import ./helpers/written { compare_scored, compare_tiers, compare_words, ranks_of, ranks_with_gap }
+import ./helpers/written {
+  compare_scored, compare_tiers, compare_words, ranks_of, ranks_with_gap, scored,
+}
+
+// Compares with ties if there's no gap.
+fn compare_with(gap: Gap?, old_list: Str, new_list: Str) -> Comparison<Char> {
+  if gap is some(both) { return compare_scored<F64>(old_list, new_list, both, both) }
+  rankdiff.compare_with_ties(scored(old_list), scored(new_list), item => item.0, item => item.1)
+}
 
 test "a key that's in one list twice is refused" {
   expect compare_words("a b a", "a") fails DuplicateKey {
@@ -82,6 +90,25 @@ test "a gap excuses no unsorted score, and no repeated key" {
   expect ranks_with_gap([0.0 / 0.0], gap) == [1]
 }
 
+test "the old list's fault is named before the new list's, and a repeated key before a score" {
+  gap: Gap? = each(none, 1.0)
+  expect compare_with(gap, "a 5, b 4, c 6", "a 5, a 4") fails UnsortedScores {
+    side: :old_list,
+    index: 2,
+  }
+
+  expect compare_with(gap, "a 5, b 4, c 6, a 1", "a 5") fails DuplicateKey {
+    side: :old_list,
+    first_index: 0,
+    second_index: 3,
+  }
+}
+
+test "a number is a gap only if it's 0 or more" {
+  for good in [0.0, 0.5, F64.infinity()] { expect Gap.of(good) == good }
+  for bad in [-1e-60, F64.nan()] { expect Gap.of(bad) is none }
+}
+
 test "a negative gap, or one that isn't a number, panics as a bad decay does" {
   bad = each(-1.0, -5e-324, -F64.infinity(), 0.0 / 0.0)
   list = "a 5, b 4, c 3"
@@ -106,4 +133,23 @@ test "a negative gap panics even if it's too small for an F32" {
   expect tasks.isolated(f: () => {
     compare_scored<F32>("a 5", "a 5", old_gap, new_gap).cuts
   }) fails tasks.StopReport { reason: :panic, .. }
+}
+
+test "a decay above 1 panics" {
+  change = compare_words("a b c", "a b c")
+  decay = F64(change.shared.size) / 2.0  // The compiler would refuse a plain 1.5.
+  sim.allow_panics(1)
+  expect tasks.isolated(f: () => change.mean_overlap(decay)) fails tasks.StopReport {
+    reason: :panic,
+    ..,
+  }
+}
+
+test "building pair counts panics if one is negative, or if their total is too large" {
+  (agreeing, reversed) = each((-1, 0), (Int.max_value(), 1))
+  sim.allow_panics(1)
+  expect tasks.isolated(f: () => PairCounts { agreeing, reversed }) fails tasks.StopReport {
+    reason: :panic,
+    ..,
+  }
 }
