@@ -2,18 +2,9 @@
 
 import rankdiff { Comparison, Gap, PairCounts }
 import tasks
-
-const size = 1_000_000
-const all_pairs = size * (size - 1) / 2
-
-// Each check takes a second or two, and nothing else limits a script's time.
-const limits = tasks.Limits { cpu: :total(60s), memory: 1 << 30 }
+import ./helpers/long { all_pairs, check, limits, size }
 
 data Hit { id: Int, score: F64 }
-
-fn check(holds: Bool, what: Str) {
-  if not holds { panic("wrong answer for {what}") }
-}
 
 fn compare(old_hits: [Hit], new_hits: [Hit], gap: Gap) -> Comparison<Int> {
   rankdiff.compare_with_gaps(old_hits, new_hits, hit => hit.id, hit => hit.score, gap, gap)

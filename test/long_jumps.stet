@@ -3,15 +3,7 @@
 import random
 import rankdiff { Jumps }
 import tasks
-
-const size = 1_000_000
-
-// Each check takes a few seconds, and nothing else limits a script's time.
-const limits = tasks.Limits { cpu: :total(60s), memory: 1 << 30 }
-
-fn check(holds: Bool, what: Str) {
-  if not holds { panic("wrong answer for {what}") }
-}
+import ./helpers/long { check, limits, size, square }
 
 // There are 2^500,000 largest sets.
 fn check_traded_neighbors(ids: [Int]) {
@@ -50,12 +42,10 @@ fn check_one_tie(ids: [Int]) {
   check(jumps.jumpers.is_empty() and jumps.held.size == size, "one long tie")
 }
 
-// The items fill a square, which the old list ranks by row and the new one by column. Only its
-// diagonal can be held.
+// Only the square's diagonal can be held.
 fn check_many_ties() {
   side = size.isqrt()
-  by_row = List.filled_by(size, id => (id, id / side))
-  by_column = List.filled_by(size, at => (at % side * side + at / side, at / side))
+  (by_row, by_column) = square()
   jumps = rankdiff.compare_with_ties(by_row, by_column, item => item.0, item => item.1).jumps()
   diagonal = List.filled_by(side, row => row * side + row)
   check(jumps.held.map(held => held.item.key) == diagonal, "the held items of many ties")

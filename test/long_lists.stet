@@ -2,17 +2,7 @@
 
 import rankdiff { PairCounts }
 import tasks
-
-const size = 1_000_000
-const all_pairs = size * (size - 1) / 2
-
-// The checks take a few seconds. Visiting each of the 500 billion pairs would take many minutes,
-// and nothing else limits a script's time.
-const limits = tasks.Limits { cpu: :total(60s), memory: 1 << 30 }
-
-fn check(holds: Bool, what: Str) {
-  if not holds { panic("wrong answer for {what}") }
-}
+import ./helpers/long { all_pairs, check, limits, size, square }
 
 fn check_reversed(ids: [Int]) {
   change = rankdiff.compare(ids, ids.reversed(), id => "page {id}")
@@ -39,11 +29,9 @@ fn check_one_tie(ids: [Int]) {
   check(change.mean_overlap(decay: 0.9) == 1.0, "the overlap of one long tie")
 }
 
-// The items fill a square, which the old list ranks by row and the new one by column.
-fn check_many_ties(ids: [Int]) {
+fn check_many_ties() {
   side = size.isqrt()
-  by_row = ids.map(id => (id, id / side))
-  by_column = ids.map(at => (at % side * side + at / side, at / side))
+  (by_row, by_column) = square()
   change = rankdiff.compare_with_ties(by_row, by_column, item => item.0, item => item.1)
   in_a_line = side * (side - 1) / 2
   expected = PairCounts {
@@ -63,6 +51,6 @@ fn main() {
     check_reversed(ids)
     check_arrival(ids)
     check_one_tie(ids)
-    check_many_ties(ids)
+    check_many_ties()
   })
 }
