@@ -128,8 +128,8 @@ pub fn in_both<K: Key + Copy>(
   matches = match_keys(old_ranking.keys, new_ranking.keys)
   old_ranks = matches.map(found => old_ranking.ranks[found.old_index])
   new_ranks = matches.map(found => new_ranking.ranks[found.new_index])
-  old_shared_ranks = counting.close_gaps(old_ranks, old_ranking.ranks.size)
-  new_shared_ranks = counting.close_gaps(new_ranks, new_ranking.ranks.size)
+  old_shared_ranks = counting.rank_among_themselves(old_ranks, old_ranking.ranks.size)
+  new_shared_ranks = counting.rank_among_themselves(new_ranks, new_ranking.ranks.size)
   shared = list_matches(
     matches, new_ranking.keys, old_ranks, new_ranks, old_shared_ranks, new_shared_ranks,
   )

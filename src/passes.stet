@@ -32,52 +32,53 @@ pub fn count_passes(lists: Untied, held: [Size]) -> Passes {
       and result.fallers[index] == count_passing(lists, index, -1)
   }
 
-  // The held items cut both lists into the same gaps, and an item passed those that lie between its
-  // two gaps. A held item is in the gap just above itself.
-  old_gaps = held_ahead(lists.old_order, held)
-  new_gaps = held_ahead(lists.new_order, held)
-  higher_gaps: List<Size> = List.filled_by(old_gaps.size, at => min(old_gaps[at], new_gaps[at]))
+  // The held items cut both lists into the same spaces, and an item passed the held items that lie
+  // between its two spaces. A held item is in the space just above itself.
+  old_spaces = held_ahead(lists.old_order, held)
+  new_spaces = held_ahead(lists.new_order, held)
+  higher_spaces: List<Size> =
+    List.filled_by(old_spaces.size, at => min(old_spaces[at], new_spaces[at]))
 
   // For each held item, how many items are above it in the old list, in the new, and in either.
-  above_in_old = counting.counts_by_depth(old_gaps, held.size)
-  above_in_new = counting.counts_by_depth(new_gaps, held.size)
-  above_in_either = counting.counts_by_depth(higher_gaps, held.size)
-  prove every gap in 0..=held.size {
-    above_in_either[gap] >= above_in_old[gap] and above_in_either[gap] >= above_in_new[gap]
+  above_in_old = counting.counts_by_depth(old_spaces, held.size)
+  above_in_new = counting.counts_by_depth(new_spaces, held.size)
+  above_in_either = counting.counts_by_depth(higher_spaces, held.size)
+  prove every space in 0..=held.size {
+    above_in_either[space] >= above_in_old[space] and above_in_either[space] >= above_in_new[space]
   } by {
-    either_counts_more(old_gaps, new_gaps, higher_gaps, gap, old_gaps.size)
+    either_counts_more(old_spaces, new_spaces, higher_spaces, space, old_spaces.size)
   }
 
   prove every index in 0..lists.size() {
-    old_gaps[index] - new_gaps[index] == length_of(lists, held, index)
+    old_spaces[index] - new_spaces[index] == length_of(lists, held, index)
   } by {
     length_is_a_difference(lists, held, index)
   }
 
   prove every index in held {
-    gap = old_gaps[index]
-    above_in_either[gap] - above_in_old[gap] == count_passing(lists, index, 1)
-      and above_in_either[gap] - above_in_new[gap] == count_passing(lists, index, -1)
+    space = old_spaces[index]
+    above_in_either[space] - above_in_old[space] == count_passing(lists, index, 1)
+      and above_in_either[space] - above_in_new[space] == count_passing(lists, index, -1)
   } by {
-    passers_are_counted(lists, held, old_gaps, new_gaps, higher_gaps, index)
+    passers_are_counted(lists, held, old_spaces, new_spaces, higher_spaces, index)
   }
 
   Passes {
-    lengths: List.filled_by(old_gaps.size, at => old_gaps[at] - new_gaps[at]),
-    climbers: old_gaps.map(gap => above_in_either[gap] - above_in_old[gap]),
-    fallers: old_gaps.map(gap => above_in_either[gap] - above_in_new[gap]),
+    lengths: List.filled_by(old_spaces.size, at => old_spaces[at] - new_spaces[at]),
+    climbers: old_spaces.map(space => above_in_either[space] - above_in_old[space]),
+    fallers: old_spaces.map(space => above_in_either[space] - above_in_new[space]),
   }
 }
 
-spec fn are_gaps(gaps: [Size], order: Order, held: [Int]) -> Bool {
-  gaps.size == order.places.size
-    and every index, gap in gaps { gap == held.count(other => order.is_ahead(other, index)) }
+spec fn are_spaces(spaces: [Size], order: Order, held: [Int]) -> Bool {
+  spaces.size == order.places.size
+    and every index, space in spaces { space == held.count(other => order.is_ahead(other, index)) }
 }
 
 // Returns, for each item, how many of the held items are ahead of it.
 fn held_ahead(order: Order, held: [Size]) -> List<Size> {
   proved require every index in held { index < order.places.size }
-  claim are_gaps(result, order, held)
+  claim are_spaces(result, order, held)
 
   counts = counting.counts_by_depth(held.map(index => order.places[index] + 1), order.places.size)
   order.places.map(place => counts[place])
