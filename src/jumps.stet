@@ -2,7 +2,7 @@
 
 part jumps_lemmas
 
-import ./chains { Chains }
+import ./candidates { Candidates }
 import ./items { SharedItem }
 import ./pairs
 import ./passes
@@ -156,10 +156,10 @@ pub fn find_jumps<K: Key + Copy>(shared: [SharedItem<K>]) -> Jumps<K> {
     result.jumpers,
     result.held,
     shared,
-    find_roles(Chains(Untied(pairs.ranks_of(shared)))),
+    find_roles(Candidates(Untied(pairs.ranks_of(shared)))),
   )
 
-  found = Chains(Untied(pairs.ranks_of(shared)))
+  found = Candidates(Untied(pairs.ranks_of(shared)))
   roles = find_roles(found)
   jumps = list_by_role(shared, roles)
   prove if items.is_in_new_order(shared) { are_jumps_of(jumps, shared) } by {
@@ -185,7 +185,7 @@ spec fn are_roles(roles: [Role], lists: Untied, held: [Int], could_hold: [Bool])
   }
 }
 
-fn find_roles(found: Chains) -> List<Role> {
+fn find_roles(found: Candidates) -> List<Role> {
   // The claims on sizes, here and in what makes `found`, keep guards out of the generic code.
   claim result.size == found.lists.ranks.size
   claim are_roles(result, found.lists, found.held(), found.could_hold())

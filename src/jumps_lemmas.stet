@@ -1,4 +1,4 @@
-// The lemmas that turn what's known about chains of indexes into what's promised about items.
+// The lemmas that turn what's known about candidates, by index, into what's promised about items.
 
 part of jumps
 
@@ -26,22 +26,22 @@ proof fn untying_keeps_the_meaning<K: Key + Copy>(lists: Untied, shared: [Shared
     every j, b in shared {
       lists.passing(i, j) == passing(a, b)
         and lists.is_above(i, j) == (i < j and stand_as_they_stood(a, b))
-        and chains.comes_first(lists, i, j)
+        and candidates.comes_first(lists, i, j)
           == ((a.old_shared_rank, a.new_shared_rank) < (b.old_shared_rank, b.new_shared_rank))
     }
   }
 }
 
-proof fn sets_are_chains<K: Key + Copy>(
+proof fn sets_are_candidates<K: Key + Copy>(
   lists: Untied,
   shared: [SharedItem<K>],
   set: [SharedItem<K>],
   indexes: [Int],
 ) {
   require stands_for(lists, shared) and are_at(set, indexes, shared)
-  claim can_be_held(set, shared) == lists.is_chain(indexes)
+  claim can_be_held(set, shared) == lists.is_candidate(indexes)
   claim every at, item in shared { set.has(item) == indexes.has(at) }
-  claim total_movement(set) == chains.total_movement(lists, indexes)
+  claim total_movement(set) == candidates.total_movement(lists, indexes)
 }
 
 spec fn indexes_of<K: Key + Copy>(set: [SharedItem<K>], shared: [SharedItem<K>]) -> [Int] {
@@ -59,24 +59,24 @@ spec fn items_at<K: Key + Copy>(indexes: [Int], shared: [SharedItem<K>]) -> [Sha
 }
 
 proof fn held_is_chosen<K: Key + Copy>(
-  found: Chains,
+  found: Candidates,
   shared: [SharedItem<K>],
   set: [SharedItem<K>],
   held: [Int],
   other: [SharedItem<K>],
 ) {
   require stands_for(found.lists, shared) and are_at(set, held, shared)
-  require found.are_held(held) and found.lists.is_chain(held) and can_be_held(other, shared)
+  require found.are_held(held) and found.lists.is_candidate(held) and can_be_held(other, shared)
   claim is_chosen_over(set, other)
 
   spec indexes = indexes_of(other, shared)
-  sets_are_chains(found.lists, shared, set, held)
-  sets_are_chains(found.lists, shared, other, indexes)
-  chains.held_is_best(found, held, indexes)
+  sets_are_candidates(found.lists, shared, set, held)
+  sets_are_candidates(found.lists, shared, other, indexes)
+  candidates.held_is_best(found, held, indexes)
 }
 
 proof fn could_hold_is_exact<K: Key + Copy>(
-  found: Chains,
+  found: Candidates,
   shared: [SharedItem<K>],
   could_hold: [Bool],
   index: Int,
@@ -87,19 +87,19 @@ proof fn could_hold_is_exact<K: Key + Copy>(
   claim could_hold[index] == is_in_a_set_of(found.largest_size(), shared[index], shared)
 
   if could_hold[index] {
-    spec chain = chains.largest_with(found, could_hold, index)
-    spec set = items_at(chain, shared)
-    sets_are_chains(found.lists, shared, set, chain)
+    spec candidate = candidates.largest_with(found, could_hold, index)
+    spec set = items_at(candidate, shared)
+    sets_are_candidates(found.lists, shared, set, candidate)
   } else {
     prove every set: List<SharedItem<K>> {
       if can_be_held(set, shared) and set.size == found.largest_size() {
         not set.has(shared[index])
       }
     } by {
-      spec chain = indexes_of(set, shared)
-      sets_are_chains(found.lists, shared, set, chain)
-      if chain.find(index) is some(at) {
-        chains.largest_could_be_held(found, could_hold, chain, at)
+      spec candidate = indexes_of(set, shared)
+      sets_are_candidates(found.lists, shared, set, candidate)
+      if candidate.find(index) is some(at) {
+        candidates.largest_could_be_held(found, could_hold, candidate, at)
       }
     }
   }
@@ -126,11 +126,13 @@ proof fn roles_give_jumps<K: Key + Copy>(
   jumps: Jumps<K>,
   shared: [SharedItem<K>],
   roles: [Role],
-  found: Chains,
+  found: Candidates,
   held: [Int],
   could_hold: [Bool],
 ) {
-  require stands_for(found.lists, shared) and found.are_held(held) and found.lists.is_chain(held)
+  require stands_for(found.lists, shared)
+    and found.are_held(held)
+    and found.lists.is_candidate(held)
   require found.are_holdable(could_hold) and are_roles(roles, found.lists, held, could_hold)
   require has_roles(jumps.jumpers, jumps.held, shared, roles) and are_longest_first(jumps.jumpers)
   require items.is_in_new_order(jumps.held.map(one => one.item))
@@ -138,7 +140,7 @@ proof fn roles_give_jumps<K: Key + Copy>(
 
   spec set = items_at(held, shared)
   spec listed = jumps.held.map(one => one.item)
-  sets_are_chains(found.lists, shared, set, held)
+  sets_are_candidates(found.lists, shared, set, held)
   same_members_sorted(set, listed, (a, b) => a.new_index < b.new_index)
   prove every other: List<SharedItem<K>> {
     if can_be_held(other, shared) { is_chosen_over(set, other) }
@@ -176,7 +178,7 @@ pub proof fn same_ranks_same_jumps<K: Key + Copy>(a: [SharedItem<K>], b: [Shared
     find_jumps(b),
     a,
     b,
-    find_roles(Chains(Untied(pairs.ranks_of(a)))),
+    find_roles(Candidates(Untied(pairs.ranks_of(a)))),
   )
 }
 

@@ -23,7 +23,7 @@ pub spec fn count_passing(lists: Untied, index: Int, direction: Int) -> Int {
 }
 
 pub fn count_passes(lists: Untied, held: [Size]) -> Passes {
-  proved require lists.is_chain(held) and held.size <= lists.size()
+  proved require lists.is_candidate(held) and held.size <= lists.size()
   claim result.lengths.size == lists.size()
   claim result.climbers.size == lists.size() and result.fallers.size == lists.size()
   claim every index, length in result.lengths { length == length_of(lists, held, index) }

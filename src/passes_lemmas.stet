@@ -41,7 +41,7 @@ proof fn spaces_show_passes(
   new_spaces: [Size],
   index: Int,
 ) {
-  require lists.is_chain(held) and held.has(index)
+  require lists.is_candidate(held) and held.has(index)
   require are_spaces(old_spaces, lists.old_order, held)
     and are_spaces(new_spaces, lists.new_order, held)
   claim every other in 0..lists.size() {
@@ -66,7 +66,7 @@ proof fn passers_are_counted(
   higher_spaces: [Size],
   index: Int,
 ) {
-  require lists.is_chain(held) and held.has(index)
+  require lists.is_candidate(held) and held.has(index)
   require are_spaces(old_spaces, lists.old_order, held)
     and are_spaces(new_spaces, lists.new_order, held)
   require higher_spaces.size == lists.size()

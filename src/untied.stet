@@ -50,7 +50,7 @@ pub spec fn Untied.is_above(self, i: Int, j: Int) -> Bool {
 }
 
 // Each of these items is above those after it, so every two stand as they stood.
-pub spec fn Untied.is_chain(self, indexes: [Int]) -> Bool {
+pub spec fn Untied.is_candidate(self, indexes: [Int]) -> Bool {
   every j in 0..indexes.size {
     0 <= indexes[j] < @ranks.size and every i in 0..j { @is_above(indexes[i], indexes[j]) }
   }

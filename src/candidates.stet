@@ -1,44 +1,45 @@
-// Finds the largest sets of shared items of which every two stand as they stood, in O(n log n)
-// time. Such a set is a chain: its items have the same order in both untied lists.
+// Finds the largest candidates for the held set, in O(n log n) time. A candidate is any set of
+// shared items of which every two stand as they stood, so they have one order in both untied lists.
 
-part chains_lemmas
+part candidates_lemmas
 
-import ./chain_tree { Chain, ChainTree }
+import ./candidate_tree { Candidate, CandidateTree }
 import ./untied { Untied }
 
-pub type Chains {
+pub type Candidates {
   pub readonly lists: Untied,
-  // For each item, the best chain that's wholly below it in both lists.
-  below: List<Chain>,
-  // For each item, the best chain that starts with it.
-  starting: ProofOnly<List<Chain>>,
-  best: Chain,
+  // For each item, the best candidate that's wholly below it in both lists.
+  below: List<Candidate>,
+  // For each item, the best candidate that starts with it.
+  starting: ProofOnly<List<Candidate>>,
+  best: Candidate,
 }
   claim @below.size == @lists.size() and @starting.size == @lists.size()
   claim every index in 0..@below.size { is_settled(@lists, @below[index], @starting, index) }
-  claim every chain in @starting { not chain.beats(@best) }
-  claim @best == Chain {} or (@best.top < @starting.size and @best == @starting[@best.top])
+  claim every candidate in @starting { not candidate.beats(@best) }
+  claim @best == Candidate {} or (@best.top < @starting.size and @best == @starting[@best.top])
   claim @best.size <= @lists.size()
 
-// `rest` is the best chain below the item, and the best that starts with the item goes on to it.
-spec fn is_settled(lists: Untied, rest: Chain, starting: [Chain], index: Int) -> Bool {
+// `rest` is the best candidate below the item, and the best that starts with the item goes on to
+// it.
+spec fn is_settled(lists: Untied, rest: Candidate, starting: [Candidate], index: Int) -> Bool {
   0 <= index < starting.size
     and is_topped_by(starting[index], lists, index, rest)
-    and (every other, chain in starting {
-      if lists.is_above(index, other) { not chain.beats(rest) }
+    and (every other, candidate in starting {
+      if lists.is_above(index, other) { not candidate.beats(rest) }
     })
-    and (rest == Chain {}
+    and (rest == Candidate {}
       or (lists.is_above(index, rest.top)
         and rest.top < starting.size
         and rest == starting[rest.top]))
 }
 
-spec fn is_topped_by(chain: Chain, lists: Untied, top: Int, rest: Chain) -> Bool {
+spec fn is_topped_by(candidate: Candidate, lists: Untied, top: Int, rest: Candidate) -> Bool {
   0 <= top < lists.size()
-    and chain.size == rest.size + 1
-    and chain.movement == rest.movement + movement_of(lists, top)
-    and chain.top == top
-    and chain.top_ranks == lists.ranks[top]
+    and candidate.size == rest.size + 1
+    and candidate.movement == rest.movement + movement_of(lists, top)
+    and candidate.top == top
+    and candidate.top_ranks == lists.ranks[top]
 }
 
 pub spec fn movement_of(lists: Untied, index: Int) -> Int {
@@ -46,33 +47,33 @@ pub spec fn movement_of(lists: Untied, index: Int) -> Int {
   max(ranks.old_rank - ranks.new_rank, ranks.new_rank - ranks.old_rank)
 }
 
-// The chain is no longer than `size`, and moved no more than that many items could.
-spec fn is_within(chain: Chain, size: Int) -> Bool {
-  chain.size <= size and 0 <= chain.movement <= size * (1 << 56)
+// The candidate is no longer than `size`, and moved no more than that many items could.
+spec fn is_within(candidate: Candidate, size: Int) -> Bool {
+  candidate.size <= size and 0 <= candidate.movement <= size * (1 << 56)
 }
 
-pub fn Chains.new(take lists: Untied) -> Chains {
+pub fn Candidates.new(take lists: Untied) -> Candidates {
   claim result.lists.ranks.size == old lists.ranks.size
   claim identical(result.lists, old lists)
 
-  // Going up the old list, the tree has the best chain that starts at each item passed so far. Its
-  // slots count from the bottom of the new list.
+  // Going up the old list, the tree has the best candidate that starts at each item passed so far.
+  // Its slots count from the bottom of the new list.
   size = lists.size()
-  var tree = ChainTree.new(size), below = List.filled(size, Chain {})
+  var tree = CandidateTree.new(size), below = List.filled(size, Candidate {})
   spec var starting = copy below
   for place in reverse 0..size {
     invariant below.size == size and starting.size == size and tree.size() == size
     invariant tree.added.size == size - place
     invariant every entry in tree.added {
-      entry.chain.top < size
-        and lists.old_order.places[entry.chain.top] >= place
-        and entry.chain == starting[entry.chain.top]
-        and entry.slot == size - 1 - lists.new_order.places[entry.chain.top]
-        and is_within(entry.chain, size - place)
+      entry.candidate.top < size
+        and lists.old_order.places[entry.candidate.top] >= place
+        and entry.candidate == starting[entry.candidate.top]
+        and entry.slot == size - 1 - lists.new_order.places[entry.candidate.top]
+        and is_within(entry.candidate, size - place)
     }
 
     invariant every done, at in lists.old_order.places {
-      if at >= place { tree.added[size - 1 - at].chain.top == done }
+      if at >= place { tree.added[size - 1 - at].candidate.top == done }
     }
 
     invariant every done, at in lists.old_order.places {
@@ -83,26 +84,26 @@ pub fn Chains.new(take lists: Untied) -> Chains {
     slot = size - 1 - lists.new_order.places[index]
     rest = tree.best_below(slot)
     prove is_within(rest, size - 1 - place)
-    prove every other, chain in starting {
-      if lists.is_above(index, other) { not chain.beats(rest) }
+    prove every other, candidate in starting {
+      if lists.is_above(index, other) { not candidate.beats(rest) }
     }
 
-    chain = topped_by(lists, index, rest)
+    candidate = topped_by(lists, index, rest)
     below[index] = rest
-    tree.add(slot, chain)
-    spec starting = starting.with_item_at(index, chain)
+    tree.add(slot, candidate)
+    spec starting = starting.with_item_at(index, candidate)
   }
 
   best = tree.best_below(size)
-  Chains { lists, below, starting: proof_only(starting), best }
+  Candidates { lists, below, starting: proof_only(starting), best }
 }
 
-fn topped_by(lists: Untied, top: Size, rest: Chain) -> Chain {
+fn topped_by(lists: Untied, top: Size, rest: Candidate) -> Candidate {
   proved require top < lists.size() and is_within(rest, Size.max_items())
   claim is_topped_by(result, lists, top, rest)
 
   ranks = lists.ranks[top]
-  Chain {
+  Candidate {
     size: rest.size + 1,
     movement: rest.movement + (ranks.old_rank - ranks.new_rank).abs(),
     top,
@@ -110,8 +111,8 @@ fn topped_by(lists: Untied, top: Size, rest: Chain) -> Chain {
   }
 }
 
-// These are the items of the best chain, from the top down.
-pub spec fn Chains.are_held(self, held: [Int]) -> Bool {
+// These are the items of the best candidate, from the top down.
+pub spec fn Candidates.are_held(self, held: [Int]) -> Bool {
   held.size == @best.size and every at, index in held {
     0 <= index < @below.size
       and @starting[index].size == held.size - at
@@ -119,10 +120,10 @@ pub spec fn Chains.are_held(self, held: [Int]) -> Bool {
   }
 }
 
-// Returns the items of the best chain, from the top down.
-pub fn Chains.held(self) -> List<Size> {
+// Returns the items of the best candidate, from the top down.
+pub fn Candidates.held(self) -> List<Size> {
   claim @are_held(result)
-  claim @lists.is_chain(result) and result.size <= @lists.size()
+  claim @lists.is_candidate(result) and result.size <= @lists.size()
 
   var held = List<Size>(), rest = @best
   for taken in 0..@best.size {
@@ -143,26 +144,26 @@ pub fn Chains.held(self) -> List<Size> {
   held
 }
 
-// The item starts a largest chain, or is one step down from an item that could be held.
-spec fn Chains.is_reached(self, could_hold: [Bool], index: Int) -> Bool {
+// The item starts a largest candidate, or is one step down from an item that could be held.
+spec fn Candidates.is_reached(self, could_hold: [Bool], index: Int) -> Bool {
   0 <= index < @below.size
     and (@below[index].size + 1 == @best.size or any other, could in could_hold {
       could and @lists.is_above(other, index) and @below[other].size == @below[index].size + 1
     })
 }
 
-pub spec fn Chains.are_holdable(self, could_hold: [Bool]) -> Bool {
+pub spec fn Candidates.are_holdable(self, could_hold: [Bool]) -> Bool {
   could_hold.size == @below.size
     and every index, could in could_hold { could == @is_reached(could_hold, index) }
 }
 
-// Says of each item whether any largest chain has it.
-pub fn Chains.could_hold(self) -> List<Bool> {
+// Says of each item whether any largest candidate has it.
+pub fn Candidates.could_hold(self) -> List<Bool> {
   claim @are_holdable(result)
 
-  // An item is in a largest chain if it starts one, or if it's below an item of one that has just
-  // one more item below it. So going down the old list, this keeps the best new place of the items
-  // found so far, for each size of the chain below them.
+  // An item is in a largest candidate if it starts one, or if it's below an item of one that has
+  // just one more item below it. So going down the old list, this keeps the best new place of the
+  // items found so far, for each size of the candidate below them.
   var best_places = List.filled(@best.size + 1, @lists.size())
   var could_hold = List.filled(@lists.size(), false)
   for old_place, index in @lists.old_order.indexes {

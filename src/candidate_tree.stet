@@ -1,0 +1,110 @@
+// Finds the best of the candidates that were added below any limit, in logarithmic time. It's a
+// Fenwick tree, laid out as a Tally is.
+
+import ./pairs { Ranks }
+import ./tally { first_covered, next_covering }
+
+// Shared items of which every two stand as they stood, reduced to what decides between such sets.
+pub data Candidate {
+  size: Size = 0,
+  // The sum of the movements, without their signs. An Int would do for a real comparison, but a
+  // caller can build one with any ranks.
+  movement: i128 = 0,
+  // The index and the ranks of its top item, unless it's empty.
+  top: Size = 0,
+  top_ranks: Ranks = Ranks { old_rank: 0, new_rank: 0 },
+}
+
+// The larger candidate wins, then the one that moved less, and then the one whose top item comes
+// first.
+pub fn Candidate.beats(self, other: Candidate) -> Bool {
+  if @size != other.size { return @size > other.size }
+  if @movement != other.movement { return @movement < other.movement }
+  (@top_ranks.old_rank, @top_ranks.new_rank) < (other.top_ranks.old_rank, other.top_ranks.new_rank)
+}
+
+pub data Entry { slot: Size, candidate: Candidate }
+
+pub type CandidateTree { nodes: List<Candidate>, pub readonly added: ProofOnly<List<Entry>> }
+  claim every node, best in @nodes { is_best_in(best, @added, first_covered(node), node + 1) }
+
+// No candidate that was added at these slots beats `best`, which is one of them or else is empty.
+pub spec fn is_best_in(best: Candidate, added: [Entry], from: Int, to: Int) -> Bool {
+  (every entry in added {
+    if from <= entry.slot < to { not entry.candidate.beats(best) }
+  })
+    and (best == Candidate {}
+      or any entry in added { from <= entry.slot < to and entry.candidate == best })
+}
+
+pub spec fn CandidateTree.size(self) -> Int { @nodes.size }
+
+// Makes an empty tree for slots from 0 to `size - 1`.
+pub fn CandidateTree.new(size: Size) -> CandidateTree {
+  claim result.added.is_empty() and result.size() == size
+
+  CandidateTree { nodes: List.filled(size, Candidate {}), added: proof_only([]) }
+}
+
+pub fn CandidateTree.add(edit self, slot: Size, candidate: Candidate) {
+  require slot < @nodes.size
+  proved require @added.size < Size.max_items()
+  claim @added == old @added + [Entry { slot, candidate }] and @size() == (old self).size()
+
+  var node = slot
+  while node < @nodes.size {
+    invariant first_covered(node) <= slot <= node and @nodes.size == old @nodes.size
+    invariant every other, before in old @nodes {
+      is_due = other < node and first_covered(other) <= slot <= other
+      @nodes[other] == if is_due and candidate.beats(before) { candidate } else { before }
+    }
+
+    // The step skips no node that covers the slot.
+    prove every other in node + 1..next_covering(node) { slot < first_covered(other) }
+
+    if candidate.beats(@nodes[node]) { @nodes[node] = candidate }
+    node = next_covering(node)
+  }
+
+  @added = proof_only(@added + [Entry { slot, candidate }])
+}
+
+// Returns the best candidate whose slot is less than `limit`, or an empty one if there's none.
+pub fn CandidateTree.best_below(self, limit: Size) -> Candidate {
+  require limit <= @nodes.size
+  claim is_best_in(result, @added, 0, limit)
+
+  var best = Candidate {}, end = limit
+  while end > 0 {
+    invariant end <= limit and is_best_in(best, @added, end, limit)
+    decreases end
+
+    if @nodes[end - 1].beats(best) { best = @nodes[end - 1] }
+    end = first_covered(end - 1)
+  }
+
+  best
+}
+
+test "a tree finds the largest candidate as a plain list does" (added: List<(u8, u8)>) {
+  var tree = CandidateTree.new(256)
+  for (slot, size) in added { tree.add(slot, Candidate { size }) }
+  for limit in 0..=256 {
+    sizes = added.filter(entry => entry.0 < limit).map(entry => entry.1)
+    expect tree.best_below(limit).size == (sizes.max() else 0)
+  }
+}
+
+test "size decides first, then movement, then the top's old rank, and then its new rank" {
+  best_first = [
+    Candidate { size: 3, movement: 9, top_ranks: Ranks { old_rank: 9, new_rank: 9 } },
+    Candidate { size: 2, movement: 1, top_ranks: Ranks { old_rank: 8, new_rank: 8 } },
+    Candidate { size: 2, movement: 2, top_ranks: Ranks { old_rank: 1, new_rank: 7 } },
+    Candidate { size: 2, movement: 2, top_ranks: Ranks { old_rank: 2, new_rank: 1 } },
+    Candidate { size: 2, movement: 2, top_ranks: Ranks { old_rank: 2, new_rank: 2 } },
+  ]
+
+  for i, a in best_first {
+    for j, b in best_first { expect a.beats(b) == (i < j) }
+  }
+}
