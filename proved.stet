@@ -23,7 +23,7 @@ spec fn is_accepted(call: Call, rows: [Row]) -> Bool {
 
 spec fn listing(call: Call, rows: [Row]) -> Listing<Int> {
   match call {
-    :compare => meaning.untied(rows.map(row => row.id))
+    :compare => meaning.unscored(rows.map(row => row.id))
     :compare_with_ties => meaning.tied(rows.map(row => row.id), rows.map(row => row.score))
   }
 }

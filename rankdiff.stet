@@ -84,12 +84,12 @@ pub fn compare<T, K: Key + Copy>(old_items: [T], new_items: [T], key: fn(T) -> K
     ranking.is_repeat_in(e, old_items.map(key), new_items.map(key))
   }
 
-  spec old_list = meaning.untied(old_items.map(key))
-  spec new_list = meaning.untied(new_items.map(key))
+  spec old_list = meaning.unscored(old_items.map(key))
+  spec new_list = meaning.unscored(new_items.map(key))
   claim if succeeds { meaning.describes(result, old_list, new_list) }
 
-  old_ranking = ranking.untied(:old_list, old_items.map(key))
-  new_ranking = ranking.untied(:new_list, new_items.map(key))
+  old_ranking = ranking.without_scores(:old_list, old_items.map(key))
+  new_ranking = ranking.without_scores(:new_list, new_items.map(key))
   change = compare_rankings(old_ranking, new_ranking, items.in_both(old_ranking, new_ranking))
   proof meaning.items_are_listed(change, old_ranking, new_ranking, old_list, new_list)
   change

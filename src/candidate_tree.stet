@@ -1,7 +1,7 @@
 // Finds the best of the candidates that were added below any limit, in logarithmic time. It's a
 // Fenwick tree, laid out as a Tally is.
 
-import ./pairs { Ranks }
+import ./pairs { SharedRanks }
 import ./tally { first_covered, next_covering }
 
 // Shared items of which every two stand as they stood, reduced to what decides between such sets.
@@ -10,9 +10,9 @@ pub data Candidate {
   // The sum of the movements, without their signs. An Int would do for a real comparison, but a
   // caller can build one with any ranks.
   movement: i128 = 0,
-  // The index and the ranks of its top item, unless it's empty.
+  // The index and the shared ranks of its top item, unless it's empty.
   top: Size = 0,
-  top_ranks: Ranks = Ranks { old_rank: 0, new_rank: 0 },
+  top_ranks: SharedRanks = SharedRanks { old_shared_rank: 0, new_shared_rank: 0 },
 }
 
 // The larger candidate wins, then the one that moved less, and then the one whose top item comes
@@ -20,7 +20,8 @@ pub data Candidate {
 pub fn Candidate.beats(self, other: Candidate) -> Bool {
   if @size != other.size { return @size > other.size }
   if @movement != other.movement { return @movement < other.movement }
-  (@top_ranks.old_rank, @top_ranks.new_rank) < (other.top_ranks.old_rank, other.top_ranks.new_rank)
+  (@top_ranks.old_shared_rank, @top_ranks.new_shared_rank)
+    < (other.top_ranks.old_shared_rank, other.top_ranks.new_shared_rank)
 }
 
 pub data Entry { slot: Size, candidate: Candidate }
@@ -95,14 +96,17 @@ test "a tree finds the largest candidate as a plain list does" (added: List<(u8,
   }
 }
 
-test "size decides first, then movement, then the top's old rank, and then its new rank" {
-  best_first = [
-    Candidate { size: 3, movement: 9, top_ranks: Ranks { old_rank: 9, new_rank: 9 } },
-    Candidate { size: 2, movement: 1, top_ranks: Ranks { old_rank: 8, new_rank: 8 } },
-    Candidate { size: 2, movement: 2, top_ranks: Ranks { old_rank: 1, new_rank: 7 } },
-    Candidate { size: 2, movement: 2, top_ranks: Ranks { old_rank: 2, new_rank: 1 } },
-    Candidate { size: 2, movement: 2, top_ranks: Ranks { old_rank: 2, new_rank: 2 } },
+test "size decides first, then movement, then the top's old shared rank, and then its new one" {
+  numbers: List<(Size, i128, Size, Size)> = [
+    (3, 9, 9, 9),
+    (2, 1, 8, 8),
+    (2, 2, 1, 7),
+    (2, 2, 2, 1),
+    (2, 2, 2, 2),
   ]
+  best_first = numbers.map(((size, movement, old_shared_rank, new_shared_rank)) => {
+    Candidate { size, movement, top_ranks: SharedRanks { old_shared_rank, new_shared_rank } }
+  })
 
   for i, a in best_first {
     for j, b in best_first { expect a.beats(b) == (i < j) }

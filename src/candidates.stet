@@ -44,7 +44,7 @@ spec fn is_topped_by(candidate: Candidate, lists: Untied, top: Int, rest: Candid
 
 pub spec fn movement_of(lists: Untied, index: Int) -> Int {
   ranks = lists.ranks.get(index) else return 0
-  max(ranks.old_rank - ranks.new_rank, ranks.new_rank - ranks.old_rank)
+  max(ranks.old_shared_rank - ranks.new_shared_rank, ranks.new_shared_rank - ranks.old_shared_rank)
 }
 
 // The candidate is no longer than `size`, and moved no more than that many items could.
@@ -105,7 +105,7 @@ fn topped_by(lists: Untied, top: Size, rest: Candidate) -> Candidate {
   ranks = lists.ranks[top]
   Candidate {
     size: rest.size + 1,
-    movement: rest.movement + (ranks.old_rank - ranks.new_rank).abs(),
+    movement: rest.movement + (ranks.old_shared_rank - ranks.new_shared_rank).abs(),
     top,
     top_ranks: ranks,
   }

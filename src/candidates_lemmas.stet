@@ -6,11 +6,12 @@ pub spec fn total_movement(lists: Untied, candidate: [Int]) -> Int {
   candidate.sum(index => movement_of(lists, index))
 }
 
-// The item `i` has a better old rank than `j`, or the same one and a better new rank.
+// The item `i` has a better old shared rank than `j`, or the same one and a better new one.
 pub spec fn comes_first(lists: Untied, i: Int, j: Int) -> Bool {
   a = lists.ranks.get(i) else return false
   b = lists.ranks.get(j) else return false
-  a.old_rank < b.old_rank or (a.old_rank == b.old_rank and a.new_rank < b.new_rank)
+  a.old_shared_rank < b.old_shared_rank
+    or (a.old_shared_rank == b.old_shared_rank and a.new_shared_rank < b.new_shared_rank)
 }
 
 // Each item that only `other` has comes after one that only `held` has.

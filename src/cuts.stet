@@ -24,7 +24,7 @@ pub fn find_cuts<K: Key + Copy>(shared: [SharedItem<K>]) -> List<Size> {
   proved require items.is_in_new_order(shared)
   claim are_cuts_of(result, shared)
 
-  best_below = best_old_rank_from(shared)
+  best_below = best_old_shared_rank_from(shared)
   var cuts = List<Size>(), worst_above: Size = 0
   for cut in 1..shared.size {
     invariant every at in 0..cut - 1 { shared[at].old_shared_rank <= worst_above }
@@ -46,7 +46,7 @@ spec fn is_best_from<K: Key + Copy>(shared: [SharedItem<K>], from: Size, rank: I
 }
 
 // Returns, for each position, the best old shared rank from there to the end.
-fn best_old_rank_from<K: Key + Copy>(shared: [SharedItem<K>]) -> List<Size> {
+fn best_old_shared_rank_from<K: Key + Copy>(shared: [SharedItem<K>]) -> List<Size> {
   claim result.size == shared.size
   claim every from, rank in result { is_best_from(shared, from, rank) }
 

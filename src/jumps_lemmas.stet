@@ -5,8 +5,8 @@ part of jumps
 // The untied lists were made from these items.
 spec fn stands_for<K: Key + Copy>(lists: Untied, shared: [SharedItem<K>]) -> Bool {
   items.is_in_new_order(shared) and lists.size() == shared.size and every at, item in shared {
-    lists.ranks[at].old_rank == item.old_shared_rank
-      and lists.ranks[at].new_rank == item.new_shared_rank
+    lists.ranks[at].old_shared_rank == item.old_shared_rank
+      and lists.ranks[at].new_shared_rank == item.new_shared_rank
   }
 }
 

@@ -10,7 +10,7 @@ import ./ranking { Gap, Ranking }
 // A caller's list, as the key and the rank of each item.
 pub spec data Listing<K: Key + Copy> { keys: List<K>, ranks: List<Int> }
 
-pub spec fn untied<K: Key + Copy>(keys: [K]) -> Listing<K> {
+pub spec fn unscored<K: Key + Copy>(keys: [K]) -> Listing<K> {
   Listing { keys, ranks: range_list(0, keys.size).map(index => index + 1) }
 }
 

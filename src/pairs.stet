@@ -49,25 +49,29 @@ pub fn PairCounts.kendall_tau(self) -> F64? {
 // An item's shared ranks, without its key, so that the counting isn't generic. A user's release
 // checks the guards of generic code again for its own key type, and is refused if one needs a long
 // proof.
-pub data Ranks { old_rank: Size, new_rank: Size }
+pub data SharedRanks { old_shared_rank: Size, new_shared_rank: Size }
 
-pub fn ranks_of<K: Key + Copy>(shared: [SharedItem<K>]) -> List<Ranks> {
+pub fn ranks_of<K: Key + Copy>(shared: [SharedItem<K>]) -> List<SharedRanks> {
   claim result.size == shared.size
   claim every at, item in shared {
-    result[at].old_rank == item.old_shared_rank and result[at].new_rank == item.new_shared_rank
+    result[at].old_shared_rank == item.old_shared_rank
+      and result[at].new_shared_rank == item.new_shared_rank
   }
 
-  shared.map(item => Ranks { old_rank: item.old_shared_rank, new_rank: item.new_shared_rank })
+  shared.map(item => SharedRanks {
+    old_shared_rank: item.old_shared_rank,
+    new_shared_rank: item.new_shared_rank,
+  })
 }
 
 pub type PairKind = agreeing | reversed | tied_in_old_only | tied_in_new_only | tied_in_both
 
-pub spec fn kind_of(a: Ranks, b: Ranks) -> PairKind {
-  if a.old_rank == b.old_rank {
-    if a.new_rank == b.new_rank { :tied_in_both } else { :tied_in_old_only }
-  } else if a.new_rank == b.new_rank {
+pub spec fn kind_of(a: SharedRanks, b: SharedRanks) -> PairKind {
+  if a.old_shared_rank == b.old_shared_rank {
+    if a.new_shared_rank == b.new_shared_rank { :tied_in_both } else { :tied_in_old_only }
+  } else if a.new_shared_rank == b.new_shared_rank {
     :tied_in_new_only
-  } else if (a.old_rank < b.old_rank) == (a.new_rank < b.new_rank) {
+  } else if (a.old_shared_rank < b.old_shared_rank) == (a.new_shared_rank < b.new_shared_rank) {
     :agreeing
   } else {
     :reversed
@@ -75,17 +79,17 @@ pub spec fn kind_of(a: Ranks, b: Ranks) -> PairKind {
 }
 
 // Counts the slow way, by visiting each pair.
-pub spec fn pairs_of_kind(shared: [Ranks], kind: PairKind) -> Int {
+pub spec fn pairs_of_kind(shared: [SharedRanks], kind: PairKind) -> Int {
   last = shared.last() else return 0
   earlier = shared[..shared.size - 1]
   pairs_of_kind(earlier, kind) + pairs_with(last, earlier, kind)
 }
 
-spec fn pairs_with(item: Ranks, others: [Ranks], kind: PairKind) -> Int {
+spec fn pairs_with(item: SharedRanks, others: [SharedRanks], kind: PairKind) -> Int {
   others.count(other => kind_of(other, item) == kind)
 }
 
-pub spec fn are_counts_of(pairs: PairCounts, shared: [Ranks]) -> Bool {
+pub spec fn are_counts_of(pairs: PairCounts, shared: [SharedRanks]) -> Bool {
   pairs.agreeing == pairs_of_kind(shared, :agreeing)
     and pairs.reversed == pairs_of_kind(shared, :reversed)
     and pairs.tied_in_old_only == pairs_of_kind(shared, :tied_in_old_only)
@@ -102,12 +106,12 @@ pub spec fn sum_of(pairs: PairCounts) -> Int {
 }
 
 // `old_size` is the size of the old list.
-pub fn count_pairs(shared: [Ranks], old_size: Size) -> PairCounts {
+pub fn count_pairs(shared: [SharedRanks], old_size: Size) -> PairCounts {
   proved require every j in 0..shared.size {
-    every i in 0..j { shared[i].new_rank <= shared[j].new_rank }
+    every i in 0..j { shared[i].new_shared_rank <= shared[j].new_shared_rank }
   }
 
-  proved require every item in shared { item.old_rank <= old_size }
+  proved require every item in shared { item.old_shared_rank <= old_size }
 
   // Keys are kept in Sets, which have no room for more. So the pairs always fit in an Int.
   proved require shared.size < 1 << 32 and old_size < 1 << 32
@@ -115,34 +119,34 @@ pub fn count_pairs(shared: [Ranks], old_size: Size) -> PairCounts {
   claim 2 * sum_of(result) == shared.size * (shared.size - 1)
 
   // Each item is paired with all the earlier ones at once. Of those, the first `ahead` are ahead of
-  // it in the new list, and the tally has their old ranks. The rest tie with it in the new list.
+  // it in the new list, and the tally has their old shared ranks. The rest tie with it there.
   var pairs = PairCounts {}, tally = Tally.new(old_size), ahead: Size = 0
-  var earlier_by_old_rank = List.filled(old_size + 1, Size(0))
+  var earlier_by_old_shared_rank = List.filled(old_size + 1, Size(0))
   for at, item in shared {
     // The pairs among the earlier items have all been counted.
     invariant are_counts_of(pairs, shared[..at])
     invariant 2 * sum_of(pairs) == at * (at - 1)
-    invariant ahead <= at and tally.added == shared[..ahead].map(other => other.old_rank)
+    invariant ahead <= at and tally.added == shared[..ahead].map(other => other.old_shared_rank)
 
     // No item in the tally ties, in the new list, with one that's still to come.
     invariant every i in 0..ahead {
-      every j in at..shared.size { shared[i].new_rank < shared[j].new_rank }
+      every j in at..shared.size { shared[i].new_shared_rank < shared[j].new_shared_rank }
     }
 
-    invariant every rank, count in earlier_by_old_rank {
-      count == with_old_rank(shared[..at], rank)
+    invariant every rank, count in earlier_by_old_shared_rank {
+      count == with_old_shared_rank(shared[..at], rank)
     }
 
-    while shared[ahead].new_rank < item.new_rank {
-      invariant ahead <= at and tally.added == shared[..ahead].map(other => other.old_rank)
+    while shared[ahead].new_shared_rank < item.new_shared_rank {
+      invariant ahead <= at and tally.added == shared[..ahead].map(other => other.old_shared_rank)
 
-      tally.add(shared[ahead].old_rank)
+      tally.add(shared[ahead].old_shared_rank)
       ahead += 1
     }
 
-    agreeing = tally.count_below(item.old_rank)
-    tied_in_old_only = tally.count_below(item.old_rank + 1) - agreeing
-    tied_in_both = earlier_by_old_rank[item.old_rank] - tied_in_old_only
+    agreeing = tally.count_below(item.old_shared_rank)
+    tied_in_old_only = tally.count_below(item.old_shared_rank + 1) - agreeing
+    tied_in_both = earlier_by_old_shared_rank[item.old_shared_rank] - tied_in_old_only
     proof pairs_with_ahead(item, shared[..ahead])
     proof pairs_with_level(item, shared[ahead..at])
     proof pairs_with_next(shared, ahead, at)
@@ -154,7 +158,7 @@ pub fn count_pairs(shared: [Ranks], old_size: Size) -> PairCounts {
       tied_in_both: pairs.tied_in_both + tied_in_both,
     }
 
-    earlier_by_old_rank[item.old_rank] += 1
+    earlier_by_old_shared_rank[item.old_shared_rank] += 1
   }
 
   pairs

@@ -138,7 +138,7 @@ pub spec fn are_ranks(ranks: [Size]) -> Bool {
 }
 
 // Ranks the keys in the order given, from 1.
-pub fn untied<K: Key + Copy>(side: Side, keys: [K]) -> Ranking<K> fails DuplicateKey {
+pub fn without_scores<K: Key + Copy>(side: Side, keys: [K]) -> Ranking<K> fails DuplicateKey {
   claim succeeds == are_distinct(keys)
   claim if succeeds {
     result.has_keys(keys) and every index, rank in result.ranks { rank == index + 1 }

@@ -1,7 +1,7 @@
 // Breaks the ties among the shared items, so that two items have the same order in both lists
 // exactly when they stand as they stood. Items are named by their indexes in the shared list.
 
-import ./pairs { Ranks }
+import ./pairs { SharedRanks }
 
 // The items in one order, with no ties. Places count from 0.
 pub type Order { pub readonly indexes: List<Size>, pub readonly places: List<Size> }
@@ -14,13 +14,13 @@ pub spec fn Order.is_ahead(self, i: Int, j: Int) -> Bool {
 }
 
 pub type Untied {
-  pub readonly ranks: List<Ranks>,
+  pub readonly ranks: List<SharedRanks>,
   pub readonly old_order: Order,
   pub readonly new_order: Order,
 }
   claim @old_order.places.size == @ranks.size and @new_order.places.size == @ranks.size
-  claim is_order_by(@old_order, @ranks.map(item => (item.old_rank, item.new_rank)))
-  claim is_order_by(@new_order, @ranks.map(item => (item.new_rank, item.old_rank)))
+  claim is_order_by(@old_order, @ranks.map(item => (item.old_shared_rank, item.new_shared_rank)))
+  claim is_order_by(@new_order, @ranks.map(item => (item.new_shared_rank, item.old_shared_rank)))
 
 spec fn is_order_by(order: Order, ranks: [(Size, Size)]) -> Bool {
   order.places.size == ranks.size and every i, a in ranks {
@@ -33,12 +33,12 @@ spec fn is_order_by(order: Order, ranks: [(Size, Size)]) -> Bool {
 
 // A tie in one list is put in the reverse of the other list's order, so joining or leaving it looks
 // like passing. Items that tie in both lists get the same order in both.
-pub fn Untied.new(take ranks: List<Ranks>) -> Untied {
+pub fn Untied.new(take ranks: List<SharedRanks>) -> Untied {
   claim result.ranks.size == old ranks.size
   claim result.ranks == old ranks
 
-  old_order = order_by(ranks.map(item => (item.old_rank, item.new_rank)))
-  new_order = order_by(ranks.map(item => (item.new_rank, item.old_rank)))
+  old_order = order_by(ranks.map(item => (item.old_shared_rank, item.new_shared_rank)))
+  new_order = order_by(ranks.map(item => (item.new_shared_rank, item.old_shared_rank)))
   Untied { ranks, old_order, new_order }
 }
 
@@ -87,7 +87,11 @@ fn order_by(ranks: [(Size, Size)]) -> Order {
 test "two items keep their untied order just if their pair agrees or ties in both" (
   small_ranks: List<(u8, u8)>,
 ) {
-  ranks = small_ranks.map(pair => Ranks { old_rank: pair.0 % 4, new_rank: pair.1 % 4 })
+  ranks = small_ranks.map(pair => SharedRanks {
+    old_shared_rank: pair.0 % 4,
+    new_shared_rank: pair.1 % 4,
+  })
+
   lists = Untied(ranks)
   for i, a in ranks {
     expect lists.old_order.indexes[lists.old_order.places[i]] == i
@@ -95,7 +99,8 @@ test "two items keep their untied order just if their pair agrees or ties in bot
       old_sign = (lists.old_order.places[i] - lists.old_order.places[j]).sign()
       new_sign = (lists.new_order.places[i] - lists.new_order.places[j]).sign()
       expect (old_sign == new_sign)
-        == ((a.old_rank - b.old_rank).sign() == (a.new_rank - b.new_rank).sign())
+        == ((a.old_shared_rank - b.old_shared_rank).sign()
+          == (a.new_shared_rank - b.new_shared_rank).sign())
     }
   }
 }
