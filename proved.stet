@@ -10,6 +10,7 @@ import ./src/jumps
 import ./src/meaning { Listing }
 import ./src/pairs
 import ./src/ranking
+import ./src/refusals
 
 pub data Row { id: Int, score: Int }
 
@@ -17,8 +18,8 @@ pub data Row { id: Int, score: Int }
 pub type Call = compare | compare_with_ties
 
 spec fn is_accepted(call: Call, rows: [Row]) -> Bool {
-  ranking.are_distinct(rows.map(row => row.id))
-    and (call == :compare or ranking.are_sorted(rows.map(row => row.score)))
+  refusals.are_distinct(rows.map(row => row.id))
+    and (call == :compare or refusals.are_sorted(rows.map(row => row.score)))
 }
 
 spec fn listing(call: Call, rows: [Row]) -> Listing<Int> {
@@ -79,7 +80,7 @@ proof fn lists_the_ids(call: Call, rows: [Row]) {
   claim list.keys.size == rows.size and list.ranks.size == rows.size
   claim every index, row in rows { list.keys[index] == row.id }
   claim every id: Int { list.keys.has(id) == has_id(rows, id) }
-  claim ranking.are_distinct(list.keys)
+  claim refusals.are_distinct(list.keys)
 }
 
 spec fn count_ahead(unshared: [UnsharedItem<Int>], rank: Int) -> Int {
@@ -300,7 +301,7 @@ spec fn ids_of<S: Float + Number>(hits: [Hit<S>]) -> [Int] { hits.map(hit => hit
 spec fn scores_of<S: Float + Number>(hits: [Hit<S>]) -> [S] { hits.map(hit => hit.score) }
 
 spec fn are_accepted<S: Float + Number>(hits: [Hit<S>]) -> Bool {
-  ranking.are_distinct(ids_of(hits)) and ranking.are_sorted(scores_of(hits))
+  refusals.are_distinct(ids_of(hits)) and refusals.are_sorted(scores_of(hits))
 }
 
 spec fn chained<S: Float + Number>(hits: [Hit<S>], gap: Gap) -> Listing<Int> {

@@ -11,6 +11,7 @@ import ./src/meaning
 import ./src/overlap
 import ./src/pairs
 import ./src/ranking { Ranking }
+import ./src/refusals
 
 pub type SharedItem<K: Key + Copy> = items.SharedItem<K>
 pub type UnsharedItem<K: Key + Copy> = items.UnsharedItem<K>
@@ -21,9 +22,9 @@ pub type PairCounts = pairs.PairCounts
 pub type Overlap = overlap.Overlap
 pub type Decay = overlap.Decay
 pub type Gap = ranking.Gap
-pub type Side = ranking.Side
-pub type DuplicateKey = ranking.DuplicateKey
-pub type UnsortedScores = ranking.UnsortedScores
+pub type Side = refusals.Side
+pub type DuplicateKey = refusals.DuplicateKey
+pub type UnsortedScores = refusals.UnsortedScores
 
 pub data Comparison<K: Key + Copy> {
   // The items that both lists have, in the new list's order.
@@ -79,9 +80,9 @@ pub fn Comparison.mean_overlap(self, decay: Decay = 1.0) -> F64 {
 pub fn compare<T, K: Key + Copy>(old_items: [T], new_items: [T], key: fn(T) -> K) -> Comparison<K>
     fails DuplicateKey {
   claim succeeds
-    == (ranking.are_distinct(old_items.map(key)) and ranking.are_distinct(new_items.map(key)))
+    == (refusals.are_distinct(old_items.map(key)) and refusals.are_distinct(new_items.map(key)))
   claim if fails DuplicateKey(e) {
-    ranking.is_repeat_in(e, old_items.map(key), new_items.map(key))
+    refusals.is_repeat_in(e, old_items.map(key), new_items.map(key))
   }
 
   spec old_list = meaning.unscored(old_items.map(key))
@@ -104,16 +105,16 @@ pub fn compare_with_ties<T, K: Key + Copy, S: Ordered>(
   score: fn(T) -> S,
 ) -> Comparison<K> fails DuplicateKey | UnsortedScores {
   claim succeeds
-    == (ranking.are_distinct(old_items.map(key))
-      and ranking.are_distinct(new_items.map(key))
-      and ranking.are_sorted(old_items.map(score))
-      and ranking.are_sorted(new_items.map(score)))
+    == (refusals.are_distinct(old_items.map(key))
+      and refusals.are_distinct(new_items.map(key))
+      and refusals.are_sorted(old_items.map(score))
+      and refusals.are_sorted(new_items.map(score)))
   claim if fails DuplicateKey(e) {
-    ranking.is_repeat_in(e, old_items.map(key), new_items.map(key))
+    refusals.is_repeat_in(e, old_items.map(key), new_items.map(key))
   }
 
   claim if fails UnsortedScores(e) {
-    ranking.is_unsorted_in(e, old_items.map(score), new_items.map(score))
+    refusals.is_unsorted_in(e, old_items.map(score), new_items.map(score))
   }
 
   spec old_list = meaning.tied(old_items.map(key), old_items.map(score))
@@ -144,13 +145,13 @@ pub fn compare_with_gaps<T, K: Key + Copy, S: Float + Number>(
   spec old_keys = old_items.map(key)
   spec new_keys = new_items.map(key)
   claim succeeds
-    == (ranking.are_distinct(old_keys)
-      and ranking.are_distinct(new_keys)
-      and ranking.are_sorted(old_items.map(score))
-      and ranking.are_sorted(new_items.map(score)))
-  claim if fails DuplicateKey(e) { ranking.is_repeat_in(e, old_keys, new_keys) }
+    == (refusals.are_distinct(old_keys)
+      and refusals.are_distinct(new_keys)
+      and refusals.are_sorted(old_items.map(score))
+      and refusals.are_sorted(new_items.map(score)))
+  claim if fails DuplicateKey(e) { refusals.is_repeat_in(e, old_keys, new_keys) }
   claim if fails UnsortedScores(e) {
-    ranking.is_unsorted_in(e, old_items.map(score), new_items.map(score))
+    refusals.is_unsorted_in(e, old_items.map(score), new_items.map(score))
   }
 
   spec old_list = meaning.chained(old_keys, old_items.map(score), old_gap)

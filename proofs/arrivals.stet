@@ -2,6 +2,8 @@
 
 part of proved
 
+import ../src/refusals
+
 proof fn ranks_follow_the_rows(call: Call, rows: [Row]) {
   require is_accepted(call, rows)
 
@@ -23,7 +25,7 @@ proof fn ranks_follow_the_rows(call: Call, rows: [Row]) {
 }
 
 proof fn later_rank(scores: [Int], i: Int, j: Int) {
-  require ranking.are_sorted(scores) and 0 <= i < j < scores.size
+  require refusals.are_sorted(scores) and 0 <= i < j < scores.size
 
   spec (earlier, later) = (meaning.rank_at(scores, i), meaning.rank_at(scores, j))
   claim if scores[i] == scores[j] { earlier == later } else { earlier < later }
@@ -37,7 +39,7 @@ proof fn later_rank(scores: [Int], i: Int, j: Int) {
 }
 
 proof fn sorted_has_no_detour(scores: [Int]) {
-  require ranking.are_sorted(scores)
+  require refusals.are_sorted(scores)
   claim (every j in 0..scores.size {
     every i in 0..j { scores[i] <= scores[j] }
   })
@@ -155,7 +157,7 @@ proof fn ranks_order_as_the_shared_rows(
 }
 
 proof fn filter_keeps_the_lead(call: Call, rows: [Row], others: [Row], i: Int, j: Int) {
-  require ranking.are_distinct(rows.map(row => row.id))
+  require refusals.are_distinct(rows.map(row => row.id))
   require 0 <= i < rows.size and has_id(others, rows[i].id)
   require 0 <= j < rows.size and has_id(others, rows[j].id)
   claim is_ahead(call, rows, i, j) == leads(call, shared_rows(rows, others), rows[i].id, rows[j].id)

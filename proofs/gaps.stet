@@ -2,6 +2,8 @@
 
 part of proved
 
+import ../src/refusals
+
 spec fn is_monotone<S: Float + Number>(scores: [S]) -> Bool {
   (every j in 0..scores.size {
     every i in 0..j { scores[i] <= scores[j] }
@@ -12,7 +14,7 @@ spec fn is_monotone<S: Float + Number>(scores: [S]) -> Bool {
 }
 
 proof fn sorted_is_monotone<S: Float + Number>(scores: [S]) {
-  require ranking.are_sorted(scores)
+  require refusals.are_sorted(scores)
   claim is_monotone(scores)
 }
 
@@ -116,7 +118,7 @@ proof fn near_shared_hits_tie<S: Float + Number>(
 
 proof fn part_has_distinct_keys<S: Float + Number>(hits: [Hit<S>], gap: Gap, others: [Hit<S>]) {
   require are_accepted(hits)
-  claim ranking.are_distinct(shared_part(hits, gap, others).keys)
+  claim refusals.are_distinct(shared_part(hits, gap, others).keys)
 
   prove shared_part(hits, gap, others).keys
     == kept_indexes(hits, others).map(index => hits[index].id)
@@ -231,7 +233,7 @@ proof fn same_parts_same_ranks(
   old_part: Listing<Int>,
   new_part: Listing<Int>,
 ) {
-  require ranking.are_distinct(old_part.keys) and ranking.are_distinct(new_part.keys)
+  require refusals.are_distinct(old_part.keys) and refusals.are_distinct(new_part.keys)
   require a.map(item => item.key) == b.map(item => item.key)
   require meaning.has_shared_ranks_of(a, old_part, new_part)
   require meaning.has_shared_ranks_of(b, old_part, new_part)

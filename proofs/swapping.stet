@@ -2,13 +2,15 @@
 
 part of proved
 
+import ../src/refusals
+
 proof fn is_mirrored(
   forward: Comparison<Int>,
   backward: Comparison<Int>,
   a: Listing<Int>,
   b: Listing<Int>,
 ) {
-  require ranking.are_distinct(a.keys) and ranking.are_distinct(b.keys)
+  require refusals.are_distinct(a.keys) and refusals.are_distinct(b.keys)
   require meaning.describes(forward, a, b) and meaning.describes(backward, b, a)
   claim is_mirror_image(forward, backward)
 
@@ -26,7 +28,7 @@ proof fn unshared_are_unique(
   own: Listing<Int>,
   other: Listing<Int>,
 ) {
-  require ranking.are_distinct(own.keys)
+  require refusals.are_distinct(own.keys)
   require meaning.are_only_in(xs, own, other) and meaning.are_only_in(ys, own, other)
   claim xs == ys
 
@@ -40,7 +42,7 @@ proof fn movements_are_negated(
   a: Listing<Int>,
   b: Listing<Int>,
 ) {
-  require ranking.are_distinct(a.keys) and ranking.are_distinct(b.keys)
+  require refusals.are_distinct(a.keys) and refusals.are_distinct(b.keys)
   require meaning.are_in_both(forward, a, b) and items.has_shared_ranks(forward)
   require meaning.are_in_both(backward, b, a) and items.has_shared_ranks(backward)
   claim negates_movements(forward, backward)
@@ -70,7 +72,7 @@ proof fn each_has_a_twin(
   a: Listing<Int>,
   b: Listing<Int>,
 ) {
-  require ranking.are_distinct(a.keys) and ranking.are_distinct(b.keys)
+  require refusals.are_distinct(a.keys) and refusals.are_distinct(b.keys)
   require meaning.are_in_both(forward, a, b) and meaning.are_in_both(backward, b, a)
   claim has_twins(forward, backward)
 }

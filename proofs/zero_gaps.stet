@@ -2,6 +2,8 @@
 
 part of proved
 
+import ../src/refusals
+
 proof fn zero_gap_counts_other_scores<S: Float + Number>(scores: [S], index: Int) {
   require is_monotone(scores) and 0 <= index < scores.size
   claim ranking.chained_rank(scores, 0.0, index) == meaning.rank_at(scores, index)
@@ -170,7 +172,7 @@ proof fn shared_are_unique(
   old_list: Listing<Int>,
   new_list: Listing<Int>,
 ) {
-  require ranking.are_distinct(old_list.keys) and ranking.are_distinct(new_list.keys)
+  require refusals.are_distinct(old_list.keys) and refusals.are_distinct(new_list.keys)
   require meaning.are_in_both(a, old_list, new_list) and items.has_shared_ranks(a)
   require meaning.are_in_both(b, old_list, new_list) and items.has_shared_ranks(b)
   claim a == b
@@ -192,7 +194,7 @@ proof fn descriptions_are_unique(
   old_list: Listing<Int>,
   new_list: Listing<Int>,
 ) {
-  require ranking.are_distinct(old_list.keys) and ranking.are_distinct(new_list.keys)
+  require refusals.are_distinct(old_list.keys) and refusals.are_distinct(new_list.keys)
   require meaning.describes_given_shared_ranks(a, old_list, new_list)
     and items.has_shared_ranks(a.shared)
   require meaning.describes(b, old_list, new_list)

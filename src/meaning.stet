@@ -6,6 +6,7 @@ import ./items { SharedItem, UnsharedItem }
 import ./overlap
 import ./pairs
 import ./ranking { Gap, Ranking }
+import ./refusals
 
 // A caller's list, as the key and the rank of each item.
 pub spec data Listing<K: Key + Copy> { keys: List<K>, ranks: List<Int> }
@@ -133,7 +134,7 @@ pub spec fn stands_for<K: Key + Copy>(own: Ranking<K>, list: Listing<K>) -> Bool
 }
 
 pub proof fn tied_ranks_are_counts<S: Ordered>(ranks: [Size], scores: [S]) {
-  require ranking.are_sorted(scores)
+  require refusals.are_sorted(scores)
   require ranking.are_ranks(ranks) and ranking.are_ranks_of(ranks, scores)
   claim every index, rank in ranks { rank == rank_at(scores, index) }
 
@@ -141,7 +142,7 @@ pub proof fn tied_ranks_are_counts<S: Ordered>(ranks: [Size], scores: [S]) {
 }
 
 proof fn only_equal_scores_tie<S: Ordered>(ranks: [Size], scores: [S]) {
-  require ranking.are_sorted(scores)
+  require refusals.are_sorted(scores)
   require ranking.are_ranks(ranks) and ranking.are_ranks_of(ranks, scores)
   claim every j in 0..ranks.size {
     every i in 0..j { (ranks[i] == ranks[j]) == (scores[i] == scores[j]) }
@@ -178,7 +179,7 @@ pub proof fn shared_ranks_are_listed<K: Key + Copy, S: Float + Number>(
   new_gap: Gap,
 ) {
   require old_keys.size == old_scores.size and new_keys.size == new_scores.size
-  require ranking.are_distinct(old_keys) and ranking.are_distinct(new_keys)
+  require refusals.are_distinct(old_keys) and refusals.are_distinct(new_keys)
   require are_in_both(
     shared,
     chained(old_keys, old_scores, old_gap),
