@@ -11,6 +11,7 @@ import ./src/meaning { Listing }
 import ./src/pairs
 import ./src/ranking
 import ./src/refusals
+import ./src/shared_ranks
 
 pub data Row { id: Int, score: Int }
 
@@ -98,8 +99,8 @@ pub fn each_climb_has_its_cause(call: Call, old_rows: [Row], new_rows: [Row]) ->
   claim if succeeds {
     every item in result.shared {
       item.movement()
-          == items.count_ahead_in_old(result.shared, item.old_rank)
-            - items.count_ahead_in_new(result.shared, item.new_rank)
+          == shared_ranks.count_ahead_in_old(result.shared, item.old_rank)
+            - shared_ranks.count_ahead_in_new(result.shared, item.new_rank)
         and item.displacement()
           == count_ahead(result.dropouts, item.old_rank)
             - count_ahead(result.entrants, item.new_rank)

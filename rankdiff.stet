@@ -12,6 +12,7 @@ import ./src/overlap
 import ./src/pairs
 import ./src/ranking { Ranking }
 import ./src/refusals
+import ./src/shared_ranks
 
 pub type SharedItem<K: Key + Copy> = items.SharedItem<K>
 pub type UnsharedItem<K: Key + Copy> = items.UnsharedItem<K>
@@ -91,7 +92,7 @@ pub fn compare<T, K: Key + Copy>(old_items: [T], new_items: [T], key: fn(T) -> K
 
   old_ranking = ranking.without_scores(:old_list, old_items.map(key))
   new_ranking = ranking.without_scores(:new_list, new_items.map(key))
-  change = compare_rankings(old_ranking, new_ranking, items.in_both(old_ranking, new_ranking))
+  change = compare_rankings(old_ranking, new_ranking, shared_without_gaps(old_ranking, new_ranking))
   proof meaning.items_are_listed(change, old_ranking, new_ranking, old_list, new_list)
   change
 }
@@ -123,7 +124,7 @@ pub fn compare_with_ties<T, K: Key + Copy, S: Ordered>(
 
   old_ranking = ranking.tied_by_score(:old_list, old_items.map(key), old_items.map(score))
   new_ranking = ranking.tied_by_score(:new_list, new_items.map(key), new_items.map(score))
-  change = compare_rankings(old_ranking, new_ranking, items.in_both(old_ranking, new_ranking))
+  change = compare_rankings(old_ranking, new_ranking, shared_without_gaps(old_ranking, new_ranking))
   proof meaning.tied_ranks_are_counts(old_ranking.ranks, old_items.map(score))
   proof meaning.tied_ranks_are_counts(new_ranking.ranks, new_items.map(score))
   proof meaning.items_are_listed(change, old_ranking, new_ranking, old_list, new_list)
@@ -170,14 +171,35 @@ pub fn compare_with_gaps<T, K: Key + Copy, S: Float + Number>(
   old_ranking = ranking.tied_within_gap(:old_list, old_items.map(key), old_scores, old_gap)
   new_scores = new_items.map(score)
   new_ranking = ranking.tied_within_gap(:new_list, new_items.map(key), new_scores, new_gap)
-  shared =
-    items.in_both_with_gaps(old_ranking, new_ranking, old_scores, new_scores, old_gap, new_gap)
+  (old_indexes, new_indexes) = items.match_keys(old_ranking.keys, new_ranking.keys)
+  in_old = shared_ranks.by_chaining(old_indexes, old_ranking.ranks, old_scores, old_gap)
+  in_new = shared_ranks.by_chaining(new_indexes, new_ranking.ranks, new_scores, new_gap)
+  shared = items.in_both(old_ranking, new_ranking, in_old, in_new)
   change = compare_rankings(old_ranking, new_ranking, shared)
   proof meaning.items_are_listed(change, old_ranking, new_ranking, old_list, new_list)
   proof meaning.shared_ranks_are_listed(
     change.shared, old_keys, new_keys, old_scores, new_scores, old_gap, new_gap,
   )
   change
+}
+
+fn shared_without_gaps<K: Key + Copy>(
+  old_ranking: Ranking<K>,
+  new_ranking: Ranking<K>,
+) -> List<SharedItem<K>> {
+  claim items.are_in_both(result, old_ranking, new_ranking)
+  claim shared_ranks.has_shared_ranks(result) and shared_ranks.ranks_agree(result)
+  claim every item in result { item.old_shared_rank <= old_ranking.ranks.size }
+  claim result.size <= new_ranking.keys.size
+
+  (old_indexes, new_indexes) = items.match_keys(old_ranking.keys, new_ranking.keys)
+  in_old = shared_ranks.by_counting(old_indexes, old_ranking.ranks)
+  in_new = shared_ranks.by_counting(new_indexes, new_ranking.ranks)
+  spec (old_counted, new_counted) = (in_old, in_new)
+  shared = items.in_both(old_ranking, new_ranking, in_old, in_new)
+  proof shared_ranks.counting_gives_shared_ranks(shared, old_counted, new_counted)
+  proof shared_ranks.shared_ranks_fit(shared, old_ranking, new_ranking)
+  shared
 }
 
 fn compare_rankings<K: Key + Copy>(
@@ -191,7 +213,7 @@ fn compare_rankings<K: Key + Copy>(
   claim identical(result.shared, old shared)
   claim items.are_only_in(result.entrants, new_ranking, old_ranking)
   claim items.are_only_in(result.dropouts, old_ranking, new_ranking)
-  claim pairs.are_counts_of(result.pairs, pairs.ranks_of(result.shared))
+  claim pairs.are_counts_of(result.pairs, shared_ranks.of_items(result.shared))
   claim overlap.are_overlaps_of(
     result.overlaps, old_ranking.ranks, new_ranking.ranks, result.shared,
   )
@@ -202,7 +224,7 @@ fn compare_rankings<K: Key + Copy>(
   overlaps = overlap.at_every_depth(old_ranking.ranks, new_ranking.ranks, shared)
   proof overlap.overlaps_are_possible(overlaps, old_ranking, new_ranking, shared)
   Comparison {
-    pairs: pairs.count_pairs(pairs.ranks_of(shared), old_ranking.ranks.size),
+    pairs: pairs.count_pairs(shared_ranks.of_items(shared), old_ranking.ranks.size),
     overlaps,
     cuts: cuts.find_cuts(shared),
     shared,

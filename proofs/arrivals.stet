@@ -49,7 +49,7 @@ proof fn sorted_has_no_detour(scores: [Int]) {
 }
 
 proof fn same_order_is_no_movement(shared: [SharedItem<Int>]) {
-  require items.has_shared_ranks(shared)
+  require shared_ranks.has_shared_ranks(shared)
   require every a in shared {
     every b in shared { (a.old_rank < b.old_rank) == (a.new_rank < b.new_rank) }
   }
@@ -167,7 +167,9 @@ proof fn filter_keeps_the_lead(call: Call, rows: [Row], others: [Row], i: Int, j
 }
 
 proof fn same_order_same_movements(a: [SharedItem<Int>], b: [SharedItem<Int>]) {
-  require have_same_order(a, b) and items.has_shared_ranks(a) and items.has_shared_ranks(b)
+  require have_same_order(a, b)
+    and shared_ranks.has_shared_ranks(a)
+    and shared_ranks.has_shared_ranks(b)
   claim have_same_shared_ranks(a, b)
 }
 
@@ -186,11 +188,11 @@ spec fn have_same_shared_ranks(a: [SharedItem<Int>], b: [SharedItem<Int>]) -> Bo
 
 proof fn same_ranks_same_pairs(a: Comparison<Int>, b: Comparison<Int>) {
   require have_same_shared_ranks(a.shared, b.shared)
-  require pairs.are_counts_of(a.pairs, pairs.ranks_of(a.shared))
-  require pairs.are_counts_of(b.pairs, pairs.ranks_of(b.shared))
+  require pairs.are_counts_of(a.pairs, shared_ranks.of_items(a.shared))
+  require pairs.are_counts_of(b.pairs, shared_ranks.of_items(b.shared))
   claim a.pairs == b.pairs
 
-  prove pairs.ranks_of(a.shared) == pairs.ranks_of(b.shared)
+  prove shared_ranks.of_items(a.shared) == shared_ranks.of_items(b.shared)
 }
 
 proof fn same_ranks_same_cuts(a: Comparison<Int>, b: Comparison<Int>) {

@@ -47,7 +47,7 @@ proof fn old_ranks_split(call: Call, change: Comparison<Int>, old_rows: [Row], n
   claim every item in change.shared {
     item.old_rank
       == 1
-        + items.count_ahead_in_old(change.shared, item.old_rank)
+        + shared_ranks.count_ahead_in_old(change.shared, item.old_rank)
         + count_ahead(change.dropouts, item.old_rank)
   }
 
@@ -58,7 +58,7 @@ proof fn old_ranks_split(call: Call, change: Comparison<Int>, old_rows: [Row], n
   prove every item in change.shared {
     item.old_rank
       == 1
-        + items.count_ahead_in_old(change.shared, item.old_rank)
+        + shared_ranks.count_ahead_in_old(change.shared, item.old_rank)
         + count_ahead(change.dropouts, item.old_rank)
   } by {
     rank_counts_both_kinds(call, old_rows, shared, unshared, item.old_index)
@@ -86,7 +86,7 @@ proof fn new_ranks_split(call: Call, change: Comparison<Int>, old_rows: [Row], n
   claim every item in change.shared {
     item.new_rank
       == 1
-        + items.count_ahead_in_new(change.shared, item.new_rank)
+        + shared_ranks.count_ahead_in_new(change.shared, item.new_rank)
         + count_ahead(change.entrants, item.new_rank)
   }
 
@@ -97,7 +97,7 @@ proof fn new_ranks_split(call: Call, change: Comparison<Int>, old_rows: [Row], n
   prove every item in change.shared {
     item.new_rank
       == 1
-        + items.count_ahead_in_new(change.shared, item.new_rank)
+        + shared_ranks.count_ahead_in_new(change.shared, item.new_rank)
         + count_ahead(change.entrants, item.new_rank)
   } by {
     rank_counts_both_kinds(call, new_rows, shared, unshared, item.new_index)

@@ -43,15 +43,15 @@ proof fn movements_are_negated(
   b: Listing<Int>,
 ) {
   require refusals.are_distinct(a.keys) and refusals.are_distinct(b.keys)
-  require meaning.are_in_both(forward, a, b) and items.has_shared_ranks(forward)
-  require meaning.are_in_both(backward, b, a) and items.has_shared_ranks(backward)
+  require meaning.are_in_both(forward, a, b) and shared_ranks.has_shared_ranks(forward)
+  require meaning.are_in_both(backward, b, a) and shared_ranks.has_shared_ranks(backward)
   claim negates_movements(forward, backward)
 
   each_has_a_twin(forward, backward, a, b)
   each_has_a_twin(backward, forward, b, a)
   prove every item in forward {
-    items.count_ahead_in_old(forward, item.old_rank)
-      == items.count_ahead_in_new(backward, item.old_rank)
+    shared_ranks.count_ahead_in_old(forward, item.old_rank)
+      == shared_ranks.count_ahead_in_new(backward, item.old_rank)
   } by {
     twins_count_alike(forward, backward, item.old_rank)
   }
@@ -79,7 +79,8 @@ proof fn each_has_a_twin(
 
 proof fn twins_count_alike(forward: [SharedItem<Int>], backward: [SharedItem<Int>], rank: Int) {
   require has_twins(forward, backward) and has_twins(backward, forward)
-  claim items.count_ahead_in_old(forward, rank) == items.count_ahead_in_new(backward, rank)
+  claim shared_ranks.count_ahead_in_old(forward, rank)
+    == shared_ranks.count_ahead_in_new(backward, rank)
 
   spec ahead = forward.filter(item => item.old_rank < rank)
   spec twins = backward.filter(item => item.new_rank < rank)

@@ -130,13 +130,13 @@ proof fn zero_gaps_give_shared_ranks<S: Float + Number>(
 ) {
   require are_accepted(old_hits) and are_accepted(new_hits)
   require is_comparison_of(change, old_hits, new_hits, 0.0, 0.0)
-  claim items.has_shared_ranks(change.shared)
+  claim shared_ranks.has_shared_ranks(change.shared)
 
   indexes_list_the_shared(change.shared, old_hits, new_hits)
   spec old_indexes = change.shared.map(item => Int(item.old_index))
   spec new_indexes = change.shared.map(item => Int(item.new_index))
   prove every item in change.shared {
-    item.old_shared_rank == 1 + items.count_ahead_in_old(change.shared, item.old_rank)
+    item.old_shared_rank == 1 + shared_ranks.count_ahead_in_old(change.shared, item.old_rank)
   } by {
     zero_gap_rank_counts_those_ahead(
       old_hits, new_hits, old_indexes, item.old_index, item.old_shared_rank,
@@ -151,7 +151,7 @@ proof fn zero_gaps_give_shared_ranks<S: Float + Number>(
   }
 
   prove every item in change.shared {
-    item.new_shared_rank == 1 + items.count_ahead_in_new(change.shared, item.new_rank)
+    item.new_shared_rank == 1 + shared_ranks.count_ahead_in_new(change.shared, item.new_rank)
   } by {
     zero_gap_rank_counts_those_ahead(
       new_hits, old_hits, new_indexes, item.new_index, item.new_shared_rank,
@@ -173,8 +173,8 @@ proof fn shared_are_unique(
   new_list: Listing<Int>,
 ) {
   require refusals.are_distinct(old_list.keys) and refusals.are_distinct(new_list.keys)
-  require meaning.are_in_both(a, old_list, new_list) and items.has_shared_ranks(a)
-  require meaning.are_in_both(b, old_list, new_list) and items.has_shared_ranks(b)
+  require meaning.are_in_both(a, old_list, new_list) and shared_ranks.has_shared_ranks(a)
+  require meaning.are_in_both(b, old_list, new_list) and shared_ranks.has_shared_ranks(b)
   claim a == b
 
   same_members_sorted(a.map(item => item.new_index), b.map(item => item.new_index), (i, j) => i < j)
@@ -196,7 +196,7 @@ proof fn descriptions_are_unique(
 ) {
   require refusals.are_distinct(old_list.keys) and refusals.are_distinct(new_list.keys)
   require meaning.describes_given_shared_ranks(a, old_list, new_list)
-    and items.has_shared_ranks(a.shared)
+    and shared_ranks.has_shared_ranks(a.shared)
   require meaning.describes(b, old_list, new_list)
   claim a == b
 

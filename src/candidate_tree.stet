@@ -1,7 +1,7 @@
 // Finds the best of the candidates that were added below any limit, in logarithmic time. It's a
 // Fenwick tree, laid out as a Tally is.
 
-import ./pairs { SharedRanks }
+import ./shared_ranks { SharedRanks }
 import ./tally { first_covered, next_covering }
 
 // Shared items of which every two stand as they stood, reduced to what decides between such sets.

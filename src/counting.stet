@@ -24,16 +24,4 @@ pub fn counts_by_depth(ranks: [Size], deepest: Size) -> List<Size> {
   counts
 }
 
-// Ranks some of a list's items among themselves, given their ranks in the whole list. So 7, 2, 5, 5
-// becomes 4, 1, 2, 2.
-pub fn rank_among_themselves(ranks: [Size], deepest: Size) -> List<Size> {
-  proved require deepest <= Size.max_items() and every rank in ranks { 1 <= rank <= deepest }
-  claim result.size == ranks.size
-  claim every at, rank in ranks { result[at] == 1 + count_within(ranks, rank - 1) }
-
-  counts = counts_by_depth(ranks, deepest)
-  ranks.map(rank => counts[rank - 1] + 1)
-}
-
 expect counts_by_depth([3, 1, 1], 4) == [0, 2, 2, 3, 3]
-expect rank_among_themselves([7, 2, 5, 5], 7) == [4, 1, 2, 2]

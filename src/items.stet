@@ -1,7 +1,7 @@
 // Matches the items of two rankings by their keys.
 
-import ./counting
-import ./ranking { Gap, Ranking }
+import ./ranking { Ranking }
+import ./shared_ranks { Standings }
 
 // An item that's in only one list. Its index counts from 0, and its rank from 1.
 pub data UnsharedItem<K: Key + Copy> { key: K, index: Size, rank: Size }
@@ -69,31 +69,18 @@ pub spec fn are_in_both<K: Key + Copy>(
     and is_in_new_order(shared)
 }
 
-pub spec fn count_ahead_in_old<K: Key + Copy>(shared: [SharedItem<K>], rank: Int) -> Int {
-  shared.count(other => other.old_rank < rank)
-}
-
-pub spec fn count_ahead_in_new<K: Key + Copy>(shared: [SharedItem<K>], rank: Int) -> Int {
-  shared.count(other => other.new_rank < rank)
-}
-
-// Each shared rank is one more than the number of shared items that are ahead in that list.
-pub spec fn has_shared_ranks<K: Key + Copy>(shared: [SharedItem<K>]) -> Bool {
-  every item in shared {
-    item.old_shared_rank == 1 + count_ahead_in_old(shared, item.old_rank)
-      and item.new_shared_rank == 1 + count_ahead_in_new(shared, item.new_rank)
-  }
-}
-
-// Two items have the same order or tie by their shared ranks as by their ranks in the whole list.
-// Pairs, cuts and jumps go by the shared ranks, so then they're right by the others too.
-pub spec fn ranks_agree<K: Key + Copy>(shared: [SharedItem<K>]) -> Bool {
-  every a in shared {
-    every b in shared {
-      (a.old_shared_rank < b.old_shared_rank) == (a.old_rank < b.old_rank)
-        and (a.new_shared_rank < b.new_shared_rank) == (a.new_rank < b.new_rank)
-    }
-  }
+// Each item has the numbers that the two standings have at its own position.
+pub spec fn have_standings<K: Key + Copy>(
+  shared: [SharedItem<K>],
+  in_old: Standings,
+  in_new: Standings,
+) -> Bool {
+  shared.map(item => item.old_index) == in_old.indexes
+    and shared.map(item => item.new_index) == in_new.indexes
+    and shared.map(item => item.old_rank) == in_old.ranks
+    and shared.map(item => item.new_rank) == in_new.ranks
+    and shared.map(item => item.old_shared_rank) == in_old.shared_ranks
+    and shared.map(item => item.new_shared_rank) == in_new.shared_ranks
 }
 
 // Returns the items of `own` that `other` lacks, in their order.
@@ -115,143 +102,68 @@ pub fn only_in<K: Key + Copy>(own: Ranking<K>, other: Ranking<K>) -> List<Unshar
   items
 }
 
-// Returns the items that both rankings have, in the new one's order.
+// Each key that both lists have is at one position here, in the new list's order.
+pub spec fn are_matches<K: Key + Copy>(
+  old_indexes: [Size],
+  new_indexes: [Size],
+  old_keys: Set<K>,
+  new_keys: Set<K>,
+) -> Bool {
+  old_indexes.size == new_indexes.size
+    and (every at, index in new_indexes {
+      index < new_keys.size and old_keys.position(new_keys.key_at(index)) == old_indexes[at]
+    })
+    and (every index in 0..new_keys.size {
+      not old_keys.has(new_keys.key_at(index)) or new_indexes.has(index)
+    })
+    and every j in 0..new_indexes.size {
+      every i in 0..j { new_indexes[i] < new_indexes[j] }
+    }
+}
+
+// Returns the old indexes and the new indexes of the shared items, in the new list's order.
+pub fn match_keys<K: Key + Copy>(old_keys: Set<K>, new_keys: Set<K>) -> (List<Size>, List<Size>) {
+  claim result.0.size == result.1.size and result.1.size <= new_keys.size
+  claim result.0.all(index => index < old_keys.size)
+    and result.1.all(index => index < new_keys.size)
+  claim are_matches(result.0, result.1, old_keys, new_keys)
+
+  var old_indexes = List<Size>(), new_indexes = List<Size>()
+  old_indexes.reserve(min(old_keys.size, new_keys.size))
+  new_indexes.reserve(min(old_keys.size, new_keys.size))
+  for new_index in 0..new_keys.size {
+    invariant old_indexes.all(index => index < old_keys.size)
+    invariant new_indexes.all(index => index < new_index)
+
+    old_indexes.push(old_keys.position(new_keys.key_at(new_index)) else continue)
+    new_indexes.push(new_index)
+  }
+
+  (old_indexes, new_indexes)
+}
+
+// Returns the items that both lists have, given where they stand in each. It takes the standings so
+// that their memory is free for the rest of the comparison.
 pub fn in_both<K: Key + Copy>(
   old_ranking: Ranking<K>,
   new_ranking: Ranking<K>,
+  take in_old: Standings,
+  take in_new: Standings,
 ) -> List<SharedItem<K>> {
+  require in_old.indexes.size == in_new.indexes.size
+  require in_new.indexes.all(index => index < new_ranking.keys.size)
+  proved require are_matches(in_old.indexes, in_new.indexes, old_ranking.keys, new_ranking.keys)
+  proved require in_old.are_in(old_ranking.ranks) and in_new.are_in(new_ranking.ranks)
   claim are_in_both(result, old_ranking, new_ranking)
-  claim has_shared_ranks(result) and ranks_agree(result)
-  claim every item in result { item.old_shared_rank <= old_ranking.ranks.size }
-  claim result.size <= new_ranking.keys.size
+  claim have_standings(result, old in_old, old in_new)
 
-  matches = match_keys(old_ranking.keys, new_ranking.keys)
-  old_ranks = matches.map(found => old_ranking.ranks[found.old_index])
-  new_ranks = matches.map(found => new_ranking.ranks[found.new_index])
-  old_shared_ranks = counting.rank_among_themselves(old_ranks, old_ranking.ranks.size)
-  new_shared_ranks = counting.rank_among_themselves(new_ranks, new_ranking.ranks.size)
-  shared = list_matches(
-    matches, new_ranking.keys, old_ranks, new_ranks, old_shared_ranks, new_shared_ranks,
-  )
-
-  prove old_ranks == shared.map(item => item.old_rank)
-  prove new_ranks == shared.map(item => item.new_rank)
-  prove every item in shared {
-    counting.count_within(old_ranks, item.old_rank - 1) == count_ahead_in_old(shared, item.old_rank)
-  }
-
-  prove every item in shared {
-    counting.count_within(new_ranks, item.new_rank - 1) == count_ahead_in_new(shared, item.new_rank)
-  }
-
-  proof shared_ranks_agree(shared)
-  proof shared_ranks_fit(shared, old_ranking, new_ranking)
-  shared
-}
-
-// Returns the same items as `in_both`, but their shared ranks come from chaining their own scores.
-// Otherwise an entrant or a dropout could link two of them into a tie, and so move one.
-pub fn in_both_with_gaps<K: Key + Copy, S: Float + Number>(
-  old_ranking: Ranking<K>,
-  new_ranking: Ranking<K>,
-  old_scores: [S],
-  new_scores: [S],
-  old_gap: Gap,
-  new_gap: Gap,
-) -> List<SharedItem<K>> {
-  proved require old_scores.size == old_ranking.keys.size
-    and new_scores.size == new_ranking.keys.size
-  claim are_in_both(result, old_ranking, new_ranking)
-  claim every item in result { item.old_shared_rank <= old_ranking.ranks.size }
-  claim ranking.are_ranks_among(
-    result.map(item => item.old_shared_rank),
-    result.map(item => item.old_index),
-    old_scores,
-    old_gap,
-  )
-  claim ranking.are_ranks_among(
-    result.map(item => item.new_shared_rank),
-    result.map(item => item.new_index),
-    new_scores,
-    new_gap,
-  )
-  claim result.size <= new_ranking.keys.size
-
-  matches = match_keys(old_ranking.keys, new_ranking.keys)
-  old_ranks = matches.map(found => old_ranking.ranks[found.old_index])
-  new_ranks = matches.map(found => new_ranking.ranks[found.new_index])
-  old_shared_ranks = ranking.ranks_among(matches.map(found => found.old_index), old_scores, old_gap)
-  new_shared_ranks = ranking.ranks_among(matches.map(found => found.new_index), new_scores, new_gap)
-  list_matches(matches, new_ranking.keys, old_ranks, new_ranks, old_shared_ranks, new_shared_ranks)
-}
-
-// Each list of ranks has one for each match.
-fn list_matches<K: Key + Copy>(
-  matches: [Match],
-  new_keys: Set<K>,
-  old_ranks: [Size],
-  new_ranks: [Size],
-  old_shared_ranks: [Size],
-  new_shared_ranks: [Size],
-) -> List<SharedItem<K>> {
-  require old_ranks.size == matches.size and new_ranks.size == matches.size
-  require old_shared_ranks.size == matches.size and new_shared_ranks.size == matches.size
-  require matches.all(found => found.new_index < new_keys.size)
-
-  List.filled_by(matches.size, at => SharedItem<K> {
-    key: new_keys.key_at(matches[at].new_index),
-    old_index: matches[at].old_index,
-    new_index: matches[at].new_index,
-    old_rank: old_ranks[at],
-    new_rank: new_ranks[at],
-    old_shared_rank: old_shared_ranks[at],
-    new_shared_rank: new_shared_ranks[at],
+  List.filled_by(in_new.indexes.size, at => SharedItem<K> {
+    key: new_ranking.keys.key_at(in_new.indexes[at]),
+    old_index: in_old.indexes[at],
+    new_index: in_new.indexes[at],
+    old_rank: in_old.ranks[at],
+    new_rank: in_new.ranks[at],
+    old_shared_rank: in_old.shared_ranks[at],
+    new_shared_rank: in_new.shared_ranks[at],
   })
-}
-
-proof fn shared_ranks_agree<K: Key + Copy>(shared: [SharedItem<K>]) {
-  require has_shared_ranks(shared)
-  claim ranks_agree(shared)
-}
-
-proof fn shared_ranks_fit<K: Key + Copy>(
-  shared: [SharedItem<K>],
-  old_ranking: Ranking<K>,
-  new_ranking: Ranking<K>,
-) {
-  require are_in_both(shared, old_ranking, new_ranking) and has_shared_ranks(shared)
-  claim every item in shared { item.old_shared_rank <= old_ranking.ranks.size } by {
-    pigeonhole_in_range(shared, other => other.old_index, 0, old_ranking.ranks.size)
-  }
-}
-
-data Match { old_index: Size, new_index: Size }
-
-spec fn is_match<K: Key + Copy>(found: Match, old_keys: Set<K>, new_keys: Set<K>) -> Bool {
-  found.new_index < new_keys.size
-    and old_keys.position(new_keys.key_at(found.new_index)) == found.old_index
-}
-
-fn match_keys<K: Key + Copy>(old_keys: Set<K>, new_keys: Set<K>) -> List<Match> {
-  claim result.size <= new_keys.size
-  claim result.all(found => found.old_index < old_keys.size and found.new_index < new_keys.size)
-  claim every found in result { is_match(found, old_keys, new_keys) }
-  claim every i in 0..new_keys.size {
-    not old_keys.has(new_keys.key_at(i)) or any found in result { found.new_index == i }
-  }
-
-  claim every j in 0..result.size {
-    every i in 0..j { result[i].new_index < result[j].new_index }
-  }
-
-  var matches = List<Match>()
-  for new_index in 0..new_keys.size {
-    // This short form lets `in_both` index with no guard, whatever the user's key type.
-    invariant matches.all(found => found.old_index < old_keys.size and found.new_index < new_index)
-
-    old_index = old_keys.position(new_keys.key_at(new_index)) else continue
-    matches.push(Match { old_index, new_index })
-  }
-
-  matches
 }

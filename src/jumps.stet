@@ -4,8 +4,8 @@ part jumps_lemmas
 
 import ./candidates { Candidates }
 import ./items { SharedItem }
-import ./pairs
 import ./passes
+import ./shared_ranks
 import ./untied { Untied }
 
 // A shared item that isn't held.
@@ -156,10 +156,10 @@ pub fn find_jumps<K: Key + Copy>(shared: [SharedItem<K>]) -> Jumps<K> {
     result.jumpers,
     result.held,
     shared,
-    find_roles(Candidates(Untied(pairs.ranks_of(shared)))),
+    find_roles(Candidates(Untied(shared_ranks.of_items(shared)))),
   )
 
-  found = Candidates(Untied(pairs.ranks_of(shared)))
+  found = Candidates(Untied(shared_ranks.of_items(shared)))
   roles = find_roles(found)
   jumps = list_by_role(shared, roles)
   prove if items.is_in_new_order(shared) { are_jumps_of(jumps, shared) } by {

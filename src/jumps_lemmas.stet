@@ -171,14 +171,14 @@ pub proof fn same_ranks_same_jumps<K: Key + Copy>(a: [SharedItem<K>], b: [Shared
 
   claim are_repeated_in(find_jumps(a), find_jumps(b))
 
-  prove pairs.ranks_of(a) == pairs.ranks_of(b)
+  prove shared_ranks.of_items(a) == shared_ranks.of_items(b)
 
   same_roles_same_jumps(
     find_jumps(a),
     find_jumps(b),
     a,
     b,
-    find_roles(Candidates(Untied(pairs.ranks_of(a)))),
+    find_roles(Candidates(Untied(shared_ranks.of_items(a)))),
   )
 }
 

@@ -7,6 +7,7 @@ import ./overlap
 import ./pairs
 import ./ranking { Gap, Ranking }
 import ./refusals
+import ./shared_ranks
 
 // A caller's list, as the key and the rank of each item.
 pub spec data Listing<K: Key + Copy> { keys: List<K>, ranks: List<Int> }
@@ -76,8 +77,8 @@ pub spec fn describes<K: Key + Copy>(
   new_list: Listing<K>,
 ) -> Bool {
   describes_given_shared_ranks(change, old_list, new_list)
-    and items.has_shared_ranks(change.shared)
-    and items.ranks_agree(change.shared)
+    and shared_ranks.has_shared_ranks(change.shared)
+    and shared_ranks.ranks_agree(change.shared)
 }
 
 // With gaps, the shared ranks don't follow from the ranks, so they're claimed separately.
@@ -89,7 +90,7 @@ pub spec fn describes_given_shared_ranks<K: Key + Copy>(
   are_in_both(change.shared, old_list, new_list)
     and are_only_in(change.entrants, new_list, old_list)
     and are_only_in(change.dropouts, old_list, new_list)
-    and pairs.are_counts_of(change.pairs, pairs.ranks_of(change.shared))
+    and pairs.are_counts_of(change.pairs, shared_ranks.of_items(change.shared))
     and 2 * pairs.sum_of(change.pairs) == change.shared.size * (change.shared.size - 1)
     and overlap.are_overlaps_of(change.overlaps, old_list.ranks, new_list.ranks, change.shared)
     and (every top in change.overlaps { top.is_possible() })
@@ -191,8 +192,8 @@ pub proof fn shared_ranks_are_listed<K: Key + Copy, S: Float + Number>(
   spec new_ranks = shared.map(item => item.new_shared_rank)
   spec new_indexes = shared.map(item => item.new_index)
 
-  require ranking.are_ranks_among(old_ranks, old_indexes, old_scores, old_gap)
-  require ranking.are_ranks_among(new_ranks, new_indexes, new_scores, new_gap)
+  require shared_ranks.are_ranks_among(old_ranks, old_indexes, old_scores, old_gap)
+  require shared_ranks.are_ranks_among(new_ranks, new_indexes, new_scores, new_gap)
 
   claim has_shared_ranks_of(
     shared,
@@ -212,7 +213,7 @@ proof fn ranks_are_of_the_part<K: Key + Copy, S: Float + Number>(
   gap: Gap,
   other_keys: [K],
 ) {
-  require keys.size == scores.size and ranking.are_ranks_among(ranks, indexes, scores, gap)
+  require keys.size == scores.size and shared_ranks.are_ranks_among(ranks, indexes, scores, gap)
   require every index, key in keys { indexes.has(index) == other_keys.has(key) }
   claim every at, index in indexes {
     shared_part(keys, scores, gap, other_keys).has_rank(keys[index], ranks[at])

@@ -2,7 +2,7 @@
 
 part pairs_lemmas
 
-import ./items { SharedItem }
+import ./shared_ranks { SharedRanks }
 import ./tally { Tally }
 
 // Each pair of shared items is in exactly one of these counts.
@@ -44,24 +44,6 @@ pub fn PairCounts.kendall_tau(self) -> F64? {
   ordered_in_new = @agreeing + @reversed + @tied_in_old_only
   if ordered_in_old == 0 or ordered_in_new == 0 { return none }
   F64(@agreeing - @reversed) / (F64(ordered_in_old) * F64(ordered_in_new)).sqrt()
-}
-
-// An item's shared ranks, without its key, so that the counting isn't generic. A user's release
-// checks the guards of generic code again for its own key type, and is refused if one needs a long
-// proof.
-pub data SharedRanks { old_shared_rank: Size, new_shared_rank: Size }
-
-pub fn ranks_of<K: Key + Copy>(shared: [SharedItem<K>]) -> List<SharedRanks> {
-  claim result.size == shared.size
-  claim every at, item in shared {
-    result[at].old_shared_rank == item.old_shared_rank
-      and result[at].new_shared_rank == item.new_shared_rank
-  }
-
-  shared.map(item => SharedRanks {
-    old_shared_rank: item.old_shared_rank,
-    new_shared_rank: item.new_shared_rank,
-  })
 }
 
 pub type PairKind = agreeing | reversed | tied_in_old_only | tied_in_new_only | tied_in_both

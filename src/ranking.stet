@@ -43,21 +43,6 @@ pub spec fn are_chained<S: Float + Number>(ranks: [Size], scores: [S], gap: Gap)
   ranks.size == scores.size and every at, rank in ranks { rank == chained_rank(scores, gap, at) }
 }
 
-// Each index has the rank that it would get if its list had only the items at `indexes`.
-pub spec fn are_ranks_among<S: Float + Number>(
-  ranks: [Size],
-  indexes: [Size],
-  scores: [S],
-  gap: Gap,
-) -> Bool {
-  kept = range_list(0, scores.size).filter(index => indexes.has(index))
-  ranks.size == indexes.size and every at, index in indexes {
-    any place in 0..kept.size {
-      kept[place] == index and ranks[at] == chained_rank(kept.map(one => scores[one]), gap, place)
-    }
-  }
-}
-
 // Ranks count from 1, and never get better down a list.
 pub spec fn are_ranks(ranks: [Size]) -> Bool {
   every j in 0..ranks.size {
@@ -122,77 +107,8 @@ pub fn tied_within_gap<K: Key + Copy, S: Float + Number>(
   Ranking { keys: distinct, ranks: chain(scores, gap) }
 }
 
-// Ranks the items at `indexes` as if their list had no others, so that no other can link two of
-// them into a tie. The ranks are in the order of `indexes`.
-pub fn ranks_among<S: Float + Number>(indexes: [Size], scores: [S], gap: Gap) -> List<Size> {
-  proved require every index in indexes { index < scores.size }
-  claim result.size == indexes.size
-  claim are_ranks_among(result, indexes, scores, gap)
-  claim every i, a in indexes {
-    result[i] <= scores.size and every j, b in indexes {
-      if a < b { result[i] <= result[j] }
-    }
-  }
-
-  in_order = sorted_indexes(indexes, scores.size)
-  ranks = chain(in_order.map(index => scores[index]), gap)
-  spec kept = range_list(0, scores.size).filter(index => indexes.has(index))
-  prove every index in indexes {
-    range_list(0, scores.size)[index] == index and kept.has(index)
-  }
-
-  prove every index in indexes { in_order.has(index) }
-  prove identical(in_order.map(index => scores[index]), kept.map(one => scores[one]))
-  look_up(indexes, in_order, ranks, scores.size)
-}
-
-// This and `look_up` aren't generic, so that a user's release needn't prove their guards again.
-fn sorted_indexes(indexes: [Size], size: Size) -> List<Size> {
-  proved require size <= Size.max_items() and every index in indexes { index < size }
-  claim result.all(index => index < size)
-  claim result.map(index => Int(index)) == range_list(0, size).filter(index => indexes.has(index))
-
-  var is_listed = List.filled(size, false)
-  for at, index in indexes {
-    invariant every other, listed in is_listed { listed == indexes[..at].has(other) }
-
-    is_listed[index] = true
-  }
-
-  var in_order = List<Size>()
-  for index, listed in is_listed {
-    invariant in_order.all(earlier => earlier < index)
-    invariant in_order.map(one => Int(one)) == range_list(0, index).filter(one => indexes.has(one))
-
-    if listed { in_order.push(index) }
-  }
-
-  in_order
-}
-
-// Returns the rank of each of `indexes`, given the `ranks` of the same ones `in_order`.
-fn look_up(indexes: [Size], in_order: [Size], ranks: [Size], size: Size) -> List<Size> {
-  proved require size <= Size.max_items() and ranks.size == in_order.size
-  proved require every index in in_order { index < size }
-  proved require every index in indexes { in_order.has(index) }
-  claim result.size == indexes.size
-  claim every at, index in indexes {
-    any place in 0..ranks.size { in_order[place] == index and result[at] == ranks[place] }
-  }
-
-  var by_index = List.filled(size, Size(0))
-  for place, index in in_order {
-    invariant every one in in_order[..place] {
-      any done in 0..place { in_order[done] == one and by_index[one] == ranks[done] }
-    }
-
-    by_index[index] = ranks[place]
-  }
-
-  indexes.map(index => by_index[index])
-}
-
-fn chain<S: Float + Number>(scores: [S], gap: Gap) -> List<Size> {
+// Ranks sorted scores, of which two neighbors tie if they're within the gap.
+pub fn chain<S: Float + Number>(scores: [S], gap: Gap) -> List<Size> {
   claim result.size == scores.size
   claim are_ranks(result)
   claim are_chained(result, scores, gap)

@@ -1,7 +1,7 @@
 // Breaks the ties among the shared items, so that two items have the same order in both lists
 // exactly when they stand as they stood. Items are named by their indexes in the shared list.
 
-import ./pairs { SharedRanks }
+import ./shared_ranks { SharedRanks }
 
 // The items in one order, with no ties. Places count from 0.
 pub type Order { pub readonly indexes: List<Size>, pub readonly places: List<Size> }
