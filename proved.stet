@@ -168,15 +168,32 @@ spec fn rank_alike(call: Call, a: [Row], b: [Row]) -> Bool {
   }
 }
 
+// The two comparisons have the same movements, pair counts and cuts. They also have the same
+// jumpers and held items, with the same numbers.
+spec fn measure_alike(
+  a: Comparison<Int>,
+  b: Comparison<Int>,
+  jumps_a: Jumps<Int>,
+  jumps_b: Jumps<Int>,
+) -> Bool {
+  a.shared.map(item => (item.key, item.movement()))
+      == b.shared.map(item => (item.key, item.movement()))
+    and a.pairs == b.pairs
+    and a.cuts == b.cuts
+    and jumps.are_jumps_of(jumps_a, a.shared)
+    and jumps.are_repeated_in(jumps_a, jumps_b)
+    and jumps.are_repeated_in(jumps_b, jumps_a)
+}
+
 // If two comparisons differ only in their entrants and dropouts, then however much the shared items
-// moved, they have the same movements, pair counts and cuts in both.
-pub fn arrivals_change_no_measure(
+// moved, they have the same movements, pair counts, cuts and jumps in both.
+pub fn arrivals_change_nothing(
   call: Call,
   old_a: [Row],
   new_a: [Row],
   old_b: [Row],
   new_b: [Row],
-) -> (Comparison<Int>, Comparison<Int>) {
+) -> (Comparison<Int>, Comparison<Int>, Jumps<Int>, Jumps<Int>) {
   proved require rank_alike(call, shared_rows(old_a, new_a), shared_rows(old_b, new_b))
   proved require rank_alike(call, shared_rows(new_a, old_a), shared_rows(new_b, old_b))
   claim succeeds
@@ -188,55 +205,19 @@ pub fn arrivals_change_no_measure(
     result.0.shared.map(item => item.key) == shared_rows(new_a, old_a).map(row => row.id)
   }
 
-  claim if succeeds {
-    result.0.shared.map(item => (item.key, item.movement()))
-      == result.1.shared.map(item => (item.key, item.movement()))
-  }
-
-  claim if succeeds {
-    result.0.pairs == result.1.pairs and result.0.cuts == result.1.cuts
-  }
+  claim if succeeds { measure_alike(result.0, result.1, result.2, result.3) }
 
   a = compare_by(call, old_a, new_a)
   b = compare_by(call, old_b, new_b)
   proof keys_are_the_shared_rows(call, a.shared, old_a, new_a)
   proof orders_match(call, a.shared, b.shared, old_a, new_a, old_b, new_b)
-  proof same_order_same_movements(a.shared, b.shared)
-  proof same_ranks_same_pairs(a, b)
-  proof same_ranks_same_cuts(a, b)
-  (a, b)
-}
-
-// Those two comparisons also have the same jumpers and held items, with the same numbers.
-pub fn arrivals_change_no_jump(
-  call: Call,
-  old_a: [Row],
-  new_a: [Row],
-  old_b: [Row],
-  new_b: [Row],
-) -> (Jumps<Int>, Jumps<Int>) {
-  proved require rank_alike(call, shared_rows(old_a, new_a), shared_rows(old_b, new_b))
-  proved require rank_alike(call, shared_rows(new_a, old_a), shared_rows(new_b, old_b))
-  claim succeeds
-    == (is_accepted(call, old_a)
-      and is_accepted(call, new_a)
-      and is_accepted(call, old_b)
-      and is_accepted(call, new_b))
-  claim if succeeds {
-    jumps.are_repeated_in(result.0, result.1) and jumps.are_repeated_in(result.1, result.0)
-  }
-
-  a = compare_by(call, old_a, new_a)
-  b = compare_by(call, old_b, new_b)
-  proof orders_match(call, a.shared, b.shared, old_a, new_a, old_b, new_b)
-  proof same_order_same_movements(a.shared, b.shared)
-  proof jumps.same_ranks_same_jumps(a.shared, b.shared)
-  proof jumps.same_ranks_same_jumps(b.shared, a.shared)
-  (a.jumps(), b.jumps())
+  proof same_order_same_shared_ranks(a.shared, b.shared)
+  proof same_shared_ranks_measure_alike(a, b)
+  (a, b, a.jumps(), b.jumps())
 }
 
 // A row that's put anywhere in one list, with an id that the other lacks, leaves the shared rows as
-// they were. So the two laws above apply to every entrant and every dropout.
+// they were. So the law above applies to every entrant and every dropout.
 pub proof fn an_unshared_row_is_ignored(rows: [Row], others: [Row], at: Int, extra: Row) {
   require 0 <= at <= rows.size and not has_id(others, extra.id)
 
@@ -459,27 +440,12 @@ pub fn arrivals_change_nothing_with_gaps<S: Float + Number>(
   proved require identical(shared_hits(new_a, old_a), shared_hits(new_b, old_b))
   claim succeeds
     == (are_accepted(old_a) and are_accepted(new_a) and are_accepted(old_b) and are_accepted(new_b))
-  claim if succeeds {
-    result.0.shared.map(item => (item.key, item.movement()))
-      == result.1.shared.map(item => (item.key, item.movement()))
-  }
-
-  claim if succeeds {
-    result.0.pairs == result.1.pairs and result.0.cuts == result.1.cuts
-  }
-
-  claim if succeeds { jumps.are_jumps_of(result.2, result.0.shared) }
-  claim if succeeds {
-    jumps.are_repeated_in(result.2, result.3) and jumps.are_repeated_in(result.3, result.2)
-  }
+  claim if succeeds { measure_alike(result.0, result.1, result.2, result.3) }
 
   a = compare_hits(old_a, new_a, old_gap, new_gap)
   b = compare_hits(old_b, new_b, old_gap, new_gap)
   proof same_hits_same_ranks(a, b, old_a, new_a, old_b, new_b, old_gap, new_gap)
-  proof same_ranks_same_pairs(a, b)
-  proof same_ranks_same_cuts(a, b)
-  proof jumps.same_ranks_same_jumps(a.shared, b.shared)
-  proof jumps.same_ranks_same_jumps(b.shared, a.shared)
+  proof same_shared_ranks_measure_alike(a, b)
   (a, b, a.jumps(), b.jumps())
 }
 

@@ -166,7 +166,7 @@ proof fn filter_keeps_the_lead(call: Call, rows: [Row], others: [Row], i: Int, j
   prove rows.all_distinct(row => row.id)
 }
 
-proof fn same_order_same_movements(a: [SharedItem<Int>], b: [SharedItem<Int>]) {
+proof fn same_order_same_shared_ranks(a: [SharedItem<Int>], b: [SharedItem<Int>]) {
   require have_same_order(a, b)
     and shared_ranks.has_shared_ranks(a)
     and shared_ranks.has_shared_ranks(b)
@@ -205,4 +205,21 @@ proof fn same_ranks_same_cuts(a: Comparison<Int>, b: Comparison<Int>) {
   }
 
   same_members_sorted(a.cuts, b.cuts, (x, y) => x < y)
+}
+
+proof fn same_shared_ranks_measure_alike(a: Comparison<Int>, b: Comparison<Int>) {
+  require has_measures(a) and has_measures(b) and have_same_shared_ranks(a.shared, b.shared)
+  require every i in 0..a.shared.size { a.shared[i].key == b.shared[i].key }
+  claim measure_alike(a, b, a.jumps(), b.jumps())
+
+  same_ranks_same_pairs(a, b)
+  same_ranks_same_cuts(a, b)
+  jumps.same_ranks_same_jumps(a.shared, b.shared)
+  jumps.same_ranks_same_jumps(b.shared, a.shared)
+}
+
+spec fn has_measures(change: Comparison<Int>) -> Bool {
+  items.is_in_new_order(change.shared)
+    and pairs.are_counts_of(change.pairs, shared_ranks.of_items(change.shared))
+    and cuts.are_cuts_of(change.cuts, change.shared)
 }

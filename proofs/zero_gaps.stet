@@ -185,7 +185,7 @@ proof fn shared_are_unique(
       and a[i].new_rank == b[i].new_rank
   }
 
-  same_order_same_movements(a, b)
+  same_order_same_shared_ranks(a, b)
 }
 
 proof fn descriptions_are_unique(
