@@ -13,25 +13,40 @@ import ./src/ranking
 import ./src/refusals
 import ./src/shared_ranks
 
-pub data Row { id: Int, score: Int }
+// An item of a caller's list. The laws without gaps use Int scores, and those with gaps use floats.
+pub data Row<S> { id: Int, score: S }
 
-// The laws on rows hold for both calls that take no gap. `compare` doesn't look at the scores.
-pub type Call = compare | compare_with_ties
+spec fn ids_of<S: Ordered>(rows: [Row<S>]) -> [Int] { rows.map(row => row.id) }
 
-spec fn is_accepted(call: Call, rows: [Row]) -> Bool {
-  refusals.are_distinct(rows.map(row => row.id))
-    and (call == :compare or refusals.are_sorted(rows.map(row => row.score)))
+spec fn scores_of<S: Ordered>(rows: [Row<S>]) -> [S] { rows.map(row => row.score) }
+
+spec fn has_id<S: Ordered>(rows: [Row<S>], id: Int) -> Bool { ids_of(rows).has(id) }
+
+spec fn shared_rows<S: Ordered>(rows: [Row<S>], others: [Row<S>]) -> [Row<S>] {
+  rows.filter(row => has_id(others, row.id))
 }
 
-spec fn listing(call: Call, rows: [Row]) -> Listing<Int> {
+// The calls that take scores accept this list.
+spec fn is_accepted<S: Ordered>(rows: [Row<S>]) -> Bool {
+  refusals.are_distinct(ids_of(rows)) and refusals.are_sorted(scores_of(rows))
+}
+
+// The laws without gaps hold for both of these calls. `compare` doesn't look at the scores.
+pub type Call = compare | compare_with_ties
+
+spec fn Call.accepts(self, rows: [Row<Int>]) -> Bool {
+  if self == :compare { refusals.are_distinct(ids_of(rows)) } else { is_accepted(rows) }
+}
+
+spec fn listing(call: Call, rows: [Row<Int>]) -> Listing<Int> {
   match call {
-    :compare => meaning.unscored(rows.map(row => row.id))
-    :compare_with_ties => meaning.tied(rows.map(row => row.id), rows.map(row => row.score))
+    :compare => meaning.unscored(ids_of(rows))
+    :compare_with_ties => meaning.tied(ids_of(rows), scores_of(rows))
   }
 }
 
-fn compare_by(call: Call, old_rows: [Row], new_rows: [Row]) -> Comparison<Int> {
-  claim succeeds == (is_accepted(call, old_rows) and is_accepted(call, new_rows))
+fn compare_by(call: Call, old_rows: [Row<Int>], new_rows: [Row<Int>]) -> Comparison<Int> {
+  claim succeeds == (call.accepts(old_rows) and call.accepts(new_rows))
   claim if succeeds {
     meaning.describes(result, listing(call, old_rows), listing(call, new_rows))
   }
@@ -43,11 +58,9 @@ fn compare_by(call: Call, old_rows: [Row], new_rows: [Row]) -> Comparison<Int> {
   }
 }
 
-spec fn has_id(rows: [Row], id: Int) -> Bool { rows.any(row => row.id == id) }
-
 // Each row is reported under the right heading, with the index that it has in the caller's list.
-pub fn no_row_is_lost(call: Call, old_rows: [Row], new_rows: [Row]) -> Comparison<Int> {
-  claim succeeds == (is_accepted(call, old_rows) and is_accepted(call, new_rows))
+pub fn no_row_is_lost(call: Call, old_rows: [Row<Int>], new_rows: [Row<Int>]) -> Comparison<Int> {
+  claim succeeds == (call.accepts(old_rows) and call.accepts(new_rows))
   claim if succeeds {
     every index, row in old_rows {
       if has_id(new_rows, row.id) {
@@ -74,8 +87,8 @@ pub fn no_row_is_lost(call: Call, old_rows: [Row], new_rows: [Row]) -> Compariso
   change
 }
 
-proof fn lists_the_ids(call: Call, rows: [Row]) {
-  require is_accepted(call, rows)
+proof fn lists_the_ids(call: Call, rows: [Row<Int>]) {
+  require call.accepts(rows)
 
   spec list = listing(call, rows)
   claim list.keys.size == rows.size and list.ranks.size == rows.size
@@ -90,8 +103,12 @@ spec fn count_ahead(unshared: [UnsharedItem<Int>], rank: Int) -> Int {
 
 // A movement comes only from the shared items. A displacement is a place up for each dropout that
 // was ahead, and a place down for each entrant that is ahead.
-pub fn each_climb_has_its_cause(call: Call, old_rows: [Row], new_rows: [Row]) -> Comparison<Int> {
-  claim succeeds == (is_accepted(call, old_rows) and is_accepted(call, new_rows))
+pub fn each_climb_has_its_cause(
+  call: Call,
+  old_rows: [Row<Int>],
+  new_rows: [Row<Int>],
+) -> Comparison<Int> {
+  claim succeeds == (call.accepts(old_rows) and call.accepts(new_rows))
   claim if succeeds {
     meaning.describes(result, listing(call, old_rows), listing(call, new_rows))
   }
@@ -114,13 +131,17 @@ pub fn each_climb_has_its_cause(call: Call, old_rows: [Row], new_rows: [Row]) ->
 }
 
 // The row at `i` comes before the one at `j`, and doesn't tie with it.
-spec fn is_ahead(call: Call, rows: [Row], i: Int, j: Int) -> Bool {
+spec fn is_ahead(call: Call, rows: [Row<Int>], i: Int, j: Int) -> Bool {
   0 <= i < j < rows.size and (call == :compare or rows[i].score != rows[j].score)
 }
 
 // Whatever arrives or leaves, nobody moves if the shared items kept their order and their ties. The
 // scores themselves may change, and may run either way in each list.
-pub fn arrivals_move_nobody(call: Call, old_rows: [Row], new_rows: [Row]) -> Comparison<Int> {
+pub fn arrivals_move_nobody(
+  call: Call,
+  old_rows: [Row<Int>],
+  new_rows: [Row<Int>],
+) -> Comparison<Int> {
   proved require every i, a in old_rows {
     every j, b in old_rows {
       every k, c in new_rows {
@@ -133,7 +154,7 @@ pub fn arrivals_move_nobody(call: Call, old_rows: [Row], new_rows: [Row]) -> Com
     }
   }
 
-  claim succeeds == (is_accepted(call, old_rows) and is_accepted(call, new_rows))
+  claim succeeds == (call.accepts(old_rows) and call.accepts(new_rows))
   claim if succeeds {
     every row in new_rows {
       if has_id(old_rows, row.id) {
@@ -157,12 +178,8 @@ pub fn arrivals_move_nobody(call: Call, old_rows: [Row], new_rows: [Row]) -> Com
   change
 }
 
-spec fn shared_rows(rows: [Row], others: [Row]) -> [Row] {
-  rows.filter(row => has_id(others, row.id))
-}
-
 // The two lists have the same ids, in the same order and with the same ties, whatever their scores.
-spec fn rank_alike(call: Call, a: [Row], b: [Row]) -> Bool {
+spec fn rank_alike(call: Call, a: [Row<Int>], b: [Row<Int>]) -> Bool {
   a.size == b.size and (every i in 0..a.size { a[i].id == b[i].id }) and every i in 0..a.size {
     every j in 0..a.size { is_ahead(call, a, i, j) == is_ahead(call, b, i, j) }
   }
@@ -189,20 +206,17 @@ spec fn measure_alike(
 // moved, they have the same movements, pair counts, cuts and jumps in both.
 pub fn arrivals_change_nothing(
   call: Call,
-  old_a: [Row],
-  new_a: [Row],
-  old_b: [Row],
-  new_b: [Row],
+  old_a: [Row<Int>],
+  new_a: [Row<Int>],
+  old_b: [Row<Int>],
+  new_b: [Row<Int>],
 ) -> (Comparison<Int>, Comparison<Int>, Jumps<Int>, Jumps<Int>) {
   proved require rank_alike(call, shared_rows(old_a, new_a), shared_rows(old_b, new_b))
   proved require rank_alike(call, shared_rows(new_a, old_a), shared_rows(new_b, old_b))
   claim succeeds
-    == (is_accepted(call, old_a)
-      and is_accepted(call, new_a)
-      and is_accepted(call, old_b)
-      and is_accepted(call, new_b))
+    == (call.accepts(old_a) and call.accepts(new_a) and call.accepts(old_b) and call.accepts(new_b))
   claim if succeeds {
-    result.0.shared.map(item => item.key) == shared_rows(new_a, old_a).map(row => row.id)
+    result.0.shared.map(item => item.key) == ids_of(shared_rows(new_a, old_a))
   }
 
   claim if succeeds { measure_alike(result.0, result.1, result.2, result.3) }
@@ -218,7 +232,12 @@ pub fn arrivals_change_nothing(
 
 // A row that's put anywhere in one list, with an id that the other lacks, leaves the shared rows as
 // they were. So the law above applies to every entrant and every dropout.
-pub proof fn an_unshared_row_is_ignored(rows: [Row], others: [Row], at: Int, extra: Row) {
+pub proof fn an_unshared_row_is_ignored(
+  rows: [Row<Int>],
+  others: [Row<Int>],
+  at: Int,
+  extra: Row<Int>,
+) {
   require 0 <= at <= rows.size and not has_id(others, extra.id)
 
   spec longer = rows[..at] + [extra] + rows[at..]
@@ -243,8 +262,12 @@ spec fn negates_movements(forward: [SharedItem<Int>], backward: [SharedItem<Int>
 }
 
 // Swapping the lists swaps entrants with dropouts, and negates every movement.
-pub fn swapping_mirrors(call: Call, a: [Row], b: [Row]) -> (Comparison<Int>, Comparison<Int>) {
-  claim succeeds == (is_accepted(call, a) and is_accepted(call, b))
+pub fn swapping_mirrors(
+  call: Call,
+  a: [Row<Int>],
+  b: [Row<Int>],
+) -> (Comparison<Int>, Comparison<Int>) {
+  claim succeeds == (call.accepts(a) and call.accepts(b))
   claim if succeeds { is_mirror_image(result.0, result.1) }
 
   forward = compare_by(call, a, b)
@@ -257,10 +280,10 @@ pub fn swapping_mirrors(call: Call, a: [Row], b: [Row]) -> (Comparison<Int>, Com
 // and their ties, and if there are any, they aren't all named.
 pub fn nobody_jumps_needlessly(
   call: Call,
-  old_rows: [Row],
-  new_rows: [Row],
+  old_rows: [Row<Int>],
+  new_rows: [Row<Int>],
 ) -> (Comparison<Int>, Jumps<Int>) {
-  claim succeeds == (is_accepted(call, old_rows) and is_accepted(call, new_rows))
+  claim succeeds == (call.accepts(old_rows) and call.accepts(new_rows))
   claim if succeeds {
     meaning.describes(result.0, listing(call, old_rows), listing(call, new_rows))
       and jumps.are_jumps_of(result.1, result.0.shared)
@@ -275,68 +298,57 @@ pub fn nobody_jumps_needlessly(
   (change, found)
 }
 
-// The laws from here on are for `compare_with_gaps`.
-pub data Hit<S: Float + Number> { id: Int, score: S }
-
-spec fn ids_of<S: Float + Number>(hits: [Hit<S>]) -> [Int] { hits.map(hit => hit.id) }
-
-spec fn scores_of<S: Float + Number>(hits: [Hit<S>]) -> [S] { hits.map(hit => hit.score) }
-
-spec fn are_accepted<S: Float + Number>(hits: [Hit<S>]) -> Bool {
-  refusals.are_distinct(ids_of(hits)) and refusals.are_sorted(scores_of(hits))
+spec fn chained<S: Float + Number>(rows: [Row<S>], gap: Gap) -> Listing<Int> {
+  meaning.chained(ids_of(rows), scores_of(rows), gap)
 }
 
-spec fn chained<S: Float + Number>(hits: [Hit<S>], gap: Gap) -> Listing<Int> {
-  meaning.chained(ids_of(hits), scores_of(hits), gap)
-}
-
-spec fn shared_part<S: Float + Number>(hits: [Hit<S>], gap: Gap, others: [Hit<S>]) -> Listing<Int> {
-  meaning.shared_part(ids_of(hits), scores_of(hits), gap, ids_of(others))
+spec fn shared_part<S: Float + Number>(rows: [Row<S>], gap: Gap, others: [Row<S>]) -> Listing<Int> {
+  meaning.shared_part(ids_of(rows), scores_of(rows), gap, ids_of(others))
 }
 
 spec fn is_comparison_of<S: Float + Number>(
   change: Comparison<Int>,
-  old_hits: [Hit<S>],
-  new_hits: [Hit<S>],
+  old_rows: [Row<S>],
+  new_rows: [Row<S>],
   old_gap: Gap,
   new_gap: Gap,
 ) -> Bool {
   meaning.describes_given_shared_ranks(
     change,
-    chained(old_hits, old_gap),
-    chained(new_hits, new_gap),
+    chained(old_rows, old_gap),
+    chained(new_rows, new_gap),
   )
     and meaning.has_shared_ranks_of(
       change.shared,
-      shared_part(old_hits, old_gap, new_hits),
-      shared_part(new_hits, new_gap, old_hits),
+      shared_part(old_rows, old_gap, new_rows),
+      shared_part(new_rows, new_gap, old_rows),
     )
 }
 
-fn compare_hits<S: Float + Number>(
-  old_hits: [Hit<S>],
-  new_hits: [Hit<S>],
+fn compare_within<S: Float + Number>(
+  old_rows: [Row<S>],
+  new_rows: [Row<S>],
   old_gap: Gap,
   new_gap: Gap,
 ) -> Comparison<Int> {
-  claim succeeds == (are_accepted(old_hits) and are_accepted(new_hits))
+  claim succeeds == (is_accepted(old_rows) and is_accepted(new_rows))
   claim if succeeds {
-    is_comparison_of(result, old_hits, new_hits, old_gap, new_gap)
+    is_comparison_of(result, old_rows, new_rows, old_gap, new_gap)
   }
 
-  rankdiff.compare_with_gaps(old_hits, new_hits, hit => hit.id, hit => hit.score, old_gap, new_gap)
+  rankdiff.compare_with_gaps(old_rows, new_rows, row => row.id, row => row.score, old_gap, new_gap)
 }
 
-// The hit at `i` comes before the one at `j`, and their scores differ by no more than the gap.
-spec fn are_within<S: Float + Number>(hits: [Hit<S>], gap: Gap, i: Int, j: Int) -> Bool {
-  0 <= i < j < hits.size
-    and (hits[i].score == hits[j].score or (hits[i].score - hits[j].score).abs() <= S(gap))
+// The row at `i` comes before the one at `j`, and their scores differ by no more than the gap.
+spec fn are_within<S: Float + Number>(rows: [Row<S>], gap: Gap, i: Int, j: Int) -> Bool {
+  0 <= i < j < rows.size
+    and (rows[i].score == rows[j].score or (rows[i].score - rows[j].score).abs() <= S(gap))
 }
 
-spec fn ties_near_hits<S: Float + Number>(ranks: [Int], hits: [Hit<S>], gap: Gap) -> Bool {
-  ranks.size == hits.size and every j in 0..hits.size {
+spec fn ties_near_rows<S: Float + Number>(ranks: [Int], rows: [Row<S>], gap: Gap) -> Bool {
+  ranks.size == rows.size and every j in 0..rows.size {
     every i in 0..j {
-      if are_within(hits, gap, i, j) { ranks[i] == ranks[j] }
+      if are_within(rows, gap, i, j) { ranks[i] == ranks[j] }
     }
   }
 }
@@ -344,49 +356,49 @@ spec fn ties_near_hits<S: Float + Number>(ranks: [Int], hits: [Hit<S>], gap: Gap
 // Two items that are within their list's gap have the same rank there, however far apart they're
 // listed. If both are shared, they have the same shared rank too.
 pub fn near_scores_always_tie<S: Float + Number>(
-  old_hits: [Hit<S>],
-  new_hits: [Hit<S>],
+  old_rows: [Row<S>],
+  new_rows: [Row<S>],
   old_gap: Gap,
   new_gap: Gap,
 ) -> Comparison<Int> {
-  claim succeeds == (are_accepted(old_hits) and are_accepted(new_hits))
+  claim succeeds == (is_accepted(old_rows) and is_accepted(new_rows))
   claim if succeeds {
-    is_comparison_of(result, old_hits, new_hits, old_gap, new_gap)
-      and ties_near_hits(chained(old_hits, old_gap).ranks, old_hits, old_gap)
-      and ties_near_hits(chained(new_hits, new_gap).ranks, new_hits, new_gap)
+    is_comparison_of(result, old_rows, new_rows, old_gap, new_gap)
+      and ties_near_rows(chained(old_rows, old_gap).ranks, old_rows, old_gap)
+      and ties_near_rows(chained(new_rows, new_gap).ranks, new_rows, new_gap)
   }
 
   claim if succeeds {
     every a in result.shared {
       every b in result.shared {
-        (if are_within(old_hits, old_gap, a.old_index, b.old_index) {
+        (if are_within(old_rows, old_gap, a.old_index, b.old_index) {
           a.old_shared_rank == b.old_shared_rank
         })
-          and if are_within(new_hits, new_gap, a.new_index, b.new_index) {
+          and if are_within(new_rows, new_gap, a.new_index, b.new_index) {
             a.new_shared_rank == b.new_shared_rank
           }
       }
     }
   }
 
-  change = compare_hits(old_hits, new_hits, old_gap, new_gap)
-  proof near_hits_tie(old_hits, old_gap)
-  proof near_hits_tie(new_hits, new_gap)  // Likewise for the new list.
+  change = compare_within(old_rows, new_rows, old_gap, new_gap)
+  proof near_rows_tie(old_rows, old_gap)
+  proof near_rows_tie(new_rows, new_gap)  // Likewise for the new list.
   prove every a in change.shared {
     every b in change.shared {
-      (if are_within(old_hits, old_gap, a.old_index, b.old_index) {
+      (if are_within(old_rows, old_gap, a.old_index, b.old_index) {
         a.old_shared_rank == b.old_shared_rank
       })
-        and if are_within(new_hits, new_gap, a.new_index, b.new_index) {
+        and if are_within(new_rows, new_gap, a.new_index, b.new_index) {
           a.new_shared_rank == b.new_shared_rank
         }
     }
   } by {
-    near_shared_hits_tie(
-      old_hits, old_gap, new_hits, a.old_index, b.old_index, a.old_shared_rank, b.old_shared_rank,
+    near_shared_rows_tie(
+      old_rows, old_gap, new_rows, a.old_index, b.old_index, a.old_shared_rank, b.old_shared_rank,
     )
-    near_shared_hits_tie(
-      new_hits, new_gap, old_hits, a.new_index, b.new_index, a.new_shared_rank, b.new_shared_rank,
+    near_shared_rows_tie(
+      new_rows, new_gap, old_rows, a.new_index, b.new_index, a.new_shared_rank, b.new_shared_rank,
     )
   }
 
@@ -395,16 +407,16 @@ pub fn near_scores_always_tie<S: Float + Number>(
 
 // Swapping the lists, and their gaps, swaps entrants with dropouts and negates every movement.
 pub fn swapping_mirrors_with_gaps<S: Float + Number>(
-  a: [Hit<S>],
-  b: [Hit<S>],
+  a: [Row<S>],
+  b: [Row<S>],
   gap_a: Gap,
   gap_b: Gap,
 ) -> (Comparison<Int>, Comparison<Int>) {
-  claim succeeds == (are_accepted(a) and are_accepted(b))
+  claim succeeds == (is_accepted(a) and is_accepted(b))
   claim if succeeds { is_mirror_image(result.0, result.1) }
 
-  forward = compare_hits(a, b, gap_a, gap_b)
-  backward = compare_hits(b, a, gap_b, gap_a)
+  forward = compare_within(a, b, gap_a, gap_b)
+  backward = compare_within(b, a, gap_b, gap_a)
   proof unshared_are_unique(
     forward.entrants,
     backward.dropouts,
@@ -422,65 +434,61 @@ pub fn swapping_mirrors_with_gaps<S: Float + Number>(
   (forward, backward)
 }
 
-spec fn shared_hits<S: Float + Number>(hits: [Hit<S>], others: [Hit<S>]) -> [Hit<S>] {
-  hits.filter(hit => ids_of(others).has(hit.id))
-}
-
 // If two comparisons differ only in their entrants and dropouts, they have the same movements, pair
 // counts, cuts and jumps, even where one of those links two shared items.
 pub fn arrivals_change_nothing_with_gaps<S: Float + Number>(
-  old_a: [Hit<S>],
-  new_a: [Hit<S>],
-  old_b: [Hit<S>],
-  new_b: [Hit<S>],
+  old_a: [Row<S>],
+  new_a: [Row<S>],
+  old_b: [Row<S>],
+  new_b: [Row<S>],
   old_gap: Gap,
   new_gap: Gap,
 ) -> (Comparison<Int>, Comparison<Int>, Jumps<Int>, Jumps<Int>) {
-  proved require identical(shared_hits(old_a, new_a), shared_hits(old_b, new_b))
-  proved require identical(shared_hits(new_a, old_a), shared_hits(new_b, old_b))
+  proved require identical(shared_rows(old_a, new_a), shared_rows(old_b, new_b))
+  proved require identical(shared_rows(new_a, old_a), shared_rows(new_b, old_b))
   claim succeeds
-    == (are_accepted(old_a) and are_accepted(new_a) and are_accepted(old_b) and are_accepted(new_b))
+    == (is_accepted(old_a) and is_accepted(new_a) and is_accepted(old_b) and is_accepted(new_b))
   claim if succeeds { measure_alike(result.0, result.1, result.2, result.3) }
 
-  a = compare_hits(old_a, new_a, old_gap, new_gap)
-  b = compare_hits(old_b, new_b, old_gap, new_gap)
-  proof same_hits_same_ranks(a, b, old_a, new_a, old_b, new_b, old_gap, new_gap)
+  a = compare_within(old_a, new_a, old_gap, new_gap)
+  b = compare_within(old_b, new_b, old_gap, new_gap)
+  proof same_rows_same_ranks(a, b, old_a, new_a, old_b, new_b, old_gap, new_gap)
   proof same_shared_ranks_measure_alike(a, b)
   (a, b, a.jumps(), b.jumps())
 }
 
 // With both gaps 0, the comparison is the one that `compare_with_ties` gives, and so are its jumps.
 pub fn zero_gaps_change_nothing<S: Float + Number>(
-  old_hits: [Hit<S>],
-  new_hits: [Hit<S>],
+  old_rows: [Row<S>],
+  new_rows: [Row<S>],
 ) -> (Comparison<Int>, Comparison<Int>) {
-  claim succeeds == (are_accepted(old_hits) and are_accepted(new_hits))
+  claim succeeds == (is_accepted(old_rows) and is_accepted(new_rows))
   claim if succeeds { result.0 == result.1 }
 
-  with_gaps = compare_hits(old_hits, new_hits, 0.0, 0.0)
-  with_ties = rankdiff.compare_with_ties(old_hits, new_hits, hit => hit.id, hit => hit.score)
-  proof zero_gap_ties_equal_scores(old_hits)
-  proof zero_gap_ties_equal_scores(new_hits)  // Likewise for the new list.
-  proof zero_gaps_give_shared_ranks(with_gaps, old_hits, new_hits)
+  with_gaps = compare_within(old_rows, new_rows, 0.0, 0.0)
+  with_ties = rankdiff.compare_with_ties(old_rows, new_rows, row => row.id, row => row.score)
+  proof zero_gap_ties_equal_scores(old_rows)
+  proof zero_gap_ties_equal_scores(new_rows)  // Likewise for the new list.
+  proof zero_gaps_give_shared_ranks(with_gaps, old_rows, new_rows)
   proof descriptions_are_unique(
     with_gaps,
     with_ties,
-    chained(old_hits, 0.0),
-    chained(new_hits, 0.0),
+    chained(old_rows, 0.0),
+    chained(new_rows, 0.0),
   )
   (with_gaps, with_ties)
 }
 
 // A generic law is proved for each type that it's called with, and then for all arguments. These
 // calls have the laws on gaps proved for both widths of score.
-pub fn laws_on_gaps_hold_for_both_widths(wide: [Hit<F64>], narrow: [Hit<F32>], gap: Gap) {
+pub fn laws_on_gaps_hold_for_both_widths(wide: [Row<F64>], narrow: [Row<F32>], gap: Gap) {
   call_each_law_on_gaps(wide, gap)
   call_each_law_on_gaps(narrow, gap)
 }
 
-fn call_each_law_on_gaps<S: Float + Number>(hits: [Hit<S>], gap: Gap) {
-  _ = near_scores_always_tie(hits, hits, gap, gap)
-  _ = swapping_mirrors_with_gaps(hits, hits, gap, gap)
-  _ = arrivals_change_nothing_with_gaps(hits, hits, hits, hits, gap, gap)
-  _ = zero_gaps_change_nothing(hits, hits)
+fn call_each_law_on_gaps<S: Float + Number>(rows: [Row<S>], gap: Gap) {
+  _ = near_scores_always_tie(rows, rows, gap, gap)
+  _ = swapping_mirrors_with_gaps(rows, rows, gap, gap)
+  _ = arrivals_change_nothing_with_gaps(rows, rows, rows, rows, gap, gap)
+  _ = zero_gaps_change_nothing(rows, rows)
 }

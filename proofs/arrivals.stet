@@ -4,8 +4,8 @@ part of proved
 
 import ../src/refusals
 
-proof fn ranks_follow_the_rows(call: Call, rows: [Row]) {
-  require is_accepted(call, rows)
+proof fn ranks_follow_the_rows(call: Call, rows: [Row<Int>]) {
+  require call.accepts(rows)
 
   spec ranks = listing(call, rows).ranks
   claim every i in 0..rows.size {
@@ -13,7 +13,7 @@ proof fn ranks_follow_the_rows(call: Call, rows: [Row]) {
   }
 
   if call == :compare_with_ties {
-    spec scores = rows.map(row => row.score)
+    spec scores = scores_of(rows)
     prove every j in 0..rows.size {
       every i in 0..j {
         if rows[i].score == rows[j].score { ranks[i] == ranks[j] } else { ranks[i] < ranks[j] }
@@ -30,22 +30,12 @@ proof fn later_rank(scores: [Int], i: Int, j: Int) {
   spec (earlier, later) = (meaning.rank_at(scores, i), meaning.rank_at(scores, j))
   claim if scores[i] == scores[j] { earlier == later } else { earlier < later }
 
-  sorted_has_no_detour(scores)
+  sorted_is_monotone(scores)
   if scores[i] == scores[j] {
     prove scores[i..j].count(score => score != scores[j]) == 0
   } else {
     prove scores[..i + 1].count(score => score != scores[j]) == i + 1
   }
-}
-
-proof fn sorted_has_no_detour(scores: [Int]) {
-  require refusals.are_sorted(scores)
-  claim (every j in 0..scores.size {
-    every i in 0..j { scores[i] <= scores[j] }
-  })
-    or every j in 0..scores.size {
-      every i in 0..j { scores[i] >= scores[j] }
-    }
 }
 
 proof fn same_order_is_no_movement(shared: [SharedItem<Int>]) {
@@ -60,16 +50,16 @@ proof fn same_order_is_no_movement(shared: [SharedItem<Int>]) {
 proof fn keys_are_the_shared_rows(
   call: Call,
   shared: [SharedItem<Int>],
-  old_rows: [Row],
-  new_rows: [Row],
+  old_rows: [Row<Int>],
+  new_rows: [Row<Int>],
 ) {
-  require is_accepted(call, old_rows) and is_accepted(call, new_rows)
+  require call.accepts(old_rows) and call.accepts(new_rows)
   require meaning.are_in_both(shared, listing(call, old_rows), listing(call, new_rows))
-  claim shared.map(item => item.key) == shared_rows(new_rows, old_rows).map(row => row.id)
+  claim shared.map(item => item.key) == ids_of(shared_rows(new_rows, old_rows))
 
   lists_the_ids(call, old_rows)
   lists_the_ids(call, new_rows)
-  spec indexes = range_list(0, new_rows.size).filter(index => has_id(old_rows, new_rows[index].id))
+  spec indexes = kept_indexes(new_rows, old_rows)
   prove every item in shared {
     new_rows[item.new_index].id == item.key and has_id(old_rows, item.key)
   }
@@ -79,15 +69,7 @@ proof fn keys_are_the_shared_rows(
   }
 
   same_members_sorted(shared.map(item => Int(item.new_index)), indexes, (i, j) => i < j)
-  filter_by_index(new_rows, old_rows, new_rows.size)
-}
-
-proof fn filter_by_index(rows: [Row], others: [Row], end: Int) {
-  require 0 <= end <= rows.size
-  claim range_list(0, end).filter(index => has_id(others, rows[index].id)).map(index => rows[index])
-    == shared_rows(rows[..end], others)
-
-  if end > 0 { filter_by_index(rows, others, end - 1) }
+  kept_are_the_shared_rows(new_rows, old_rows, new_rows.size)
 }
 
 // The same keys come in the same order, and each two have the same order or tie in each list.
@@ -104,13 +86,13 @@ proof fn orders_match(
   call: Call,
   a: [SharedItem<Int>],
   b: [SharedItem<Int>],
-  old_a: [Row],
-  new_a: [Row],
-  old_b: [Row],
-  new_b: [Row],
+  old_a: [Row<Int>],
+  new_a: [Row<Int>],
+  old_b: [Row<Int>],
+  new_b: [Row<Int>],
 ) {
-  require is_accepted(call, old_a) and is_accepted(call, new_a)
-  require is_accepted(call, old_b) and is_accepted(call, new_b)
+  require call.accepts(old_a) and call.accepts(new_a)
+  require call.accepts(old_b) and call.accepts(new_b)
   require meaning.are_in_both(a, listing(call, old_a), listing(call, new_a))
   require meaning.are_in_both(b, listing(call, old_b), listing(call, new_b))
   require rank_alike(call, shared_rows(old_a, new_a), shared_rows(old_b, new_b))
@@ -125,7 +107,7 @@ proof fn orders_match(
 }
 
 // The id `x` is ahead of the id `y`.
-spec fn leads(call: Call, rows: [Row], x: Int, y: Int) -> Bool {
+spec fn leads(call: Call, rows: [Row<Int>], x: Int, y: Int) -> Bool {
   any i in 0..rows.size {
     any j in 0..rows.size {
       rows[i].id == x and rows[j].id == y and is_ahead(call, rows, i, j)
@@ -136,10 +118,10 @@ spec fn leads(call: Call, rows: [Row], x: Int, y: Int) -> Bool {
 proof fn ranks_order_as_the_shared_rows(
   call: Call,
   shared: [SharedItem<Int>],
-  old_rows: [Row],
-  new_rows: [Row],
+  old_rows: [Row<Int>],
+  new_rows: [Row<Int>],
 ) {
-  require is_accepted(call, old_rows) and is_accepted(call, new_rows)
+  require call.accepts(old_rows) and call.accepts(new_rows)
   require meaning.are_in_both(shared, listing(call, old_rows), listing(call, new_rows))
   claim every x in shared {
     every y in shared {
@@ -156,8 +138,8 @@ proof fn ranks_order_as_the_shared_rows(
   }
 }
 
-proof fn filter_keeps_the_lead(call: Call, rows: [Row], others: [Row], i: Int, j: Int) {
-  require refusals.are_distinct(rows.map(row => row.id))
+proof fn filter_keeps_the_lead(call: Call, rows: [Row<Int>], others: [Row<Int>], i: Int, j: Int) {
+  require refusals.are_distinct(ids_of(rows))
   require 0 <= i < rows.size and has_id(others, rows[i].id)
   require 0 <= j < rows.size and has_id(others, rows[j].id)
   claim is_ahead(call, rows, i, j) == leads(call, shared_rows(rows, others), rows[i].id, rows[j].id)

@@ -5,12 +5,12 @@ part of proved
 // The items ahead of one in a list are the shared ones and the unshared ones that are ahead of it.
 proof fn rank_counts_both_kinds(
   call: Call,
-  rows: [Row],
+  rows: [Row<Int>],
   shared: [Int],
   unshared: [Int],
   index: Int,
 ) {
-  require is_accepted(call, rows) and 0 <= index < rows.size
+  require call.accepts(rows) and 0 <= index < rows.size
   require is_partition(shared, unshared, rows.size)
   claim listing(call, rows).ranks[index]
     == 1
@@ -34,14 +34,19 @@ spec fn is_partition(a: [Int], b: [Int], size: Int) -> Bool {
     and every i in 0..size { a.has(i) or b.has(i) }
 }
 
-proof fn rank_counts_those_ahead(call: Call, rows: [Row], index: Int) {
+proof fn rank_counts_those_ahead(call: Call, rows: [Row<Int>], index: Int) {
   require 0 <= index < rows.size
   claim listing(call, rows).ranks[index]
     == 1 + range_list(0, index).count(i => is_ahead(call, rows, i, index))
 }
 
-proof fn old_ranks_split(call: Call, change: Comparison<Int>, old_rows: [Row], new_rows: [Row]) {
-  require is_accepted(call, old_rows) and is_accepted(call, new_rows)
+proof fn old_ranks_split(
+  call: Call,
+  change: Comparison<Int>,
+  old_rows: [Row<Int>],
+  new_rows: [Row<Int>],
+) {
+  require call.accepts(old_rows) and call.accepts(new_rows)
   require meaning.are_in_both(change.shared, listing(call, old_rows), listing(call, new_rows))
   require meaning.are_only_in(change.dropouts, listing(call, old_rows), listing(call, new_rows))
   claim every item in change.shared {
@@ -79,8 +84,13 @@ proof fn old_ranks_split(call: Call, change: Comparison<Int>, old_rows: [Row], n
   }
 }
 
-proof fn new_ranks_split(call: Call, change: Comparison<Int>, old_rows: [Row], new_rows: [Row]) {
-  require is_accepted(call, old_rows) and is_accepted(call, new_rows)
+proof fn new_ranks_split(
+  call: Call,
+  change: Comparison<Int>,
+  old_rows: [Row<Int>],
+  new_rows: [Row<Int>],
+) {
+  require call.accepts(old_rows) and call.accepts(new_rows)
   require meaning.are_in_both(change.shared, listing(call, old_rows), listing(call, new_rows))
   require meaning.are_only_in(change.entrants, listing(call, new_rows), listing(call, old_rows))
   claim every item in change.shared {

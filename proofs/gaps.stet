@@ -4,7 +4,7 @@ part of proved
 
 import ../src/refusals
 
-spec fn is_monotone<S: Float + Number>(scores: [S]) -> Bool {
+spec fn is_monotone<S: Ordered>(scores: [S]) -> Bool {
   (every j in 0..scores.size {
     every i in 0..j { scores[i] <= scores[j] }
   })
@@ -13,7 +13,7 @@ spec fn is_monotone<S: Float + Number>(scores: [S]) -> Bool {
     }
 }
 
-proof fn sorted_is_monotone<S: Float + Number>(scores: [S]) {
+proof fn sorted_is_monotone<S: Ordered>(scores: [S]) {
   require refusals.are_sorted(scores)
   claim is_monotone(scores)
 }
@@ -35,104 +35,104 @@ proof fn near_scores_chain<S: Float + Number>(scores: [S], gap: Gap, i: Int, j: 
   }
 }
 
-proof fn near_hits_tie<S: Float + Number>(hits: [Hit<S>], gap: Gap) {
-  require are_accepted(hits)
-  claim ties_near_hits(chained(hits, gap).ranks, hits, gap)
+proof fn near_rows_tie<S: Float + Number>(rows: [Row<S>], gap: Gap) {
+  require is_accepted(rows)
+  claim ties_near_rows(chained(rows, gap).ranks, rows, gap)
 
-  spec scores = scores_of(hits)
+  spec scores = scores_of(rows)
   sorted_is_monotone(scores)
-  prove every j in 0..hits.size {
+  prove every j in 0..rows.size {
     every i in 0..j {
-      if are_within(hits, gap, i, j) {
+      if are_within(rows, gap, i, j) {
         ranking.chained_rank(scores, gap, i) == ranking.chained_rank(scores, gap, j)
       }
     }
   } by {
-    if are_within(hits, gap, i, j) { near_scores_chain(scores, gap, i, j) }
+    if are_within(rows, gap, i, j) { near_scores_chain(scores, gap, i, j) }
   }
 }
 
-spec fn kept_indexes<S: Float + Number>(hits: [Hit<S>], others: [Hit<S>]) -> [Int] {
-  claim every index in result { 0 <= index < hits.size }
+spec fn kept_indexes<S: Ordered>(rows: [Row<S>], others: [Row<S>]) -> [Int] {
+  claim every index in result { 0 <= index < rows.size }
   claim every j in 0..result.size {
     every i in 0..j { result[i] < result[j] }
   }
 
-  meaning.shared_indexes(ids_of(hits), ids_of(others))
+  meaning.shared_indexes(ids_of(rows), ids_of(others))
 }
 
-spec fn kept_scores<S: Float + Number>(hits: [Hit<S>], others: [Hit<S>]) -> [S] {
-  kept_indexes(hits, others).map(index => scores_of(hits)[index])
+spec fn kept_scores<S: Float + Number>(rows: [Row<S>], others: [Row<S>]) -> [S] {
+  kept_indexes(rows, others).map(index => scores_of(rows)[index])
 }
 
-proof fn kept_scores_are_monotone<S: Float + Number>(hits: [Hit<S>], others: [Hit<S>]) {
-  require are_accepted(hits)
-  claim is_monotone(kept_scores(hits, others))
+proof fn kept_scores_are_monotone<S: Float + Number>(rows: [Row<S>], others: [Row<S>]) {
+  require is_accepted(rows)
+  claim is_monotone(kept_scores(rows, others))
 
-  sorted_is_monotone(scores_of(hits))
+  sorted_is_monotone(scores_of(rows))
 }
 
-// Returns where the hit at `index` is among the shared hits.
+// Returns where the row at `index` is among the shared rows.
 spec fn place_in_part<S: Float + Number>(
-  hits: [Hit<S>],
+  rows: [Row<S>],
   gap: Gap,
-  others: [Hit<S>],
+  others: [Row<S>],
   index: Int,
   rank: Int,
 ) -> Int {
-  require are_accepted(hits) and 0 <= index < hits.size
-  require shared_part(hits, gap, others).has_rank(hits[index].id, rank)
-  claim 0 <= result < kept_indexes(hits, others).size
-    and kept_indexes(hits, others)[result] == index
-  claim rank == ranking.chained_rank(kept_scores(hits, others), gap, result)
+  require is_accepted(rows) and 0 <= index < rows.size
+  require shared_part(rows, gap, others).has_rank(rows[index].id, rank)
+  claim 0 <= result < kept_indexes(rows, others).size
+    and kept_indexes(rows, others)[result] == index
+  claim rank == ranking.chained_rank(kept_scores(rows, others), gap, result)
 
-  spec kept = kept_indexes(hits, others)
+  spec kept = kept_indexes(rows, others)
   prove any place in 0..kept.size {
-    kept[place] == index and rank == ranking.chained_rank(kept_scores(hits, others), gap, place)
+    kept[place] == index and rank == ranking.chained_rank(kept_scores(rows, others), gap, place)
   }
 
   kept.find(index) else 0
 }
 
-proof fn near_shared_hits_tie<S: Float + Number>(
-  hits: [Hit<S>],
+proof fn near_shared_rows_tie<S: Float + Number>(
+  rows: [Row<S>],
   gap: Gap,
-  others: [Hit<S>],
+  others: [Row<S>],
   i: Int,
   j: Int,
   rank_i: Int,
   rank_j: Int,
 ) {
-  require are_accepted(hits) and 0 <= i < hits.size and 0 <= j < hits.size
-  require shared_part(hits, gap, others).has_rank(hits[i].id, rank_i)
-  require shared_part(hits, gap, others).has_rank(hits[j].id, rank_j)
-  claim if are_within(hits, gap, i, j) { rank_i == rank_j }
+  require is_accepted(rows) and 0 <= i < rows.size and 0 <= j < rows.size
+  require shared_part(rows, gap, others).has_rank(rows[i].id, rank_i)
+  require shared_part(rows, gap, others).has_rank(rows[j].id, rank_j)
+  claim if are_within(rows, gap, i, j) { rank_i == rank_j }
 
-  spec first = place_in_part(hits, gap, others, i, rank_i)
-  spec second = place_in_part(hits, gap, others, j, rank_j)
-  kept_scores_are_monotone(hits, others)
-  if are_within(hits, gap, i, j) {
-    near_scores_chain(kept_scores(hits, others), gap, first, second)
+  spec first = place_in_part(rows, gap, others, i, rank_i)
+  spec second = place_in_part(rows, gap, others, j, rank_j)
+  kept_scores_are_monotone(rows, others)
+  if are_within(rows, gap, i, j) {
+    near_scores_chain(kept_scores(rows, others), gap, first, second)
   }
 }
 
-proof fn part_has_distinct_keys<S: Float + Number>(hits: [Hit<S>], gap: Gap, others: [Hit<S>]) {
-  require are_accepted(hits)
-  claim refusals.are_distinct(shared_part(hits, gap, others).keys)
+proof fn part_has_distinct_keys<S: Float + Number>(rows: [Row<S>], gap: Gap, others: [Row<S>]) {
+  require is_accepted(rows)
+  claim refusals.are_distinct(shared_part(rows, gap, others).keys)
 
-  prove shared_part(hits, gap, others).keys
-    == kept_indexes(hits, others).map(index => hits[index].id)
+  prove shared_part(rows, gap, others).keys
+    == kept_indexes(rows, others).map(index => rows[index].id)
 }
 
 proof fn parts_negate_movements<S: Float + Number>(
   forward: Comparison<Int>,
   backward: Comparison<Int>,
-  a: [Hit<S>],
-  b: [Hit<S>],
+  a: [Row<S>],
+  b: [Row<S>],
   gap_a: Gap,
   gap_b: Gap,
 ) {
-  require are_accepted(a) and are_accepted(b)
+  require is_accepted(a) and is_accepted(b)
   require is_comparison_of(forward, a, b, gap_a, gap_b)
   require is_comparison_of(backward, b, a, gap_b, gap_a)
   claim negates_movements(forward.shared, backward.shared)
@@ -142,42 +142,42 @@ proof fn parts_negate_movements<S: Float + Number>(
   part_has_distinct_keys(b, gap_b, a)
 }
 
-proof fn kept_are_the_shared_hits<S: Float + Number>(hits: [Hit<S>], others: [Hit<S>], end: Int) {
-  require 0 <= end <= hits.size
+proof fn kept_are_the_shared_rows<S: Ordered>(rows: [Row<S>], others: [Row<S>], end: Int) {
+  require 0 <= end <= rows.size
   claim identical(
     range_list(0, end)
-      .filter(index => ids_of(others).has(ids_of(hits)[index]))
-      .map(index => hits[index]),
-    shared_hits(hits[..end], others),
+      .filter(index => has_id(others, ids_of(rows)[index]))
+      .map(index => rows[index]),
+    shared_rows(rows[..end], others),
   )
 
-  if end > 0 { kept_are_the_shared_hits(hits, others, end - 1) }
+  if end > 0 { kept_are_the_shared_rows(rows, others, end - 1) }
 }
 
-proof fn part_is_of_the_shared_hits<S: Float + Number>(hits: [Hit<S>], gap: Gap, others: [Hit<S>]) {
-  claim shared_part(hits, gap, others) == chained(shared_hits(hits, others), gap)
+proof fn part_is_of_the_shared_rows<S: Float + Number>(rows: [Row<S>], gap: Gap, others: [Row<S>]) {
+  claim shared_part(rows, gap, others) == chained(shared_rows(rows, others), gap)
 
-  kept_are_the_shared_hits(hits, others, hits.size)
-  spec kept = kept_indexes(hits, others)
-  prove identical(kept.map(index => hits[index]), shared_hits(hits, others))
-  prove identical(kept_scores(hits, others), scores_of(shared_hits(hits, others)))
-  prove kept.map(index => ids_of(hits)[index]) == ids_of(shared_hits(hits, others))
+  kept_are_the_shared_rows(rows, others, rows.size)
+  spec kept = kept_indexes(rows, others)
+  prove identical(kept.map(index => rows[index]), shared_rows(rows, others))
+  prove identical(kept_scores(rows, others), scores_of(shared_rows(rows, others)))
+  prove kept.map(index => ids_of(rows)[index]) == ids_of(shared_rows(rows, others))
 }
 
 proof fn keys_are_the_new_part<S: Float + Number>(
   shared: [SharedItem<Int>],
-  old_hits: [Hit<S>],
-  new_hits: [Hit<S>],
+  old_rows: [Row<S>],
+  new_rows: [Row<S>],
   old_gap: Gap,
   new_gap: Gap,
 ) {
-  require are_accepted(old_hits) and are_accepted(new_hits)
-  require meaning.are_in_both(shared, chained(old_hits, old_gap), chained(new_hits, new_gap))
-  claim shared.map(item => item.key) == shared_part(new_hits, new_gap, old_hits).keys
+  require is_accepted(old_rows) and is_accepted(new_rows)
+  require meaning.are_in_both(shared, chained(old_rows, old_gap), chained(new_rows, new_gap))
+  claim shared.map(item => item.key) == shared_part(new_rows, new_gap, old_rows).keys
 
-  spec kept = kept_indexes(new_hits, old_hits)
+  spec kept = kept_indexes(new_rows, old_rows)
   prove every item in shared {
-    range_list(0, new_hits.size)[item.new_index] == item.new_index and kept.has(item.new_index)
+    range_list(0, new_rows.size)[item.new_index] == item.new_index and kept.has(item.new_index)
   }
 
   prove every index in kept {
@@ -187,32 +187,29 @@ proof fn keys_are_the_new_part<S: Float + Number>(
   same_members_sorted(shared.map(item => Int(item.new_index)), kept, (i, j) => i < j)
 }
 
-proof fn same_hits_same_ranks<S: Float + Number>(
+proof fn same_rows_same_ranks<S: Float + Number>(
   a: Comparison<Int>,
   b: Comparison<Int>,
-  old_a: [Hit<S>],
-  new_a: [Hit<S>],
-  old_b: [Hit<S>],
-  new_b: [Hit<S>],
+  old_a: [Row<S>],
+  new_a: [Row<S>],
+  old_b: [Row<S>],
+  new_b: [Row<S>],
   old_gap: Gap,
   new_gap: Gap,
 ) {
-  require are_accepted(old_a)
-    and are_accepted(new_a)
-    and are_accepted(old_b)
-    and are_accepted(new_b)
+  require is_accepted(old_a) and is_accepted(new_a) and is_accepted(old_b) and is_accepted(new_b)
   require is_comparison_of(a, old_a, new_a, old_gap, new_gap)
   require is_comparison_of(b, old_b, new_b, old_gap, new_gap)
-  require identical(shared_hits(old_a, new_a), shared_hits(old_b, new_b))
-  require identical(shared_hits(new_a, old_a), shared_hits(new_b, old_b))
+  require identical(shared_rows(old_a, new_a), shared_rows(old_b, new_b))
+  require identical(shared_rows(new_a, old_a), shared_rows(new_b, old_b))
   claim a.shared.map(item => item.key) == b.shared.map(item => item.key)
   claim have_same_shared_ranks(a.shared, b.shared)
 
   // Both comparisons have the same old part, and the same new part.
-  part_is_of_the_shared_hits(old_a, old_gap, new_a)
-  part_is_of_the_shared_hits(old_b, old_gap, new_b)
-  part_is_of_the_shared_hits(new_a, new_gap, old_a)
-  part_is_of_the_shared_hits(new_b, new_gap, old_b)
+  part_is_of_the_shared_rows(old_a, old_gap, new_a)
+  part_is_of_the_shared_rows(old_b, old_gap, new_b)
+  part_is_of_the_shared_rows(new_a, new_gap, old_a)
+  part_is_of_the_shared_rows(new_b, new_gap, old_b)
 
   // So they list the same keys, each of which has one rank in each part.
   part_has_distinct_keys(old_a, old_gap, new_a)

@@ -13,11 +13,11 @@ proof fn zero_gap_counts_other_scores<S: Float + Number>(scores: [S], index: Int
   }
 }
 
-proof fn zero_gap_ties_equal_scores<S: Float + Number>(hits: [Hit<S>]) {
-  require are_accepted(hits)
-  claim chained(hits, 0.0) == meaning.tied(ids_of(hits), scores_of(hits))
+proof fn zero_gap_ties_equal_scores<S: Float + Number>(rows: [Row<S>]) {
+  require is_accepted(rows)
+  claim chained(rows, 0.0) == meaning.tied(ids_of(rows), scores_of(rows))
 
-  spec scores = scores_of(hits)
+  spec scores = scores_of(rows)
   sorted_is_monotone(scores)
   prove every index in 0..scores.size {
     ranking.chained_rank(scores, 0.0, index) == meaning.rank_at(scores, index)
@@ -42,35 +42,35 @@ proof fn zero_gap_ranks_follow_scores<S: Float + Number>(scores: [S], i: Int, j:
   if i < j - 1 { zero_gap_ranks_follow_scores(scores, i, j - 1) }
 }
 
-// `indexes` are those of the shared hits, in any order.
+// `indexes` are those of the shared rows, in any order.
 proof fn zero_gap_rank_counts_those_ahead<S: Float + Number>(
-  hits: [Hit<S>],
-  others: [Hit<S>],
+  rows: [Row<S>],
+  others: [Row<S>],
   indexes: [Int],
   index: Int,
   rank: Int,
 ) {
-  require are_accepted(hits) and 0 <= index < hits.size
-  require shared_part(hits, 0.0, others).has_rank(hits[index].id, rank)
-  require lists_the_shared(indexes, hits, others)
+  require is_accepted(rows) and 0 <= index < rows.size
+  require shared_part(rows, 0.0, others).has_rank(rows[index].id, rank)
+  require lists_the_shared(indexes, rows, others)
 
-  spec scores = scores_of(hits)
+  spec scores = scores_of(rows)
   spec own = ranking.chained_rank(scores, 0.0, index)
   claim rank == 1 + indexes.count(i => ranking.chained_rank(scores, 0.0, i) < own)
 
-  spec kept = kept_indexes(hits, others)
-  spec place = place_in_part(hits, 0.0, others, index, rank)
-  kept_scores_are_monotone(hits, others)
-  zero_gap_counts_other_scores(kept_scores(hits, others), place)
-  prove every i in 0..hits.size {
+  spec kept = kept_indexes(rows, others)
+  spec place = place_in_part(rows, 0.0, others, index, rank)
+  kept_scores_are_monotone(rows, others)
+  zero_gap_counts_other_scores(kept_scores(rows, others), place)
+  prove every i in 0..rows.size {
     (ranking.chained_rank(scores, 0.0, i) < own) == (i < index and scores[i] != scores[index])
   } by {
     if i < index { zero_gap_ranks_follow_scores(scores, i, index) }
   }
 
-  spec own_score = kept_scores(hits, others)[place]
+  spec own_score = kept_scores(rows, others)[place]
   counts_match(
-    kept_scores(hits, others)[..place],
+    kept_scores(rows, others)[..place],
     kept[..place],
     score => score != own_score,
     i => ranking.chained_rank(scores, 0.0, i) < own,
@@ -81,10 +81,10 @@ proof fn zero_gap_rank_counts_those_ahead<S: Float + Number>(
 
 spec fn lists_the_shared<S: Float + Number>(
   indexes: [Int],
-  hits: [Hit<S>],
-  others: [Hit<S>],
+  rows: [Row<S>],
+  others: [Row<S>],
 ) -> Bool {
-  kept = kept_indexes(hits, others)
+  kept = kept_indexes(rows, others)
   indexes.all_distinct(i => i)
     and (every i in indexes { kept.has(i) })
     and every i in kept { indexes.has(i) }
@@ -101,51 +101,51 @@ proof fn same_members_count_alike(a: [Int], b: [Int], f: fn(Int) -> Bool) {
 
 proof fn indexes_list_the_shared<S: Float + Number>(
   shared: [SharedItem<Int>],
-  old_hits: [Hit<S>],
-  new_hits: [Hit<S>],
+  old_rows: [Row<S>],
+  new_rows: [Row<S>],
 ) {
-  require are_accepted(old_hits) and are_accepted(new_hits)
-  require meaning.are_in_both(shared, chained(old_hits, 0.0), chained(new_hits, 0.0))
-  claim lists_the_shared(shared.map(item => Int(item.old_index)), old_hits, new_hits)
-  claim lists_the_shared(shared.map(item => Int(item.new_index)), new_hits, old_hits)
+  require is_accepted(old_rows) and is_accepted(new_rows)
+  require meaning.are_in_both(shared, chained(old_rows, 0.0), chained(new_rows, 0.0))
+  claim lists_the_shared(shared.map(item => Int(item.old_index)), old_rows, new_rows)
+  claim lists_the_shared(shared.map(item => Int(item.new_index)), new_rows, old_rows)
 
   prove every item in shared {
-    range_list(0, old_hits.size)[item.old_index] == item.old_index
-      and range_list(0, new_hits.size)[item.new_index] == item.new_index
+    range_list(0, old_rows.size)[item.old_index] == item.old_index
+      and range_list(0, new_rows.size)[item.new_index] == item.new_index
   }
 
-  prove every index in kept_indexes(old_hits, new_hits) {
+  prove every index in kept_indexes(old_rows, new_rows) {
     any item in shared { item.old_index == index }
   }
 
-  prove every index in kept_indexes(new_hits, old_hits) {
+  prove every index in kept_indexes(new_rows, old_rows) {
     any item in shared { item.new_index == index }
   }
 }
 
 proof fn zero_gaps_give_shared_ranks<S: Float + Number>(
   change: Comparison<Int>,
-  old_hits: [Hit<S>],
-  new_hits: [Hit<S>],
+  old_rows: [Row<S>],
+  new_rows: [Row<S>],
 ) {
-  require are_accepted(old_hits) and are_accepted(new_hits)
-  require is_comparison_of(change, old_hits, new_hits, 0.0, 0.0)
+  require is_accepted(old_rows) and is_accepted(new_rows)
+  require is_comparison_of(change, old_rows, new_rows, 0.0, 0.0)
   claim shared_ranks.has_shared_ranks(change.shared)
 
-  indexes_list_the_shared(change.shared, old_hits, new_hits)
+  indexes_list_the_shared(change.shared, old_rows, new_rows)
   spec old_indexes = change.shared.map(item => Int(item.old_index))
   spec new_indexes = change.shared.map(item => Int(item.new_index))
   prove every item in change.shared {
     item.old_shared_rank == 1 + shared_ranks.count_ahead_in_old(change.shared, item.old_rank)
   } by {
     zero_gap_rank_counts_those_ahead(
-      old_hits, new_hits, old_indexes, item.old_index, item.old_shared_rank,
+      old_rows, new_rows, old_indexes, item.old_index, item.old_shared_rank,
     )
     counts_match(
       old_indexes,
       change.shared,
-      i => ranking.chained_rank(scores_of(old_hits), 0.0, i)
-        < ranking.chained_rank(scores_of(old_hits), 0.0, item.old_index),
+      i => ranking.chained_rank(scores_of(old_rows), 0.0, i)
+        < ranking.chained_rank(scores_of(old_rows), 0.0, item.old_index),
       other => other.old_rank < item.old_rank,
     )
   }
@@ -154,13 +154,13 @@ proof fn zero_gaps_give_shared_ranks<S: Float + Number>(
     item.new_shared_rank == 1 + shared_ranks.count_ahead_in_new(change.shared, item.new_rank)
   } by {
     zero_gap_rank_counts_those_ahead(
-      new_hits, old_hits, new_indexes, item.new_index, item.new_shared_rank,
+      new_rows, old_rows, new_indexes, item.new_index, item.new_shared_rank,
     )
     counts_match(
       new_indexes,
       change.shared,
-      i => ranking.chained_rank(scores_of(new_hits), 0.0, i)
-        < ranking.chained_rank(scores_of(new_hits), 0.0, item.new_index),
+      i => ranking.chained_rank(scores_of(new_rows), 0.0, i)
+        < ranking.chained_rank(scores_of(new_rows), 0.0, item.new_index),
       other => other.new_rank < item.new_rank,
     )
   }
