@@ -125,8 +125,24 @@ pub fn each_climb_has_its_cause(
   }
 
   change = compare_by(call, old_rows, new_rows)
-  proof old_ranks_split(call, change, old_rows, new_rows)
-  proof new_ranks_split(call, change, old_rows, new_rows)
+  proof ranks_split(
+    call,
+    old_rows,
+    new_rows,
+    change.shared,
+    change.dropouts,
+    item => item.old_index,
+    item => item.old_rank,
+  )
+  proof ranks_split(
+    call,
+    new_rows,
+    old_rows,
+    change.shared,
+    change.entrants,
+    item => item.new_index,
+    item => item.new_rank,
+  )
   change
 }
 
@@ -223,7 +239,7 @@ pub fn arrivals_change_nothing(
 
   a = compare_by(call, old_a, new_a)
   b = compare_by(call, old_b, new_b)
-  proof keys_are_the_shared_rows(call, a.shared, old_a, new_a)
+  proof keys_are_the_shared_rows(a.shared, old_a, new_a, listing(call, old_a), listing(call, new_a))
   proof orders_match(call, a.shared, b.shared, old_a, new_a, old_b, new_b)
   proof same_order_same_shared_ranks(a.shared, b.shared)
   proof same_shared_ranks_measure_alike(a, b)

@@ -47,28 +47,28 @@ proof fn same_order_is_no_movement(shared: [SharedItem<Int>]) {
   claim every item in shared { item.old_shared_rank == item.new_shared_rank }
 }
 
-proof fn keys_are_the_shared_rows(
-  call: Call,
+// This holds however the lists are ranked.
+proof fn keys_are_the_shared_rows<S: Ordered>(
   shared: [SharedItem<Int>],
-  old_rows: [Row<Int>],
-  new_rows: [Row<Int>],
+  old_rows: [Row<S>],
+  new_rows: [Row<S>],
+  old_list: Listing<Int>,
+  new_list: Listing<Int>,
 ) {
-  require call.accepts(old_rows) and call.accepts(new_rows)
-  require meaning.are_in_both(shared, listing(call, old_rows), listing(call, new_rows))
+  require old_list.keys == ids_of(old_rows) and new_list.keys == ids_of(new_rows)
+  require refusals.are_distinct(new_list.keys) and meaning.are_in_both(shared, old_list, new_list)
   claim shared.map(item => item.key) == ids_of(shared_rows(new_rows, old_rows))
 
-  lists_the_ids(call, old_rows)
-  lists_the_ids(call, new_rows)
-  spec indexes = kept_indexes(new_rows, old_rows)
+  spec kept = kept_indexes(new_rows, old_rows)
   prove every item in shared {
-    new_rows[item.new_index].id == item.key and has_id(old_rows, item.key)
+    range_list(0, new_rows.size)[item.new_index] == item.new_index and kept.has(item.new_index)
   }
 
-  prove every index in indexes {
+  prove every index in kept {
     any item in shared { item.new_index == index }
   }
 
-  same_members_sorted(shared.map(item => Int(item.new_index)), indexes, (i, j) => i < j)
+  same_members_sorted(shared.map(item => Int(item.new_index)), kept, (i, j) => i < j)
   kept_are_the_shared_rows(new_rows, old_rows, new_rows.size)
 }
 
@@ -99,8 +99,8 @@ proof fn orders_match(
   require rank_alike(call, shared_rows(new_a, old_a), shared_rows(new_b, old_b))
   claim have_same_order(a, b)
 
-  keys_are_the_shared_rows(call, a, old_a, new_a)
-  keys_are_the_shared_rows(call, b, old_b, new_b)
+  keys_are_the_shared_rows(a, old_a, new_a, listing(call, old_a), listing(call, new_a))
+  keys_are_the_shared_rows(b, old_b, new_b, listing(call, old_b), listing(call, new_b))
   prove a.size == b.size and every i in 0..a.size { a[i].key == b[i].key }
   ranks_order_as_the_shared_rows(call, a, old_a, new_a)
   ranks_order_as_the_shared_rows(call, b, old_b, new_b)

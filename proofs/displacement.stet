@@ -40,90 +40,59 @@ proof fn rank_counts_those_ahead(call: Call, rows: [Row<Int>], index: Int) {
     == 1 + range_list(0, index).count(i => is_ahead(call, rows, i, index))
 }
 
-proof fn old_ranks_split(
+// This is for either list. `index_of` and `rank_of` say where a shared item is in `rows`.
+proof fn ranks_split(
   call: Call,
-  change: Comparison<Int>,
-  old_rows: [Row<Int>],
-  new_rows: [Row<Int>],
+  rows: [Row<Int>],
+  others: [Row<Int>],
+  shared: [SharedItem<Int>],
+  unshared: [UnsharedItem<Int>],
+  index_of: fn(SharedItem<Int>) -> Int,
+  rank_of: fn(SharedItem<Int>) -> Int,
 ) {
-  require call.accepts(old_rows) and call.accepts(new_rows)
-  require meaning.are_in_both(change.shared, listing(call, old_rows), listing(call, new_rows))
-  require meaning.are_only_in(change.dropouts, listing(call, old_rows), listing(call, new_rows))
-  claim every item in change.shared {
-    item.old_rank
-      == 1
-        + shared_ranks.count_ahead_in_old(change.shared, item.old_rank)
-        + count_ahead(change.dropouts, item.old_rank)
+  spec (own, other_list) = (listing(call, rows), listing(call, others))
+
+  require call.accepts(rows) and meaning.are_only_in(unshared, own, other_list)
+  require shared.all_distinct(item => item.key)
+  require every item in shared {
+    own.has_item(item.key, index_of(item), rank_of(item)) and other_list.keys.has(item.key)
   }
 
-  ranks_follow_the_rows(call, old_rows)
-  spec shared = change.shared.map(item => Int(item.old_index))
-  spec unshared = change.dropouts.map(item => Int(item.index))
-  prove is_partition(shared, unshared, old_rows.size)
-  prove every item in change.shared {
-    item.old_rank
+  require every key in own.keys {
+    not other_list.keys.has(key) or any item in shared { item.key == key }
+  }
+
+  claim every item in shared {
+    rank_of(item)
       == 1
-        + shared_ranks.count_ahead_in_old(change.shared, item.old_rank)
-        + count_ahead(change.dropouts, item.old_rank)
+        + shared.count(other => rank_of(other) < rank_of(item))
+        + count_ahead(unshared, rank_of(item))
+  }
+
+  ranks_follow_the_rows(call, rows)
+  spec shared_indexes = shared.map(item => index_of(item))
+  spec unshared_indexes = unshared.map(item => Int(item.index))
+  prove is_partition(shared_indexes, unshared_indexes, rows.size)
+  prove every item in shared {
+    rank_of(item)
+      == 1
+        + shared.count(other => rank_of(other) < rank_of(item))
+        + count_ahead(unshared, rank_of(item))
   } by {
-    rank_counts_both_kinds(call, old_rows, shared, unshared, item.old_index)
-
-    // The rows ahead of each kind are the shared items ahead, and the dropouts ahead.
-    counts_match(
-      shared,
-      change.shared,
-      i => is_ahead(call, old_rows, i, item.old_index),
-      other => other.old_rank < item.old_rank,
-    )
-    counts_match(
-      unshared,
-      change.dropouts,
-      i => is_ahead(call, old_rows, i, item.old_index),
-      other => other.rank < item.old_rank,
-    )
-  }
-}
-
-proof fn new_ranks_split(
-  call: Call,
-  change: Comparison<Int>,
-  old_rows: [Row<Int>],
-  new_rows: [Row<Int>],
-) {
-  require call.accepts(old_rows) and call.accepts(new_rows)
-  require meaning.are_in_both(change.shared, listing(call, old_rows), listing(call, new_rows))
-  require meaning.are_only_in(change.entrants, listing(call, new_rows), listing(call, old_rows))
-  claim every item in change.shared {
-    item.new_rank
-      == 1
-        + shared_ranks.count_ahead_in_new(change.shared, item.new_rank)
-        + count_ahead(change.entrants, item.new_rank)
-  }
-
-  ranks_follow_the_rows(call, new_rows)
-  spec shared = change.shared.map(item => Int(item.new_index))
-  spec unshared = change.entrants.map(item => Int(item.index))
-  prove is_partition(shared, unshared, new_rows.size)
-  prove every item in change.shared {
-    item.new_rank
-      == 1
-        + shared_ranks.count_ahead_in_new(change.shared, item.new_rank)
-        + count_ahead(change.entrants, item.new_rank)
-  } by {
-    rank_counts_both_kinds(call, new_rows, shared, unshared, item.new_index)
+    rank_counts_both_kinds(call, rows, shared_indexes, unshared_indexes, index_of(item))
 
     // Being ahead in the rows is the same as having a better rank, for both kinds of item.
     counts_match(
+      shared_indexes,
       shared,
-      change.shared,
-      i => is_ahead(call, new_rows, i, item.new_index),
-      other => other.new_rank < item.new_rank,
+      i => is_ahead(call, rows, i, index_of(item)),
+      other => rank_of(other) < rank_of(item),
     )
     counts_match(
+      unshared_indexes,
       unshared,
-      change.entrants,
-      i => is_ahead(call, new_rows, i, item.new_index),
-      other => other.rank < item.new_rank,
+      i => is_ahead(call, rows, i, index_of(item)),
+      other => other.rank < rank_of(item),
     )
   }
 }

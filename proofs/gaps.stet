@@ -164,29 +164,6 @@ proof fn part_is_of_the_shared_rows<S: Float + Number>(rows: [Row<S>], gap: Gap,
   prove kept.map(index => ids_of(rows)[index]) == ids_of(shared_rows(rows, others))
 }
 
-proof fn keys_are_the_new_part<S: Float + Number>(
-  shared: [SharedItem<Int>],
-  old_rows: [Row<S>],
-  new_rows: [Row<S>],
-  old_gap: Gap,
-  new_gap: Gap,
-) {
-  require is_accepted(old_rows) and is_accepted(new_rows)
-  require meaning.are_in_both(shared, chained(old_rows, old_gap), chained(new_rows, new_gap))
-  claim shared.map(item => item.key) == shared_part(new_rows, new_gap, old_rows).keys
-
-  spec kept = kept_indexes(new_rows, old_rows)
-  prove every item in shared {
-    range_list(0, new_rows.size)[item.new_index] == item.new_index and kept.has(item.new_index)
-  }
-
-  prove every index in kept {
-    any item in shared { item.new_index == index }
-  }
-
-  same_members_sorted(shared.map(item => Int(item.new_index)), kept, (i, j) => i < j)
-}
-
 proof fn same_rows_same_ranks<S: Float + Number>(
   a: Comparison<Int>,
   b: Comparison<Int>,
@@ -214,8 +191,8 @@ proof fn same_rows_same_ranks<S: Float + Number>(
   // So they list the same keys, each of which has one rank in each part.
   part_has_distinct_keys(old_a, old_gap, new_a)
   part_has_distinct_keys(new_a, new_gap, old_a)
-  keys_are_the_new_part(a.shared, old_a, new_a, old_gap, new_gap)
-  keys_are_the_new_part(b.shared, old_b, new_b, old_gap, new_gap)
+  keys_are_the_shared_rows(a.shared, old_a, new_a, chained(old_a, old_gap), chained(new_a, new_gap))
+  keys_are_the_shared_rows(b.shared, old_b, new_b, chained(old_b, old_gap), chained(new_b, new_gap))
   same_parts_same_ranks(
     a.shared,
     b.shared,
