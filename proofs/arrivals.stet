@@ -4,6 +4,16 @@ part of proved
 
 import ../src/refusals
 
+proof fn lists_the_ids(call: Call, rows: [Row<Int>]) {
+  require call.accepts(rows)
+
+  spec list = listing(call, rows)
+  claim list.keys.size == rows.size and list.ranks.size == rows.size
+  claim every index, row in rows { list.keys[index] == row.id }
+  claim every id: Int { list.keys.has(id) == has_id(rows, id) }
+  claim refusals.are_distinct(list.keys)
+}
+
 proof fn ranks_follow_the_rows(call: Call, rows: [Row<Int>]) {
   require call.accepts(rows)
 
