@@ -18,7 +18,8 @@
 // The names in backticks are spec functions in src/, which the public calls claim of their results.
 
 part laws/terms, laws/items, laws/swapping, laws/arrivals, laws/displacement, laws/jumps, laws/gaps
-part proofs/arrivals, proofs/displacement, proofs/gaps, proofs/swapping, proofs/zero_gaps
+part proofs/lists, proofs/rows, proofs/same_results
+part proofs/swapping, proofs/arrivals, proofs/displacement, proofs/near_scores, proofs/zero_gaps
 
 import ./rankdiff { Comparison, Gap, Jumps, SharedItem, UnsharedItem }
 import ./src/cuts

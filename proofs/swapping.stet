@@ -1,4 +1,4 @@
-// The lemmas for the law on swapping the lists.
+// The lemmas for the laws on swapping the lists.
 
 part of proved
 
@@ -22,20 +22,6 @@ proof fn is_mirrored(
   movements_are_negated(backward.shared, forward.shared, b, a)
 }
 
-proof fn unshared_are_unique(
-  xs: [UnsharedItem<Int>],
-  ys: [UnsharedItem<Int>],
-  own: Listing<Int>,
-  other: Listing<Int>,
-) {
-  require refusals.are_distinct(own.keys)
-  require meaning.are_only_in(xs, own, other) and meaning.are_only_in(ys, own, other)
-  claim xs == ys
-
-  // Both have the same items, in the order of their indexes.
-  same_members_sorted(xs, ys, (x, y) => x.index < y.index)
-}
-
 proof fn movements_are_negated(
   forward: [SharedItem<Int>],
   backward: [SharedItem<Int>],
@@ -55,6 +41,24 @@ proof fn movements_are_negated(
   } by {
     twins_count_alike(forward, backward, item.old_rank)
   }
+}
+
+proof fn parts_negate_movements<S: Float + Number>(
+  forward: Comparison<Int>,
+  backward: Comparison<Int>,
+  a: [Row<S>],
+  b: [Row<S>],
+  gap_a: Gap,
+  gap_b: Gap,
+) {
+  require is_accepted(a) and is_accepted(b)
+  require is_comparison_of(forward, a, b, gap_a, gap_b)
+  require is_comparison_of(backward, b, a, gap_b, gap_a)
+  claim negates_movements(forward.shared, backward.shared)
+
+  each_has_a_twin(forward.shared, backward.shared, chained(a, gap_a), chained(b, gap_b))
+  part_has_distinct_keys(a, gap_a, b)
+  part_has_distinct_keys(b, gap_b, a)
 }
 
 // No key is in `forward` twice, and each is in `backward` with its ranks swapped.

@@ -90,15 +90,6 @@ spec fn lists_the_shared<S: Float + Number>(
     and every i in kept { indexes.has(i) }
 }
 
-proof fn same_members_count_alike(a: [Int], b: [Int], f: fn(Int) -> Bool) {
-  require a.all_distinct(i => i) and b.all_distinct(i => i)
-  require (every i in a { b.has(i) }) and every i in b { a.has(i) }
-  claim a.count(f) == b.count(f)
-
-  pigeonhole(a.filter(f), i => i, b.filter(f))
-  pigeonhole(b.filter(f), i => i, a.filter(f))
-}
-
 proof fn indexes_list_the_shared<S: Float + Number>(
   shared: [SharedItem<Int>],
   old_rows: [Row<S>],
