@@ -47,13 +47,14 @@ pub spec fn movement_of(lists: Untied, index: Int) -> Int {
   max(ranks.old_shared_rank - ranks.new_shared_rank, ranks.new_shared_rank - ranks.old_shared_rank)
 }
 
-// The candidate is no longer than `size`, and moved no more than that many items could.
+// The candidate is no longer than `size`, and moved no more than that many items could. A caller
+// can change a rank to any Size, so that's the only limit on a movement. This keeps the sum in an
+// i128.
 spec fn is_within(candidate: Candidate, size: Int) -> Bool {
-  candidate.size <= size and 0 <= candidate.movement <= size * (1 << 56)
+  candidate.size <= size and 0 <= candidate.movement <= size * Size.largest()
 }
 
 pub fn Candidates.new(take lists: Untied) -> Candidates {
-  claim result.lists.ranks.size == old lists.ranks.size
   claim identical(result.lists, old lists)
 
   // Going up the old list, the tree has the best candidate that starts at each item passed so far.

@@ -186,7 +186,7 @@ spec fn are_roles(roles: [Role], lists: Untied, held: [Int], could_hold: [Bool])
 }
 
 fn find_roles(found: Candidates) -> List<Role> {
-  // The claims on sizes, here and in what makes `found`, keep guards out of the generic code.
+  // The next claim covers this one, but only a short claim keeps a guard out of `find_jumps`.
   claim result.size == found.lists.ranks.size
   claim are_roles(result, found.lists, found.held(), found.could_hold())
 

@@ -109,7 +109,6 @@ pub fn tied_within_gap<K: Key + Copy, S: Float + Number>(
 
 // Ranks sorted scores, of which two neighbors tie if they're within the gap.
 pub fn chain<S: Float + Number>(scores: [S], gap: Gap) -> List<Size> {
-  claim result.size == scores.size
   claim are_ranks(result)
   claim are_chained(result, scores, gap)
 

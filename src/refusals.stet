@@ -76,7 +76,6 @@ spec fn are_falling<S: Ordered>(scores: [S]) -> Bool {
 
 pub fn distinct_keys<K: Key + Copy>(side: Side, keys: [K]) -> Set<K> fails DuplicateKey {
   claim succeeds == are_distinct(keys)
-  claim if succeeds { result.size == keys.size }
   claim if succeeds { is_set_of(result, keys) }
   claim if fails DuplicateKey(e) { e.side == side and is_first_repeat(keys, e) }
 

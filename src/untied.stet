@@ -34,7 +34,6 @@ spec fn is_order_by(order: Order, ranks: [(Size, Size)]) -> Bool {
 // A tie in one list is put in the reverse of the other list's order, so joining or leaving it looks
 // like passing. Items that tie in both lists get the same order in both.
 pub fn Untied.new(take ranks: List<SharedRanks>) -> Untied {
-  claim result.ranks.size == old ranks.size
   claim result.ranks == old ranks
 
   old_order = order_by(ranks.map(item => (item.old_shared_rank, item.new_shared_rank)))
