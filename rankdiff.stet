@@ -2,6 +2,21 @@
 
 pub module
 
+// The release rule: leave no guard in generic code that takes a long proof.
+//
+// A user's release holds this package to `must not panic`, and proves its generic code again for
+// that user's types of key and score. A proof that passes here can be too long for their types.
+// Their release is then refused, with an error inside this package that they can't mend. So:
+//
+// - A loop whose guards need invariants or lemmas goes in a function that isn't generic. It takes
+//   indexes, ranks or Bools, and never a key or a score.
+// - Generic code leaves each guard to the compiler's quick check. That only uses claims that are
+//   short and quick to prove, so a few functions claim a size or a range that a longer claim also
+//   covers.
+//
+// `stet check -v` lists the guards that are "left to the prover of claims", and none may be in a
+// generic function. That and `stet prove` can pass while a user's release fails, so after changing
+// generic code or its claims, also run test/user_release.sh and slow/user_types.sh.
 must not panic
 
 import ./src/cuts

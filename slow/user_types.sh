@@ -1,6 +1,6 @@
 #!/bin/sh
-# Releases a program that uses each shape of key and score. A user's release proves the package's
-# generic code again for its own types, so none of that may need a proof that suits only some.
+# Releases a program that uses each shape of key and score, to check the release rule in
+# rankdiff.stet.
 set -eu
 
 package=$(pwd)

@@ -123,6 +123,7 @@ pub spec fn are_matches<K: Key + Copy>(
 
 // Returns the old indexes and the new indexes of the shared items, in the new list's order.
 pub fn match_keys<K: Key + Copy>(old_keys: Set<K>, new_keys: Set<K>) -> (List<Size>, List<Size>) {
+  // `are_matches` implies these two, but the release rule in rankdiff.stet needs their short form.
   claim result.0.size == result.1.size and result.1.size <= new_keys.size
   claim result.0.all(index => index < old_keys.size)
     and result.1.all(index => index < new_keys.size)

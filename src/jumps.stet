@@ -169,7 +169,8 @@ pub fn find_jumps<K: Key + Copy>(shared: [SharedItem<K>]) -> Jumps<K> {
   jumps
 }
 
-// What's reported about an item, without its key, so that the search isn't generic.
+// What's reported about an item. It has no key, so that the search isn't generic. See the release
+// rule in rankdiff.stet.
 type Role = jumper(Int, Bool) | held(Size, Size)
 
 spec fn are_roles(roles: [Role], lists: Untied, held: [Int], could_hold: [Bool]) -> Bool {
@@ -186,7 +187,7 @@ spec fn are_roles(roles: [Role], lists: Untied, held: [Int], could_hold: [Bool])
 }
 
 fn find_roles(found: Candidates) -> List<Role> {
-  // The next claim covers this one, but only a short claim keeps a guard out of `find_jumps`.
+  // The next claim covers this one, but the release rule needs its short form in `find_jumps`.
   claim result.size == found.lists.ranks.size
   claim are_roles(result, found.lists, found.held(), found.could_hold())
 

@@ -120,9 +120,8 @@ pub fn chain<S: Float + Number>(scores: [S], gap: Gap) -> List<Size> {
   ranks_of_ties(ties)
 }
 
-// `ties` says of each item whether it ties with the one before it. This doesn't take the scores,
-// since a user's release would then have to prove the ranks valid for its own type of score, and
-// is refused if that proof is too long.
+// `ties` says of each item whether it ties with the one before it. This doesn't take the scores, so
+// that it isn't generic. See the release rule in rankdiff.stet.
 fn ranks_of_ties(ties: [Bool]) -> List<Size> {
   claim result.size == ties.size
   claim are_ranks(result)

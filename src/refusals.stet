@@ -84,7 +84,8 @@ pub fn distinct_keys<K: Key + Copy>(side: Side, keys: [K]) -> Set<K> fails Dupli
   for index, key in keys {
     invariant is_set_of(seen, keys[..index]) and are_distinct(keys[..index])
 
-    // Testing what `add` returns shows that the set grew, with no proof about the type of key.
+    // Testing what `add` returns shows that the set grew, with no proof about the type of key. See
+    // the release rule in rankdiff.stet.
     first_index = seen.position(key) else index
     if not seen.add(key) { fail DuplicateKey { side, first_index, second_index: index } }
   }

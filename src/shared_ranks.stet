@@ -27,7 +27,8 @@ pub spec fn Standings.are_counted(self) -> Bool {
   }
 }
 
-// An item's shared ranks. It has no key, so that code on these needn't be generic.
+// An item's shared ranks. It has no key, so that the code for pairs and jumps isn't generic. See
+// the release rule in rankdiff.stet.
 pub data SharedRanks { old_shared_rank: Size, new_shared_rank: Size }
 
 pub fn of_items<K: Key + Copy>(shared: [SharedItem<K>]) -> List<SharedRanks> {
@@ -91,6 +92,8 @@ pub spec fn are_ranks_among<S: Float + Number>(
 pub fn by_counting(take indexes: List<Size>, all_ranks: [Size]) -> Standings {
   require indexes.all(index => index < all_ranks.size)
   proved require ranking.are_ranks(all_ranks)
+
+  // The later claims cover this one, but the release rule in rankdiff.stet needs its short form.
   claim result.indexes.size == old indexes.size
     and result.indexes.all(index => index < all_ranks.size)
   claim result.indexes == old indexes and result.are_in(all_ranks)
@@ -112,6 +115,8 @@ pub fn by_chaining<S: Float + Number>(
 ) -> Standings {
   require indexes.all(index => index < all_ranks.size)
   proved require scores.size == all_ranks.size
+
+  // The later claims cover this one, but the release rule in rankdiff.stet needs its short form.
   claim result.indexes.size == old indexes.size
     and result.indexes.all(index => index < all_ranks.size)
   claim result.indexes == old indexes and result.are_in(all_ranks)
@@ -146,7 +151,8 @@ fn ranks_among<S: Float + Number>(indexes: [Size], scores: [S], gap: Gap) -> Lis
   look_up(indexes, in_order, ranks, scores.size)
 }
 
-// This and `look_up` aren't generic, so that a user's release needn't prove their guards again.
+// This and `look_up` are kept out of `ranks_among`, which is generic, by the release rule in
+// rankdiff.stet.
 fn sorted_indexes(indexes: [Size], size: Size) -> List<Size> {
   proved require size <= Size.max_items() and every index in indexes { index < size }
   claim result.all(index => index < size)

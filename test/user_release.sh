@@ -1,7 +1,6 @@
 #!/bin/sh
-# Adds the package to a new program and releases that. A user's release checks `must not panic` again
-# for its own key and score types, so it can be refused even though the package's proofs pass. The
-# program's `must terminate` also has each of the package's loops proved to end.
+# Adds the package to a new program and releases that, to check the release rule in rankdiff.stet.
+# The program's `must terminate` also has each of the package's loops proved to end.
 set -eu
 
 package=$(pwd)
