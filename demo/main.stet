@@ -1,4 +1,5 @@
-// Shows how a search's results shifted when its formula changed.
+// Shows how a search's results shifted when its formula changed. These calls are also what has
+// the package proved for Text keys and F64 scores, as README.md says that it is.
 
 import rankdiff { Comparison }
 

@@ -1,5 +1,6 @@
 // Finds the best of the candidates that were added below any limit, in logarithmic time. It's a
-// Fenwick tree, laid out as a Tally is.
+// Fenwick tree, laid out as a Tally is. Their loops are alike, but each has its own proof, since
+// one counts and the other chooses.
 
 import ./shared_ranks { SharedRanks }
 import ./tally { first_covered, next_covering }

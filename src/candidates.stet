@@ -126,6 +126,7 @@ pub fn Candidates.held(self) -> List<Size> {
   claim @are_held(result)
   claim @lists.is_candidate(result) and result.size <= @lists.size()
 
+  // The loop counts its steps, so that a user's `must terminate` needs no claim to see it end.
   var held = List<Size>(), rest = @best
   for taken in 0..@best.size {
     invariant held.size == taken and taken + rest.size == @best.size

@@ -1,4 +1,8 @@
 // What a comparison has to say about the lists that a caller passed in. Only claims use this.
+//
+// `are_in_both` and `are_only_in` mirror the ones in items.stet, which speak of the Rankings that
+// the code made. They stay apart so that the public claims don't rest on that code, and have to
+// stay alike for `items_are_listed` to be proved.
 
 import ../rankdiff { Comparison }
 import ./cuts

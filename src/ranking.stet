@@ -26,6 +26,7 @@ pub spec fn are_ranks_of<S: Ordered>(ranks: [Size], scores: [S]) -> Bool {
 }
 
 // The caller's own check, in the scores' type, with the gap as the nearest number of that type.
+// `chain` spells out the same check. Keep the two apart, or one slip would change both.
 pub spec fn are_near<S: Float + Number>(a: S, b: S, gap: Gap) -> Bool {
   a == b or (a - b).abs() <= S(gap)
 }
