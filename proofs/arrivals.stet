@@ -60,7 +60,6 @@ proof fn ranks_order_as_the_shared_rows(
         and (x.new_rank < y.new_rank) == leads(call, shared_rows(new_rows, old_rows), x.key, y.key)
     }
   } by {
-    lists_the_ids(call, old_rows)
     lists_the_ids(call, new_rows)
     ranks_follow_the_rows(call, old_rows)
     ranks_follow_the_rows(call, new_rows)
@@ -107,9 +106,11 @@ proof fn same_rows_same_ranks<S: Float + Number>(
   claim a.shared.map(item => item.key) == b.shared.map(item => item.key)
   claim have_same_shared_ranks(a.shared, b.shared)
 
-  // Both comparisons have the same old part, and the same new part.
+  // Both comparisons have the same old part.
   part_is_of_the_shared_rows(old_a, old_gap, new_a)
   part_is_of_the_shared_rows(old_b, old_gap, new_b)
+
+  // They have the same new part too.
   part_is_of_the_shared_rows(new_a, new_gap, old_a)
   part_is_of_the_shared_rows(new_b, new_gap, old_b)
 

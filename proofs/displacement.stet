@@ -81,13 +81,15 @@ proof fn ranks_split(
   } by {
     rank_counts_both_kinds(call, rows, shared_indexes, unshared_indexes, index_of(item))
 
-    // Being ahead in the rows is the same as having a better rank, for both kinds of item.
+    // Being ahead in the rows is the same as having a better rank.
     counts_match(
       shared_indexes,
       shared,
       i => is_ahead(call, rows, i, index_of(item)),
       other => rank_of(other) < rank_of(item),
     )
+
+    // Likewise for the items that aren't shared.
     counts_match(
       unshared_indexes,
       unshared,

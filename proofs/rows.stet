@@ -42,6 +42,7 @@ proof fn later_rank(scores: [Int], i: Int, j: Int) {
   if scores[i] == scores[j] {
     prove scores[i..j].count(score => score != scores[j]) == 0
   } else {
+    // Every item up to the earlier one is ahead of the later one.
     prove scores[..i + 1].count(score => score != scores[j]) == i + 1
   }
 }

@@ -133,6 +133,7 @@ pub fn match_keys<K: Key + Copy>(old_keys: Set<K>, new_keys: Set<K>) -> (List<Si
   old_indexes.reserve(min(old_keys.size, new_keys.size))
   new_indexes.reserve(min(old_keys.size, new_keys.size))
   for new_index in 0..new_keys.size {
+    // These give the short claim on the indexes, whatever the user's type of key.
     invariant old_indexes.all(index => index < old_keys.size)
     invariant new_indexes.all(index => index < new_index)
 

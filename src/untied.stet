@@ -67,9 +67,6 @@ fn order_by(ranks: [(Size, Size)]) -> Order {
   var keys = List.filled_by(ranks.size, at => (ranks[at].0, -ranks[at].1, Size(at)))
   keys.sort_with((a, b) => a < b)
   indexes = keys.map(key => key.2)
-  prove every key in keys {
-    key.2 < ranks.size and key.0 == ranks[key.2].0 and key.1 == -ranks[key.2].1
-  }
 
   // No index is repeated, so every item gets a place.
   proof pigeonhole_in_range(indexes, index => index, 0, ranks.size)
