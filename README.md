@@ -1,7 +1,16 @@
 # rankdiff
-A Stet package that says how two rankings differ. It copes with ties and missing items, and tells the items that really moved from those that were only displaced by arrivals and departures.
+This Stet package tells you how two rankings differ. Say that you've changed a search formula, and want to know how far the results shifted. You pass in the old list and the new one. The package tells you which items entered or dropped out, which really moved, and which were only pushed along by those arrivals and departures. It also measures how well the two orders agree, and it copes with ties.
 
-Add it to a project with `stet add PATH_TO_THIS_FOLDER local/rankdiff`, and then:
+## Getting started
+Make a program, and add the package to it:
+
+```sh
+stet new shift tool empty
+cd shift
+stet add PATH_TO_THIS_FOLDER local/rankdiff
+```
+
+Put this in src/main.stet. Each list has its best item first, and the function that's passed gives an item's *key*, which says when two items are the same.
 
 ```stet
 import local/rankdiff
@@ -13,18 +22,34 @@ fn main() {
   new_hits = ["roti", "rye", "bagel", "pita"].map(page => Hit { page })
   change = rankdiff.compare(old_hits, new_hits, hit => hit.page)
 
-  for item in change.entrants { Console.print("{item.key} entered") }  // roti
-  for item in change.dropouts { Console.print("{item.key} dropped out") }  // naan
-  for item in change.displaced() { Console.print("{item.key} was only displaced") }  // rye
-  for item in change.moved() { Console.print("{item.key}: {item.movement()}") }  // bagel: 1, pita: -1
-  Console.print("{change.pairs.reversed} of {change.pairs.total()} pairs reversed")  // 1 of 3
-  Console.print("overlap {change.mean_overlap(decay: 0.9).to_fixed(2)}")  // 0.45
+  for item in change.entrants { Console.print("{item.key} entered") }
+  for item in change.dropouts { Console.print("{item.key} dropped out") }
+  for item in change.displaced() { Console.print("{item.key} was only displaced") }
+  for item in change.moved() { Console.print("{item.key} moved by {item.movement()}") }
+  Console.print("{change.pairs.reversed} of {change.pairs.total()} pairs reversed")
+  Console.print("the tops overlap by {change.mean_overlap(decay: 0.9).to_fixed(2)}")
 }
 ```
 
-demo/main.stet is a longer program, with ties and jumps.
+`stet run src/main.stet` then prints:
+
+```text
+roti entered
+naan dropped out
+rye was only displaced
+bagel moved by 1
+pita moved by -1
+1 of 3 pairs reversed
+the tops overlap by 0.45
+```
+
+Rye went from first to second, but only because roti arrived, so it hasn't moved. Bagel is still third, but it passed pita, so it has.
+
+The other examples below run in the same way. For a longer one, with ties and jumps, run `stet run demo/main.stet` in this folder.
 
 ## Comparing
+There are three calls, which differ in which items they take to be tied.
+
 | Call | Ties |
 |-|-|
 | `compare(old_items, new_items, key)` | There are none. |
@@ -38,6 +63,8 @@ Each list has its best item first. Every call fails with `DuplicateKey` if a lis
 A comparison takes O(n log n) time and O(n) memory.
 
 ## The result
+Each call returns a `Comparison`, which has these parts.
+
 | Part | What it is |
 |-|-|
 | `entrants`, `dropouts` | The items that only the new list has, or only the old. Each has a `key`, an `index` and a `rank`. |
@@ -50,7 +77,7 @@ A comparison takes O(n log n) time and O(n) memory.
 | `overlaps` | For each `depth`, from 1 to the size of the longer list, how many items have that rank or better: `in_old`, `in_new` and `in_both`. `fraction()` is `2 * in_both / (in_old + in_new)`. |
 | `mean_overlap(decay)` | The mean of those fractions, from 0 to 1. Each depth weighs `decay` times the one above. The default of 1 weighs all alike, and 0.9 puts about two thirds of a long list's weight on the top ten. A decay outside 0 to 1 panics. |
 | `cuts` | Each n for which all of `shared[..n]` are ahead of all of `shared[n..]` in both lists. The two ends are left out. |
-| `jumps()` | The fewest jumps that explain the change. See below. |
+| `jumps()` | The fewest jumps that explain the change. See [Jumps](#jumps). |
 
 **If one list was merely cut short, cut both to one length.** Depths run to the end of the longer list. So a saved top ten, compared with the same ranking's top thousand, has a mean overlap of 0.09.
 
@@ -60,10 +87,21 @@ A comparison takes O(n log n) time and O(n) memory.
 When one item goes from tenth to first, all ten have a movement, but only one *jumped*. A movement is the net change in an item's rank among all the shared items, so being overtaken gives it one. A jump is measured only against the items that held their order, and those have no jump at all. An item can also jump with a movement of 0, as when it leaves a tie to take the lead.
 
 ```stet
-change = rankdiff.compare([1, 2, 3, 4, 5, 6], [2, 1, 6, 3, 4, 5], id => id)
-for jumper in change.jumps().jumpers {
-  Console.print("{jumper.item.key} {jumper.length} {jumper.is_certain}")  // 6 3 true, 2 1 false
+import local/rankdiff
+
+fn main() {
+  change = rankdiff.compare([1, 2, 3, 4, 5, 6], [2, 1, 6, 3, 4, 5], id => id)
+  for jumper in change.jumps().jumpers {
+    Console.print("{jumper.item.key} jumped by {jumper.length}, certain: {jumper.is_certain}")
+  }
 }
+```
+
+It prints:
+
+```text
+6 jumped by 3, certain: true
+2 jumped by 1, certain: false
 ```
 
 Two shared items *stand as they stood* if their pair is agreeing, or tied in both lists. Otherwise one *passed* the other, so joining or leaving a tie counts. The *held* items are a largest set of which every two stand as they stood, and every other shared item is a *jumper*. Entrants and dropouts are neither, and change no jump.
@@ -78,20 +116,31 @@ Two shared items *stand as they stood* if their pair is agreeing, or tied in bot
 
 **The choice among uncertain jumpers is only a convention.** When two neighbors trade places, either could have jumped, and the lists can't say which one your formula touched. Of several largest sets, the one held has the least sum of movements, without their signs. If that leaves a choice, go down the shared items by old rank, and within an old tie by new rank. The set that has the first item that the other lacks is held. The order in which tied items were listed never decides. Swapping the lists may change the choice, but not the number of jumpers or which are certain.
 
-`jumps()` never fails. Each call takes O(n log n) time and O(n) memory, so keep its result. A comparison does none of that work until you ask.
+`jumps()` never fails. Each call takes O(n log n) time and O(n) memory, which is seconds for a million shared items, so keep its result. A comparison does none of that work until you ask.
 
 ## Near scores
 Adding the same terms in another order can change a score's last digit. To keep that from counting as change, give each list a *gap*, on the scale of its own scores.
 
 ```stet
-old_hits = [("rye", 0.6000000000000001), ("pita", 0.6), ("naan", 0.2)]
-new_hits = [("pita", 0.6000000000000001), ("rye", 0.6), ("naan", 0.2)]
-change = rankdiff.compare_with_gaps(
-  old_hits, new_hits, hit => hit.0, hit => hit.1, old_gap: 1e-9, new_gap: 1e-9,
-)
+import local/rankdiff
 
-Console.print("{change.shared.map(item => item.new_rank)}")  // [1, 1, 3]
-Console.print("{change.jumps().jumpers.size}")  // 0
+fn main() {
+  old_hits = [("rye", 0.6000000000000001), ("pita", 0.6), ("naan", 0.2)]
+  new_hits = [("pita", 0.6000000000000001), ("rye", 0.6), ("naan", 0.2)]
+  change = rankdiff.compare_with_gaps(
+    old_hits, new_hits, hit => hit.0, hit => hit.1, old_gap: 1e-9, new_gap: 1e-9,
+  )
+
+  Console.print("the new ranks are {change.shared.map(item => item.new_rank)}")
+  Console.print("{change.jumps().jumpers.size} items jumped")
+}
+```
+
+It prints:
+
+```text
+the new ranks are [1, 1, 3]
+0 items jumped
 ```
 
 - Two neighbors tie if their scores are equal, or differ by no more than the gap. Scores are F64s or F32s, and are subtracted in their own type. That rounds, so leave some room: 1.1 and 1.0 differ by a little more than 0.1.
@@ -107,36 +156,31 @@ A jumper is a shared item, so it can link two held items into a tie. If you take
 
 **An item whose score didn't change can be a certain jumper, because another item left its chain.** From `a 10, b 9.5, c 9, d 8.5, e 8` to `b 20, a 10, c 9, d 8.5, e 8` with gaps of 0.5, only b's score changed. But b was a's link to the rest, so both jump by +3.
 
-## What's proved
-### For all three calls
-- A list is refused exactly when it has a key twice, or its scores aren't sorted. The failure names a list that has that fault, and the first place where it does.
-- Every item is reported once, as shared, an entrant or a dropout, with its index and rank.
-- `moved()` is exactly the items whose shared rank changed. `displaced()` is the other shared items whose rank changed.
-- Each of the five pair counts is what visiting every pair would give. They add up to `total()`, which is all the pairs of shared items. `tied()` is the pairs that neither agree nor are reversed.
-- Tau is none exactly when fewer than two items are shared, or one list ties them all. Otherwise it's from -1 to 1, to within 1e-14.
-- The cuts are exactly the points that nothing crossed.
-- The three counts of the overlap are right at every depth.
-- Each overlap's fraction is from 0 to 1. It's 0 exactly when the two tops have nothing in common, and 1 if they have the same items.
-- The mean overlap is from 0 to 1. It's 1 if the tops have the same items at every depth. It's 0 if the lists share no item and aren't both empty.
-- Every shared item is listed once, as held or as a jumper, in the order that [Jumps](#jumps) gives.
-- The held items are a largest set of which every two stand as they stood. If there are several, it's the one that the convention chooses.
-- A jumper is certain exactly when no largest set holds it. Each length, and each count of climbers and fallers, is what visiting every pair would give.
-- Swapping the lists, along with any gaps, swaps entrants with dropouts and negates every movement.
-- No index, sum or other check inside the package can panic, and every call ends.
+## What's proved, and what's only tested
+It's proved, for lists of any length, that every item is reported once with the right ranks, and that the pair counts, overlap counts, cuts and jumps are just what this page defines. It's also proved that entrants and dropouts alone never make another item move or jump, and that swapping the lists negates every movement. The package's speed is only tested, and so are the exact values of tau, the overlap fractions and their mean, though their ranges are proved. The proofs are checked for Int keys and numbers as scores, and other types run the same code.
 
-### Without gaps
-- In `compare_with_ties`, two items of a list share a rank exactly when their scores are equal.
-- A shared rank is one more than the number of shared items ahead. So two shared items have the same order, or tie, by either kind of rank.
-- A movement is how many fewer shared items are ahead of the item than before. A displacement is the dropouts that were ahead of it, less the entrants that now are.
-- Adding or removing entrants and dropouts changes no movement, pair count, cut or jump. The shared items' scores may change too, if they keep their order and their ties.
-- If the shared items have the same order and ties in both lists, nobody moves or jumps, whatever their scores.
+The rest of this section gives the details.
 
-### With gaps
-- An item has the rank of the one before it if their scores are equal or within the gap, with both the difference and the gap rounded to the scores' type. Otherwise its rank is its place in the list.
-- A shared rank is the rank that the item would have in a list of just the shared items.
-- Two items whose scores are within their list's gap have the same rank, whether or not they're neighbors. If both are shared, they have the same shared rank too.
-- Adding or removing entrants and dropouts changes no movement, pair count, cut or jump, if the shared items keep their scores and their order.
-- With both gaps 0, `compare_with_gaps` accepts the same lists as `compare_with_ties`, and gives the same comparison.
+### Proved for all three calls
+**Lists and items.** A list is refused exactly when it has a key twice, or its scores aren't sorted. The failure names a list that has that fault, and the first place where it does. Otherwise every item is reported once, as shared, an entrant or a dropout, with its index and rank. `moved()` is exactly the items whose shared rank changed, and `displaced()` is the other shared items whose rank changed. Swapping the lists, along with any gaps, swaps entrants with dropouts and negates every movement.
+
+**Pairs and cuts.** Each of the five pair counts is what visiting every pair would give. They add up to `total()`, which is all the pairs of shared items, and `tied()` is the pairs that neither agree nor are reversed. Tau is none exactly when fewer than two items are shared, or one list ties them all. Otherwise it's from -1 to 1, to within 1e-14. The cuts are exactly the points that nothing crossed.
+
+**Overlaps.** The three counts are right at every depth. Each fraction is from 0 to 1. It's 0 exactly when the two tops have nothing in common, and 1 if they have the same items. The mean is from 0 to 1 too. It's 1 if the tops have the same items at every depth, and 0 if the lists share no item and aren't both empty.
+
+**Jumps.** Every shared item is listed once, as held or as a jumper, in the order that [Jumps](#jumps) gives. The held items are a largest set of which every two stand as they stood, and if there are several, it's the one that the convention chooses. A jumper is certain exactly when no largest set holds it. Each length, and each count of climbers and fallers, is what visiting every pair would give.
+
+**Panics.** No index, sum or other check inside the package can panic, and every call ends.
+
+### Proved without gaps
+In `compare_with_ties`, two items of a list share a rank exactly when their scores are equal. In both calls, a shared rank is one more than the number of shared items ahead, so two shared items have the same order, or tie, by either kind of rank. A movement is how many fewer shared items are ahead of the item than before. A displacement is the dropouts that were ahead of it, less the entrants that now are.
+
+Adding or removing entrants and dropouts changes no movement, pair count, cut or jump. The shared items' scores may change too, if they keep their order and their ties. If the shared items have the same order and ties in both lists, nobody moves or jumps, whatever their scores.
+
+### Proved with gaps
+An item has the rank of the one before it if their scores are equal or within the gap, with both the difference and the gap rounded to the scores' type. Otherwise its rank is its place in the list. A shared rank is the rank that the item would have in a list of just the shared items. Two items whose scores are within their list's gap have the same rank, whether or not they're neighbors, and if both are shared, they have the same shared rank too.
+
+Adding or removing entrants and dropouts changes no movement, pair count, cut or jump, if the shared items keep their scores and their order. With both gaps 0, `compare_with_gaps` accepts the same lists as `compare_with_ties`, and gives the same comparison.
 
 ### Where the proofs stop
 - What's proved about movements, pairs, tau, cuts and jumps goes by shared ranks. With gaps, those can part two items that have the same rank. So if an entrant or a dropout links two items, they can have rank 1 in both lists and still count as reversed.
@@ -144,19 +188,18 @@ A jumper is a shared item, so it can link two held items into a tie. If you take
 - They don't cover your key and score functions, a comparison whose fields you've changed, or running out of memory.
 - A program that says `must not panic` itself can't call the package, since Stet doesn't carry these proofs over to it. Use `must only panic explicitly` there.
 
-## What's checked at run time
-- A decay is from 0 to 1, and a gap is 0 or more.
-- A `PairCounts` that you build has no negative count, and its total fits in an Int. An `Overlap` that you build isn't checked, and impossible counts give a meaningless fraction.
+### Checked at run time
+It's checked on every call that a decay is from 0 to 1, and that a gap is 0 or more. A `PairCounts` that you build panics if a count is negative, or if its total doesn't fit in an Int. An `Overlap` that you build isn't checked, and impossible counts give a meaningless fraction.
 
-## What's only tested
-- The values of tau, the fractions and the mean, beyond what's said above. They're compared with a slow model that uses other formulas, to within 1e-12.
-- That pairs are counted without visiting each one, on lists of a million items, with limits of 60 s and 1 GiB.
-- That jumps are found within the same limits, in six orders of a million items.
-- That a million items with gaps are compared within the same limits.
-- With gaps, the values that `movement()` and `displacement()` work out from the proved ranks, beyond what's said above.
-- That when the lists have several faults, `compare_with_gaps` names the same one as `compare_with_ties`.
-- That swapping the lists keeps the number of jumpers, and which are certain.
-- The wording of the failures.
-- That a program with other key and score types, such as tuples, lists and records, can add the package and be released. `sh slow/user_types.sh` tries many more types. It takes over a minute, so `stet test --scripts` doesn't run it.
+### Only tested
+The tests compare whole results with a slow model. These things rest on tests alone:
+- The values of tau, the fractions and the mean, beyond what's said above, agree to within 1e-12 with the model, which uses other formulas.
+- A million items are compared, with or without gaps, within limits of 60 s and 1 GiB, so pairs are counted without visiting each one. Their jumps are found within the same limits, in six orders.
+- With gaps, `movement()` and `displacement()` work out the right values from the proved ranks, beyond what's said above.
+- Swapping the lists keeps the number of jumpers, and which are certain.
+- When the lists have several faults, `compare_with_gaps` names the same one as `compare_with_ties`. The failures' wording is only tested too.
+- Your key and score functions are called once for each item.
+- A program with other key and score types, such as tuples, lists and records, can add the package and be released.
 
-The tests also compare whole results with that model.
+## Working on the package
+AGENTS.md says where the code, the proofs and the tests are, and how to run them. NOTES.md has the rules that must always hold, and a few smaller ones that this page leaves out.
