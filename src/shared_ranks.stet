@@ -132,6 +132,9 @@ pub fn by_chaining<S: Float + Number>(
 // `indexes`.
 fn ranks_among<S: Float + Number>(indexes: [Size], scores: [S], gap: Gap) -> List<Size> {
   proved require every index in indexes { index < scores.size }
+
+  // The next claim covers this one, but the release rule needs its short form in `by_chaining`.
+  claim result.size == indexes.size
   claim are_ranks_among(result, indexes, scores, gap)
   claim every i, a in indexes {
     result[i] <= scores.size and every j, b in indexes {
