@@ -13,6 +13,8 @@ pub module
 // - Generic code leaves each guard to the compiler's quick check. That only uses claims that are
 //   short and quick to prove, so a few functions claim a size or a range that a longer claim also
 //   covers.
+// - Each `proved require` in generic code is proved again too. Have it follow directly from the
+//   claims of the calls before it.
 //
 // `stet check -v` lists the guards that are "left to the prover of claims", and none may be in a
 // generic function. That and `stet prove` can pass while a user's release fails, so after changing
